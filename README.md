@@ -1,0 +1,3 @@
+# Parallel transformer tap changers
+
+A simulated substation that control room software can poll and command over TCP.

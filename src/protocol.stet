@@ -1,0 +1,31 @@
+// Turns a line into a request, and an answer into its lines. README.md describes the protocol.
+import ./grid { Kilovolts, Load, Power, SourceKilovolts }
+import ./points
+import ./refusal { Refusal }
+import ./station { Disturbance, Station }
+
+pub type Request = poll | disturb(Disturbance)
+
+pub fn parse(line: [u8]) -> Request {
+  text = (line.utf8() else fail Refusal.unknown_command).lower_ascii()
+  match text.words().list() {
+    ["poll"] => :poll
+    ["source", kv] => :disturb(:source(parse_source(kv) else fail Refusal.bad_number))
+    ["load", mw, mvar] => :disturb(:load(parse_load(mw, mvar) else fail Refusal.bad_number))
+    ["poll" | "source" | "load", ..] => fail Refusal.bad_arguments
+    else => fail Refusal.unknown_command
+  }
+}
+
+fn parse_source(kv: Str) -> SourceKilovolts? { SourceKilovolts.of(try Kilovolts.read(kv)) }
+
+fn parse_load(mw: Str, mvar: Str) -> Load? {
+  Load { mw: try Power.of(try mw.to_int()), mvar: try Power.of(try mvar.to_int()) }
+}
+
+pub fn refusal_reply(refusal: Refusal) -> Text { "error {refusal.name} {refusal.explanation}\n" }
+
+pub fn poll_reply(station: Station) -> Text {
+  lines = points.scan(station).map(point => "{point.name} {point.value}\n")
+  "ok lines={lines.size}\n" + lines.join("")
+}

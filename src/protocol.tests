@@ -1,0 +1,11 @@
+expect parse("  POLL ") == :poll
+expect parse("source 118.8") == :disturb(:source(118.80))
+expect parse("load 500 0") == :disturb(:load(Load { mw: 500, mvar: 0 }))
+expect parse(each("poll now", "source", "load 1 2 3")) fails :bad_arguments
+expect parse(each("", "hello")) fails :unknown_command
+expect parse([0xff]) fails :unknown_command
+
+test "a number that's malformed or out of range is refused" {
+  number = each("-1", "501", "200.01", "1.234", "nan", "x", "99999999999999999999999")
+  expect parse(each("source {number}", "load {number} 0", "load 0 {number}")) fails :bad_number
+}

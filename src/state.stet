@@ -1,0 +1,12 @@
+// The state that all connections share. A change runs on a draft, so if it fails or panics, the
+// state stays as it was and the other connections carry on.
+import shared_state { SharedState }
+import ./station { Disturbance, Station }
+
+pub shared port Shared = SharedState<State>
+
+pub type State { pub readonly station: Station = Station.new() }
+
+pub fn new() -> SharedState<State> { shared_state.new(State {}) }
+
+pub fn State.disturb(edit self, disturbance: Disturbance) { @station.disturb(disturbance) }

@@ -1,0 +1,50 @@
+// Handles one connection: it reads each line, carries out the request, and sends the reply.
+import net
+import shared_state
+import tasks
+import server/listener
+import ./protocol { Request }
+import ./state { Shared }
+
+const max_line_size = 256
+
+pub const options: listener.Options = listener.Options {
+  files_per_connection: 0,
+  shutdown_timeout: 4s,
+  limits: tasks.Limits { cpu: :per_slice(10s), memory: 1 << 20 },
+}
+
+pub fn handle_connection(edit connection: listener.Connection) {
+  loop {
+    connection.mark_idle()  // A shutdown doesn't wait for a connection that is between requests.
+    line = connection.read_line(max_line_size)
+    reply = answer(protocol.parse(line)) catch refusal {
+      connection.send(protocol.refusal_reply(refusal))
+
+      // The client may be speaking some other protocol, whose later lines mustn't be obeyed.
+      if refusal is :unknown_command { return }
+      continue
+    }
+
+    connection.send(reply)
+  }
+}
+
+fn answer(request: Request) -> Text {
+  match request {
+    :poll => shared_state.read(Shared, state => protocol.poll_reply(state.station))
+    :disturb(disturbance) => {
+      shared_state.change(Shared, (state, _) => state.disturb(disturbance))
+      "ok\n"
+    }
+  }
+}
+
+// The listener calls this whenever a connection ends, unless handle_connection returned normally.
+pub fn send_goodbye(socket: net.Conn, reason: listener.EndReason) {
+  match reason {
+    :full => _ = Net.write(socket, protocol.refusal_reply(:server_full))
+    :too_long => _ = Net.write(socket, protocol.refusal_reply(:line_too_long))
+    :draining | :idle | :stopped(_) | :closed | :aborted => {}
+  }
+}
