@@ -1,8 +1,12 @@
 // Every reason that a caller can be given. Its name is the code that's sent.
-pub table Refusal | explanation: Str {
-  unknown_command | "that isn't a command"
-  bad_arguments   | "the command has too few or too many words"
-  bad_number      | "a number is malformed or out of range"
-  line_too_long   | "the line is too long to be a command"
-  server_full     | "there's no room for another connection"
+pub table Refusal   | explanation: Str {
+  unknown_command   | "that isn't a command"
+  bad_arguments     | "the command has too few or too many words"
+  bad_number        | "a number is malformed or out of range"
+  line_too_long     | "the line is too long to be a command"
+  server_full       | "there's no room for another connection"
+  moving            | "a mechanism is still moving"
+  stuck             | "a mechanism is stuck between taps"
+  end_of_range      | "there's no further tap in that direction"
+  circulating_limit | "the step could push circulating current past its limit"
 }

@@ -1,0 +1,97 @@
+// The three transformers in parallel, and the interlock on the current that circulates among them.
+import arrays
+import ./mechanism { Direction, HalfTaps, Mechanism }
+import ./refusal { Refusal }
+
+const limit_amps = 100
+
+// A tap is 238 V on each phase, and a transformer's reactance is 3.3 ohms.
+const amps_per_tap = 72
+
+pub table Unit {
+  t1
+  t2
+  t3
+}
+
+// The transformers that take a step.
+pub type Movers = one(Unit) | together
+
+pub fn Movers.has(self, unit: Unit) -> Bool { self is :together or self == :one(unit) }
+
+pub type Group { mechanisms: [Mechanism; 3] }
+  claim is_safe(@mechanisms)
+
+pub fn Group.new() -> Group { Group { mechanisms: [Mechanism(); 3] } }
+
+pub fn Group.mechanism(self, unit: Unit) -> Mechanism { @mechanisms[Int(unit)] }
+
+pub fn Group.mean_tap(self) -> F64 { F64(@mechanisms.sum(each => each.position())) / 2.0 / 3.0 }
+
+// ## Circulating current
+
+pub fn Group.circulating_amps(self, unit: Unit) -> Int {
+  // **Rule 3.** This holds for every Group that can exist, whatever is moving or stuck.
+  claim -100 <= result <= 100
+
+  amps_through(@mechanism(unit).position(), arrays.map(@mechanisms, each => each.position()))
+}
+
+// What the limit means on the windings, which doesn't rest on how the current is worked out.
+pub proof fn never_three_taps_apart(group: Group, a: Unit, b: Unit) {
+  claim group.mechanism(a).position() - group.mechanism(b).position() < 2 * 3
+}
+
+// A transformer drives current in proportion to how far it is above the group's mean.
+fn amps_through(position: HalfTaps, positions: [HalfTaps; 3]) -> Int {
+  sixths_of_a_tap = 3 * position - (positions[0] + positions[1] + positions[2])
+  sixths_of_a_tap * (amps_per_tap / 6)
+}
+
+// Whether the current stays within its limit in whatever order the steps that have begun go on.
+// Any of them may stick, so one step can't be counted on to make up for another.
+fn is_safe(mechanisms: [Mechanism; 3]) -> Bool {
+  [a, b, c] = mechanisms
+  is_safe_beside(a, b, c) and is_safe_beside(b, a, c) and is_safe_beside(c, a, b)
+}
+
+// The worst cases have one transformer at one end of its travel, and the others at the opposite
+// end.
+fn is_safe_beside(one: Mechanism, second: Mechanism, third: Mechanism) -> Bool {
+  most = amps_through(highest(one), [highest(one), lowest(second), lowest(third)])
+  least = amps_through(lowest(one), [lowest(one), highest(second), highest(third)])
+  -limit_amps <= least and most <= limit_amps
+}
+
+fn highest(mover: Mechanism) -> HalfTaps { max(mover.position(), 2 * mover.destination()) }
+fn lowest(mover: Mechanism) -> HalfTaps { min(mover.position(), 2 * mover.destination()) }
+
+// ## Moving
+
+// Starts all of the movers, or none of them.
+pub fn Group.start(edit self, movers: Movers, direction: Direction) {
+  claim if fails { self == old self }
+  claim if succeeds {
+    every unit: Unit {
+      @mechanism(unit).destination() - (old self).mechanism(unit).destination()
+        == if movers.has(unit) { direction.sign } else { 0 }
+    }
+  }
+
+  var started = @mechanisms
+  for unit in Unit.all {
+    if movers.has(unit) { started[Int(unit)].start(direction) }
+  }
+
+  if not is_safe(started) { fail Refusal.circulating_limit }
+  @mechanisms = started
+}
+
+pub fn Group.set_jammed(edit self, unit: Unit, is_jammed: Bool) {
+  @mechanisms[Int(unit)].set_jammed(is_jammed)
+}
+
+// Lets one second pass.
+pub fn Group.advance(edit self) {
+  for edit each in @mechanisms { each.advance() }
+}
