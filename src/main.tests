@@ -1,6 +1,7 @@
 // These tests run the real main on a simulated network and clock, so a wait takes no time and a
 // race can be repeated.
-import server/scenarios { checkpoint, send_sigterm, write_bytes }
+import tasks
+import server/scenarios { checkpoint, close, move_clock, send_sigterm, wait, write_bytes }
 
 fn with_server(scenario: fn()) {
   scenarios.run(main, settings: ["--listen", "127.0.0.1:8090"], scenario)
@@ -66,5 +67,43 @@ test "a shutdown doesn't wait for an idle caller" with scenarios {
     expect since.exit_codes() == [0]
     elapsed_ms = checkpoint().at - since.at
     expect elapsed_ms < 1000
+  })
+}
+
+// ## Selections
+
+test "a selection lasts ten seconds, whatever happens to the date" with scenarios {
+  with_server(() => {
+    expect send("a", "select t1") == "ok expires_ms=10000\n"
+    move_clock(1h)
+    wait(9s)
+    expect outcome("b", "select t1") == "selected_by_other"
+    move_clock(-2h)
+    wait(1s)
+    expect outcome("b", "select t1") == "ok"
+  })
+}
+
+test "only its holder can end a selection, by canceling or by hanging up" with scenarios {
+  with_server(() => {
+    expect outcome("a", "select group") == "ok"
+    expect outcome("b", "cancel group") == "not_selected"
+    close("b")
+    expect outcome("c", "select t3") == "selected_by_other"
+    expect outcome("a", "cancel group") == "ok"
+    expect outcome("c", "select t3") == "ok"
+    close("c")
+    expect outcome("a", "select group") == "ok"
+  })
+}
+
+test "of callers who select at once, exactly one wins" with scenarios {
+  with_server(() => {
+    devices = ["t1", "group", "t1"]
+    outcomes = simulate(only: [], () => {
+      tasks.map_index(3, i => outcome("caller-{i}", "select {devices[i]}"))
+    })
+
+    expect outcomes.sorted() == ["ok", "selected_by_other", "selected_by_other"]
   })
 }

@@ -1,21 +1,26 @@
 // Turns a line into a request, and an answer into its lines. README.md describes the protocol.
+import ./device { Device }
 import ./grid { Kilovolts, Load, Power, SourceKilovolts }
 import ./points
 import ./refusal { Refusal }
 import ./station { Disturbance, Station }
 
-pub type Request = poll | disturb(Disturbance)
+pub type Request = poll | select(Device) | cancel(Device) | disturb(Disturbance)
 
 pub fn parse(line: [u8]) -> Request {
   text = (line.utf8() else fail Refusal.unknown_command).lower_ascii()
   match text.words().list() {
     ["poll"] => :poll
+    ["select", name] => :select(parse_device(name))
+    ["cancel", name] => :cancel(parse_device(name))
     ["source", kv] => :disturb(:source(parse_source(kv) else fail Refusal.bad_number))
     ["load", mw, mvar] => :disturb(:load(parse_load(mw, mvar) else fail Refusal.bad_number))
-    ["poll" | "source" | "load", ..] => fail Refusal.bad_arguments
+    ["poll" | "select" | "cancel" | "source" | "load", ..] => fail Refusal.bad_arguments
     else => fail Refusal.unknown_command
   }
 }
+
+fn parse_device(name: Str) -> Device { Device.from_name(name) else fail Refusal.unknown_device }
 
 fn parse_source(kv: Str) -> SourceKilovolts? { SourceKilovolts.of(try Kilovolts.read(kv)) }
 

@@ -9,3 +9,7 @@ test "a number that's malformed or out of range is refused" {
   number = each("-1", "501", "200.01", "1.234", "nan", "x", "99999999999999999999999")
   expect parse(each("source {number}", "load {number} 0", "load 0 {number}")) fails :bad_number
 }
+
+expect parse("select T3") == :select(:taps(:one(:t3)))
+expect parse("cancel group") == :cancel(:taps(:together))
+expect parse("select t4") fails :unknown_device

@@ -4,6 +4,7 @@ import shared_state
 import tasks
 import server/listener
 import ./protocol { Request }
+import ./selections { Caller }
 import ./state { Shared }
 
 const max_line_size = 256
@@ -14,11 +15,19 @@ pub const options: listener.Options = listener.Options {
   limits: tasks.Limits { cpu: :per_slice(10s), memory: 1 << 20 },
 }
 
+// However a connection ends, its selections end with it.
+unique type Session { caller: Caller } cleanup disconnect(caller)
+
+fn disconnect(caller: Caller) {
+  shared_state.change(Shared, (state, _) => state.disconnect(caller))
+}
+
 pub fn handle_connection(edit connection: listener.Connection) {
+  session = Session { caller: shared_state.change(Shared, (state, _) => state.connect()) }
   loop {
     connection.mark_idle()  // A shutdown doesn't wait for a connection that is between requests.
     line = connection.read_line(max_line_size)
-    reply = answer(protocol.parse(line)) catch refusal {
+    reply = answer(session.caller, protocol.parse(line)) catch refusal {
       connection.send(protocol.refusal_reply(refusal))
 
       // The client may be speaking some other protocol, whose later lines mustn't be obeyed.
@@ -30,9 +39,17 @@ pub fn handle_connection(edit connection: listener.Connection) {
   }
 }
 
-fn answer(request: Request) -> Text {
+fn answer(caller: Caller, request: Request) -> Text {
   match request {
     :poll => shared_state.read(Shared, state => protocol.poll_reply(state.station))
+    :select(device) => {
+      shared_state.change(Shared, (state, _) => state.select(caller, device, Clock.monotonic()))
+      "ok expires_ms={selections.lifetime.ms()}\n"
+    }
+    :cancel(device) => {
+      shared_state.change(Shared, (state, _) => state.cancel(caller, device, Clock.monotonic()))
+      "ok\n"
+    }
     :disturb(disturbance) => {
       shared_state.change(Shared, (state, _) => state.disturb(disturbance))
       "ok\n"
