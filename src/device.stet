@@ -1,7 +1,9 @@
 // What a caller can select, and the commands that each device takes.
 import ./group { Movers }
+import ./mechanism { Direction }
 
 pub type Device = taps(Movers)
+pub type Command = step(Movers, Direction)
 
 pub fn Device.from_name(name: Str) -> Device? {
   if name == "group" { return :taps(:together) }
@@ -13,5 +15,19 @@ pub fn Device.overlaps(self, other: Device) -> Bool {
   match (self, other) {
     (:taps(:together), :taps(_)) | (:taps(_), :taps(:together)) => true
     else => self == other
+  }
+}
+
+pub fn Device.command(self, action: Str) -> Command? {
+  claim if result is some(command) { command.device() == self }
+
+  match self {
+    :taps(movers) => :step(movers, try Direction.from_name(action))
+  }
+}
+
+pub fn Command.device(self) -> Device {
+  match self {
+    :step(movers, _) => :taps(movers)
   }
 }

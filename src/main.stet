@@ -1,4 +1,4 @@
-// tap-changers --listen HOST:PORT
+// tap-changers --listen HOST:PORT [--tick DURATION]
 //
 // Simulates three parallel transformers for a control room to poll and command. README.md describes
 // the protocol.
@@ -6,18 +6,26 @@ must only panic explicitly
 
 import cli
 import net
+import shared_state
 import tasks
 import server/listener
 import ./state { Shared }
 import ./talk
 
+type Tick = Duration where it > 0s, "has to be more than 0s"
+
 data Options is cli.Cli {
   listen: net.Address,  // where callers connect
+  tick: Tick = 1s,      // the real time that one simulated second takes
+}
+
+fn run_station(tick: Tick) {
+  while tasks.sleep(tick) is :woke { shared_state.change(Shared, (state, _) => state.tick()) }
 }
 
 // The exit code is 2 for a bad option, and 1 for any other failure.
 fn main() {
-  Options { listen: address } = cli.read<Options>("tap-changers")
+  Options { listen: address, tick } = cli.read<Options>("tap-changers")
   with Shared = state.new() {
     has_listened = listener.serve(
       address.host,
@@ -26,6 +34,7 @@ fn main() {
       port => Console.line("listening on {address.line_with_port(port)}"),
       connection => talk.handle_connection(edit connection),
       talk.send_goodbye,
+      background: () => run_station(tick),
     )
     if not has_listened { tasks.quit(1) }
   }

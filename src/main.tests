@@ -22,6 +22,11 @@ fn outcome(connection: Str, request: Str) -> Text {
   }
 }
 
+fn select_and_operate(device: Str, action: Str) -> Text {
+  expect outcome("operator", "select {device}") == "ok"
+  outcome("operator", "operate {device} {action}")
+}
+
 // Polls once, and returns the values of the points whose names are given, with spaces between.
 fn poll(names: Str) -> Text {
   reply = send("poller", "poll")
@@ -105,5 +110,70 @@ test "of callers who select at once, exactly one wins" with scenarios {
     })
 
     expect outcomes.sorted() == ["ok", "selected_by_other", "selected_by_other"]
+  })
+}
+
+// ## Operating
+
+test "an operate works once, and only for the holder of that device" with scenarios {
+  with_server(() => {
+    expect outcome("a", "operate t1 raise") == "not_selected"
+    expect outcome("a", "select t1") == "ok"
+    expect outcome("b", "operate t1 raise") == "not_selected"
+    expect outcome("a", "operate t2 raise") == "not_selected"
+    expect outcome("a", "operate group raise") == "not_selected"
+    expect outcome("a", "operate t1 rise") == "unknown_action"
+    expect outcome("a", "operate t1 raise") == "ok"
+    wait(5s)
+    expect outcome("a", "operate t1 raise") == "not_selected"
+    wait(5s)
+    expect poll("t1.tap t2.tap t3.tap") == "1 0 0"
+  })
+}
+
+test "an operate that comes too late does nothing" with scenarios {
+  with_server(() => {
+    expect outcome("a", "select t1") == "ok"
+    wait(10s)
+    expect outcome("a", "operate t1 raise") == "not_selected"
+    expect poll("t1.drive") == "idle"
+  })
+}
+
+test "a step past the current limit is refused, and uses up the selection" with scenarios {
+  with_server(() => {
+    for _ in 0..2 {
+      expect select_and_operate("t3", "lower") == "ok"
+      wait(4s)
+    }
+
+    expect select_and_operate("t3", "lower") == "circulating_limit"
+    expect outcome("operator", "operate t3 raise") == "not_selected"
+    expect poll("t3.tap t3.drive t3.circulating_amps") == "-2 idle -96"
+  })
+}
+
+test "two callers can't take steps at once that are only safe one at a time" with scenarios {
+  with_server(() => {
+    expect select_and_operate("t1", "raise") == "ok"
+    wait(4s)
+    expect outcome("caller-0", "select t1") == "ok" and outcome("caller-1", "select t2") == "ok"
+    requests = ["operate t1 raise", "operate t2 lower"]
+    outcomes = simulate(only: [], () => tasks.map_index(2, i => outcome("caller-{i}", requests[i])))
+    expect outcomes.sorted() == ["circulating_limit", "ok"]
+  })
+}
+
+test "a mechanism sticks halfway until it's freed" with scenarios {
+  with_server(() => {
+    expect outcome("a", "stick t2") == "ok"
+    expect select_and_operate("group", "lower") == "ok"
+    wait(20s)
+    expect poll("t1.tap t2.tap t3.tap t2.drive t2.circulating_amps") == "-1 -0.5 -1 stuck 24"
+    expect select_and_operate("group", "lower") == "stuck"
+
+    expect outcome("a", "free t2") == "ok"
+    wait(2s)
+    expect poll("t2.tap t2.drive t2.circulating_amps") == "-1 idle 0"
   })
 }

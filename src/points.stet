@@ -1,4 +1,5 @@
 // What a control room sees of the station: a fixed list of named values, called points.
+import ./group { Unit }
 import ./station { Station }
 
 pub data Point { name: Text, value: Text }
@@ -8,11 +9,21 @@ fn point(name: Str, value: Str) -> Point { Point { name, value } }
 // Always gives the same names in the same order.
 pub fn scan(station: Station) -> List<Point> {
   voltages = station.voltages()
-  [
+  var points: List<Point> = [
     point("source.kv", "{station.source}"),
     point("load.mw", "{station.load.mw}"),
     point("load.mvar", "{station.load.mvar}"),
     point("incoming.kv", "{voltages.incoming}"),
     point("bus.kv", "{voltages.bus}"),
   ]
+  for unit in Unit.all {
+    mechanism = station.group.mechanism(unit)
+    points.extend([
+      point("{unit.name}.tap", "{F64(mechanism.position()) / 2.0}"),
+      point("{unit.name}.drive", mechanism.drive().name),
+      point("{unit.name}.circulating_amps", "{station.group.circulating_amps(unit)}"),
+    ])
+  }
+
+  points
 }

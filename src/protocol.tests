@@ -13,3 +13,6 @@ test "a number that's malformed or out of range is refused" {
 expect parse("select T3") == :select(:taps(:one(:t3)))
 expect parse("cancel group") == :cancel(:taps(:together))
 expect parse("select t4") fails :unknown_device
+expect parse("operate t2 lower") == :operate(:step(:one(:t2), :lower))
+expect parse("operate t2 close") fails :unknown_action
+expect parse("stick group") fails :unknown_device

@@ -12,4 +12,5 @@ pub table Refusal   | explanation: Str {
   unknown_device    | "there's no such device"
   selected_by_other | "another caller has selected that equipment"
   not_selected      | "you hold no unexpired selection of that device"
+  unknown_action    | "that device has no such action"
 }

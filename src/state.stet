@@ -1,7 +1,8 @@
 // The state that all connections share. A change runs on a draft, so if it fails or panics, the
 // state stays as it was and the other connections carry on.
 import shared_state { SharedState }
-import ./device { Device }
+import ./device { Command, Device }
+import ./refusal { Refusal }
 import ./selections { Caller, Selections }
 import ./station { Disturbance, Station }
 
@@ -30,4 +31,26 @@ pub fn State.cancel(edit self, caller: Caller, device: Device, now: MonotonicTim
   @selections.use_up(caller, device, now)
 }
 
+// Returns the refusal, if there is one. Failing with it would drop the draft, and so hand back a
+// selection that has been used.
+pub fn State.operate(edit self, caller: Caller, command: Command, now: MonotonicTime) -> Refusal? {
+  spec was_held = (old @selections).holds(caller, command.device(), now)
+
+  // **Rule 1.** Just the holder of an unexpired selection gets through, and just once.
+  claim (result == :not_selected) == not was_held
+  claim if result is not none { @station == old @station }
+  claim if was_held {
+    every time: MonotonicTime { not @selections.holds(caller, command.device(), time) }
+  } else {
+    @selections == old @selections
+  }
+
+  @selections.use_up(caller, command.device(), now) catch refusal { return refusal }
+  @station.operate(command) catch refusal { return refusal }
+  none
+}
+
 pub fn State.disturb(edit self, disturbance: Disturbance) { @station.disturb(disturbance) }
+
+// Lets one simulated second pass.
+pub fn State.tick(edit self) { @station.advance() }

@@ -50,6 +50,14 @@ fn answer(caller: Caller, request: Request) -> Text {
       shared_state.change(Shared, (state, _) => state.cancel(caller, device, Clock.monotonic()))
       "ok\n"
     }
+    :operate(command) => {
+      refusal = shared_state.change(Shared, (state, _) => {
+        state.operate(caller, command, Clock.monotonic())
+      })
+
+      if refusal is some(reason) { fail reason }
+      "ok\n"
+    }
     :disturb(disturbance) => {
       shared_state.change(Shared, (state, _) => state.disturb(disturbance))
       "ok\n"
