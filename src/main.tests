@@ -22,8 +22,15 @@ fn outcome(connection: Str, request: Str) -> Text {
   }
 }
 
+// Returns the caller's number. The first isn't 1, since a scene connects to see if the server is
+// up.
+fn select(connection: Str, device: Str) -> Int {
+  reply = send(connection, "select {device}")
+  reply.trim_prefix("ok expires_ms=10000 caller=").trim_suffix("\n").to_int() else panic("{reply}")
+}
+
 fn select_and_operate(device: Str, action: Str) -> Text {
-  expect outcome("operator", "select {device}") == "ok"
+  _ = select("operator", device)
   outcome("operator", "operate {device} {action}")
 }
 
@@ -79,7 +86,7 @@ test "a shutdown doesn't wait for an idle caller" with scenarios {
 
 test "a selection lasts ten seconds, whatever happens to the date" with scenarios {
   with_server(() => {
-    expect send("a", "select t1") == "ok expires_ms=10000\n"
+    expect select("a", "t1") != select("b", "t2")
     move_clock(1h)
     wait(9s)
     expect outcome("b", "select t1") == "selected_by_other"
@@ -175,5 +182,26 @@ test "a mechanism sticks halfway until it's freed" with scenarios {
     expect outcome("a", "free t2") == "ok"
     wait(2s)
     expect poll("t2.tap t2.drive t2.circulating_amps") == "-1 idle 0"
+  })
+}
+
+// ## Reports
+
+test "every caller can collect the same numbered reports" with scenarios {
+  with_server(() => {
+    expect send("operator", "reports 0") == "ok lines=0 lost=0 latest=0\n"
+    caller = select("operator", "t1")
+    expect outcome("operator", "operate t1 raise") == "ok"
+    for reader in ["a", "b", "a"] {
+      expect send(reader, "reports 0")
+        == "ok lines=1 lost=0 latest=1\n1 0 caller-{caller} t1.drive raising\n"
+    }
+
+    expect outcome("a", "reports 2") == "no_such_report"
+    expect send("a", "poll").lines()[0].ends_with(" time=0 latest=1")
+
+    wait(4s)
+    expect send("a", "reports 1").lines().filter(line => line.contains("t1.tap"))
+      == ["4 2 plant t1.tap 0.5", "10 4 plant t1.tap 1"]
   })
 }

@@ -27,3 +27,9 @@ pub fn scan(station: Station) -> List<Point> {
 
   points
 }
+
+// The points that differ, with their new values.
+pub fn changes(before: Station, after: Station) -> List<Point> {
+  previous = scan(before)
+  scan(after).filter(point => not previous.has(point))
+}

@@ -4,16 +4,27 @@ import ./grid { Kilovolts, Load, Power, SourceKilovolts }
 import ./group { Unit }
 import ./points
 import ./refusal { Refusal }
+import ./reports { Page, Report }
+import ./selections { Caller }
 import ./station { Disturbance, Station }
 
-pub type Request = poll | select(Device) | cancel(Device) | operate(Command) | disturb(Disturbance)
+// ## Requests
 
-const verbs = ["poll", "select", "cancel", "operate", "stick", "free", "source", "load"]
+pub type Request =
+  | poll
+  | reports(after: Size)
+  | select(Device)
+  | cancel(Device)
+  | operate(Command)
+  | disturb(Disturbance)
+
+const verbs = ["poll", "reports", "select", "cancel", "operate", "stick", "free", "source", "load"]
 
 pub fn parse(line: [u8]) -> Request {
   text = (line.utf8() else fail Refusal.unknown_command).lower_ascii()
   match text.words().list() {
     ["poll"] => :poll
+    ["reports", after] => :reports(parse_report_number(after) else fail Refusal.bad_number)
     ["select", name] => :select(parse_device(name))
     ["cancel", name] => :cancel(parse_device(name))
     ["operate", name, action] => :operate(parse_command(name, action))
@@ -34,15 +45,37 @@ fn parse_command(name: Str, action: Str) -> Command {
   parse_device(name).command(action) else fail Refusal.unknown_action
 }
 
+fn parse_report_number(number: Str) -> Size? { Size.of(try number.to_int()) }
+
 fn parse_source(kv: Str) -> SourceKilovolts? { SourceKilovolts.of(try Kilovolts.read(kv)) }
 
 fn parse_load(mw: Str, mvar: Str) -> Load? {
   Load { mw: try Power.of(try mw.to_int()), mvar: try Power.of(try mvar.to_int()) }
 }
 
+// ## Replies
+
 pub fn refusal_reply(refusal: Refusal) -> Text { "error {refusal.name} {refusal.explanation}\n" }
 
-pub fn poll_reply(station: Station) -> Text {
+pub fn select_reply(caller: Caller) -> Text {
+  "ok expires_ms={selections.lifetime.ms()} caller={Int(caller)}\n"
+}
+
+pub fn poll_reply(station: Station, latest_report: Int) -> Text {
   lines = points.scan(station).map(point => "{point.name} {point.value}\n")
-  "ok lines={lines.size} time={station.seconds}\n" + lines.join("")
+  "ok lines={lines.size} time={station.seconds} latest={latest_report}\n" + lines.join("")
+}
+
+pub fn reports_reply(page: Page) -> Text {
+  lines = page.reports.map(report_line)
+  "ok lines={lines.size} lost={page.lost} latest={page.latest}\n" + lines.join("")
+}
+
+fn report_line(report: Report) -> Text {
+  cause: Text = match report.cause {
+    :plant => "plant"
+    :caller(caller) => "caller-{Int(caller)}"
+  }
+
+  "{report.number} {report.seconds} {cause} {report.point.name} {report.point.value}\n"
 }

@@ -16,3 +16,6 @@ expect parse("select t4") fails :unknown_device
 expect parse("operate t2 lower") == :operate(:step(:one(:t2), :lower))
 expect parse("operate t2 close") fails :unknown_action
 expect parse("stick group") fails :unknown_device
+
+expect parse("reports 0") == :reports(0)
+expect parse("reports -1") fails :bad_number

@@ -13,4 +13,5 @@ pub table Refusal   | explanation: Str {
   selected_by_other | "another caller has selected that equipment"
   not_selected      | "you hold no unexpired selection of that device"
   unknown_action    | "that device has no such action"
+  no_such_report    | "no report has that number yet"
 }

@@ -1,8 +1,10 @@
 // The state that all connections share. A change runs on a draft, so if it fails or panics, the
 // state stays as it was and the other connections carry on.
-import shared_state { SharedState }
+import shared_state { SharedState, Visitor }
 import ./device { Command, Device }
+import ./points
 import ./refusal { Refusal }
+import ./reports { Cause, Reports }
 import ./selections { Caller, Selections }
 import ./station { Disturbance, Station }
 
@@ -10,11 +12,14 @@ pub shared port Shared = SharedState<State>
 
 pub type State {
   pub readonly station: Station = Station(),
+  pub readonly reports: Reports = Reports(),
   selections: Selections = Selections(),
   callers_so_far: Int = 0,
 }
 
-pub fn new() -> SharedState<State> { shared_state.new(State {}) }
+fn State.visit_tables(edit self, edit visitor: Visitor) { @reports.visit(edit visitor) }
+
+pub fn new() -> SharedState<State> { shared_state.new(State {}, State.visit_tables) }
 
 pub fn State.connect(edit self) -> Caller {
   @callers_so_far += 1
@@ -46,11 +51,24 @@ pub fn State.operate(edit self, caller: Caller, command: Command, now: Monotonic
   }
 
   @selections.use_up(caller, command.device(), now) catch refusal { return refusal }
-  @station.operate(command) catch refusal { return refusal }
+  @change_station(:caller(caller), station => station.operate(command)) catch refusal {
+    return refusal
+  }
+
   none
 }
 
-pub fn State.disturb(edit self, disturbance: Disturbance) { @station.disturb(disturbance) }
+pub fn State.disturb(edit self, caller: Caller, disturbance: Disturbance) {
+  @change_station(:caller(caller), station => station.disturb(disturbance))
+}
 
 // Lets one simulated second pass.
-pub fn State.tick(edit self) { @station.advance() }
+pub fn State.tick(edit self) { @change_station(:plant, station => station.advance()) }
+
+// Every change to the station goes through here. The reports come from comparing its points, so a
+// new command or point can't forget to make one.
+fn State.change_station<E>(edit self, cause: Cause, change: fn(edit Station) fails E) fails E {
+  before = @station
+  change(edit @station)
+  for point in points.changes(before, @station) { @reports.add(@station.seconds, cause, point) }
+}

@@ -41,10 +41,13 @@ pub fn handle_connection(edit connection: listener.Connection) {
 
 fn answer(caller: Caller, request: Request) -> Text {
   match request {
-    :poll => shared_state.read(Shared, state => protocol.poll_reply(state.station))
+    :poll =>
+      shared_state.read(Shared, state => protocol.poll_reply(state.station, state.reports.latest))
+    :reports(after) =>
+      shared_state.read(Shared, state => protocol.reports_reply(state.reports.after(after)))
     :select(device) => {
       shared_state.change(Shared, (state, _) => state.select(caller, device, Clock.monotonic()))
-      "ok expires_ms={selections.lifetime.ms()}\n"
+      protocol.select_reply(caller)
     }
     :cancel(device) => {
       shared_state.change(Shared, (state, _) => state.cancel(caller, device, Clock.monotonic()))
@@ -59,7 +62,7 @@ fn answer(caller: Caller, request: Request) -> Text {
       "ok\n"
     }
     :disturb(disturbance) => {
-      shared_state.change(Shared, (state, _) => state.disturb(disturbance))
+      shared_state.change(Shared, (state, _) => state.disturb(caller, disturbance))
       "ok\n"
     }
   }
