@@ -1,12 +1,14 @@
 // What a caller can select, and the commands that each device takes.
+import ./capacitors { Breaker, Capacitor }
 import ./group { Movers }
 import ./mechanism { Direction }
 
-pub type Device = taps(Movers)
-pub type Command = step(Movers, Direction)
+pub type Device = taps(Movers) | capacitor(Capacitor)
+pub type Command = step(Movers, Direction) | switch(Capacitor, Breaker)
 
 pub fn Device.from_name(name: Str) -> Device? {
   if name == "group" { return :taps(:together) }
+  if Capacitor.from_name(name) is some(capacitor) { return :capacitor(capacitor) }
   :taps(:one(try group.Unit.from_name(name)))
 }
 
@@ -23,11 +25,17 @@ pub fn Device.command(self, action: Str) -> Command? {
 
   match self {
     :taps(movers) => :step(movers, try Direction.from_name(action))
+    :capacitor(capacitor) => match action {
+      "open" => :switch(capacitor, :open)
+      "close" => :switch(capacitor, :closed)
+      else => none
+    }
   }
 }
 
 pub fn Command.device(self) -> Device {
   match self {
     :step(movers, _) => :taps(movers)
+    :switch(capacitor, _) => :capacitor(capacitor)
   }
 }

@@ -185,6 +185,17 @@ test "a mechanism sticks halfway until it's freed" with scenarios {
   })
 }
 
+test "a capacitor lifts the voltage while it's closed" with scenarios {
+  with_server(() => {
+    expect send("a", "source 132\nload 0 5") == "ok\nok\n"
+    expect select_and_operate("c2", "close") == "ok"
+    expect poll("c1.breaker c2.breaker bus.kv") == "open closed 33.00"
+    expect select_and_operate("c2", "close") == "already_so"
+    expect select_and_operate("c2", "open") == "ok"
+    expect poll("c2.breaker bus.kv") == "open 32.35"
+  })
+}
+
 // ## Reports
 
 test "every caller can collect the same numbered reports" with scenarios {

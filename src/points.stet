@@ -1,4 +1,5 @@
 // What a control room sees of the station: a fixed list of named values, called points.
+import ./capacitors { Capacitor }
 import ./group { Unit }
 import ./station { Station }
 
@@ -23,6 +24,10 @@ pub fn scan(station: Station) -> List<Point> {
       point("{unit.name}.drive", mechanism.drive().name),
       point("{unit.name}.circulating_amps", "{station.group.circulating_amps(unit)}"),
     ])
+  }
+
+  for capacitor in Capacitor.all {
+    points.push(point("{capacitor.name}.breaker", station.capacitors.breaker(capacitor).name))
   }
 
   points

@@ -15,6 +15,7 @@ expect parse("cancel group") == :cancel(:taps(:together))
 expect parse("select t4") fails :unknown_device
 expect parse("operate t2 lower") == :operate(:step(:one(:t2), :lower))
 expect parse("operate t2 close") fails :unknown_action
+expect parse("operate c1 raise") fails :unknown_action
 expect parse("stick group") fails :unknown_device
 
 expect parse("reports 0") == :reports(0)

@@ -14,4 +14,5 @@ pub table Refusal   | explanation: Str {
   not_selected      | "you hold no unexpired selection of that device"
   unknown_action    | "that device has no such action"
   no_such_report    | "no report has that number yet"
+  already_so        | "the device is already in that state"
 }

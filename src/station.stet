@@ -1,4 +1,5 @@
 // The simulated substation. It knows nothing of callers.
+import ./capacitors { Capacitors }
 import ./device { Command }
 import ./grid { Load, SourceKilovolts, Voltages }
 import ./group { Group, Unit }
@@ -11,11 +12,14 @@ pub type Station {
   pub readonly source: SourceKilovolts = 139,
   pub readonly load: Load = Load { mw: 40, mvar: 10 },
   pub readonly group: Group = Group(),
+  pub readonly capacitors: Capacitors = Capacitors(),
 }
 
 pub fn Station.new() -> Station { Station {} }
 
-pub fn Station.voltages(self) -> Voltages { grid.solve(@source, @load, 0, @group.mean_tap()) }
+pub fn Station.voltages(self) -> Voltages {
+  grid.solve(@source, @load, @capacitors.mvar(), @group.mean_tap())
+}
 
 pub fn Station.disturb(edit self, disturbance: Disturbance) {
   match disturbance {
@@ -29,6 +33,7 @@ pub fn Station.disturb(edit self, disturbance: Disturbance) {
 pub fn Station.operate(edit self, command: Command) {
   match command {
     :step(movers, direction) => @group.start(movers, direction)
+    :switch(capacitor, to) => @capacitors.switch(capacitor, to)
   }
 }
 
