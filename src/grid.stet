@@ -12,7 +12,10 @@ pub type Power = Int where 0 <= it <= 500
 // What the customers draw when the bus is at its rated voltage.
 pub data Load { mw: Power, mvar: Power }
 
-pub data Voltages { incoming: Kilovolts, bus: Kilovolts }
+// The capacitors can lift a voltage only a little above the source's.
+pub type Reading = Kilovolts where 0 <= it <= 250
+
+pub data Voltages { incoming: Reading, bus: Reading }
 
 const rated_incoming_kv = 132.0
 const rated_bus_kv = 33.0
@@ -42,8 +45,8 @@ fn drop_across(reactance: F64, active: F64, reactive: F64) -> F64 {
   (1.0 + reactance * reactive).hypot(reactance * active)
 }
 
-fn measure(kv: F64) -> Kilovolts {
-  hundredths = (kv * 100.0).round().to_int(0, 100_000)
+fn measure(kv: F64) -> Reading {
+  hundredths = (kv * 100.0).round().to_int(0, 25_000)
     else panic("the capacitors are too small to resonate with the line")
   Kilovolts.units(hundredths)
 }

@@ -196,6 +196,20 @@ test "a capacitor lifts the voltage while it's closed" with scenarios {
   })
 }
 
+// ## Voltage control
+
+test "a dip in the source shows as a collapse until thirty seconds after it" with scenarios {
+  with_server(() => {
+    expect outcome("a", "source 110") == "ok"
+    wait(1s)
+    expect outcome("a", "source 139") == "ok"
+    wait(29s)
+    expect poll("incoming.state") == "collapsing"
+    wait(1s)
+    expect poll("incoming.state") == "healthy"
+  })
+}
+
 // ## Reports
 
 test "every caller can collect the same numbered reports" with scenarios {

@@ -15,6 +15,7 @@ pub fn scan(station: Station) -> List<Point> {
     point("load.mw", "{station.load.mw}"),
     point("load.mvar", "{station.load.mvar}"),
     point("incoming.kv", "{voltages.incoming}"),
+    point("incoming.state", if station.watch.is_collapsing() { "collapsing" } else { "healthy" }),
     point("bus.kv", "{voltages.bus}"),
   ]
   for unit in Unit.all {

@@ -1,5 +1,6 @@
 // The simulated substation. It knows nothing of callers.
 import ./capacitors { Capacitors }
+import ./collapse { Watch }
 import ./device { Command }
 import ./grid { Load, SourceKilovolts, Voltages }
 import ./group { Group, Unit }
@@ -13,6 +14,7 @@ pub type Station {
   pub readonly load: Load = Load { mw: 40, mvar: 10 },
   pub readonly group: Group = Group(),
   pub readonly capacitors: Capacitors = Capacitors(),
+  pub readonly watch: Watch = Watch(),
 }
 
 pub fn Station.new() -> Station { Station {} }
@@ -41,4 +43,5 @@ pub fn Station.operate(edit self, command: Command) {
 pub fn Station.advance(edit self) {
   @seconds += 1
   @group.advance()
+  @watch.sample(@voltages().incoming)
 }
