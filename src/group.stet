@@ -87,6 +87,12 @@ pub fn Group.start(edit self, movers: Movers, direction: Direction) {
   @mechanisms = started
 }
 
+pub fn Group.can_start(self, movers: Movers, direction: Direction) -> Bool {
+  var trial = copy self
+  trial.start(movers, direction) catch _ { return false }
+  true
+}
+
 pub fn Group.set_jammed(edit self, unit: Unit, is_jammed: Bool) {
   @mechanisms[Int(unit)].set_jammed(is_jammed)
 }

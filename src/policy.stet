@@ -1,0 +1,82 @@
+// Chooses between moving taps and switching capacitors, to hold the bus voltage in its band.
+import ./capacitors { Breaker, Capacitor, Capacitors }
+import ./device { Command }
+import ./grid { Power, Reading }
+import ./group { Group, Movers, Unit }
+import ./mechanism { Direction, Tap }
+
+// The band has to be wider than the effect of one tap or one capacitor, or the controller would
+// overshoot it and hunt.
+const lowest_bus: Reading = 32.50
+const highest_bus: Reading = 33.50
+
+pub data Situation {
+  bus: Reading,
+  is_collapsing: Bool,
+  load_mvar: Power,
+  group: Group,
+  capacitors: Capacitors,
+}
+
+pub fn Situation.best_command(self) -> Command? {
+  // Nothing is chosen that would draw more from a collapsing line.
+  claim if @is_collapsing and result is some(command) {
+    command is :step(_, :lower) | :switch(_, :closed)
+  }
+
+  if Unit.all.any(unit => @group.mechanism(unit).drive() is :raising | :lowering) { return none }
+
+  // A capacitor goes first if that brings the reactive power on the line closer to nothing.
+  imported_mvar = @load_mvar - @capacitors.mvar()
+  if @bus < lowest_bus {
+    @correction(:raise, :closed, capacitor_first: 2 * imported_mvar > capacitors.mvar_each)
+  } else if @bus > highest_bus {
+    @correction(:lower, :open, capacitor_first: 2 * imported_mvar < -capacitors.mvar_each)
+  } else {
+    @matching_step()
+  }
+}
+
+fn Situation.correction(
+  self,
+  direction: Direction,
+  to: Breaker,
+  capacitor_first: Bool,
+) -> Command? {
+  if capacitor_first {
+    @switch(to) else @step(direction)
+  } else {
+    @step(direction) else @switch(to)
+  }
+}
+
+fn Situation.switch(self, to: Breaker) -> Command? {
+  if to is :open and @is_collapsing { return none }
+  :switch(try Capacitor.all.first_where(capacitor => @capacitors.breaker(capacitor) != to), to)
+}
+
+// Matched taps move together. Otherwise the one that's furthest behind catches up.
+fn Situation.step(self, direction: Direction) -> Command? {
+  if direction is :raise and @is_collapsing { return none }
+  if Unit.all.any(unit => @group.mechanism(unit).drive() is :stuck) { return none }
+
+  movers: Movers = if @are_taps_matched() { :together } else { :one(@furthest_behind(direction)) }
+  if @group.can_start(movers, direction) { :step(movers, direction) } else { none }
+}
+
+// Brings the odd transformer toward the other two, to end the current that circulates.
+fn Situation.matching_step(self) -> Command? {
+  if @are_taps_matched() { return none }
+
+  highest = @tap(@furthest_behind(:lower))
+  is_odd_one_low = Unit.all.count(unit => @tap(unit) == highest) == 2
+  @step(if is_odd_one_low { :raise } else { :lower })
+}
+
+fn Situation.tap(self, unit: Unit) -> Tap { @group.mechanism(unit).destination() }
+
+fn Situation.are_taps_matched(self) -> Bool { Unit.all.all(unit => @tap(unit) == @tap(:t1)) }
+
+fn Situation.furthest_behind(self, direction: Direction) -> Unit {
+  Unit.all.min_by(unit => @tap(unit) * direction.sign) else panic("there are three transformers")
+}

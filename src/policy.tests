@@ -1,0 +1,71 @@
+fn group_at(taps: [Int; 3]) -> Group {
+  var group = Group()
+  for _ in 0..8 {
+    for unit in Unit.all {
+      distance = taps[Int(unit)] - group.mechanism(unit).destination()
+      if distance != 0 {
+        group.start(:one(unit), if distance > 0 { :raise } else { :lower })
+      }
+    }
+
+    for _ in 0..4 { group.advance() }
+  }
+
+  group
+}
+
+fn situation(
+  bus: Reading,
+  load_mvar: Power = 0,
+  closed: Size = 0,
+  taps: [Int; 3] = [0; 3],
+) -> Situation {
+  var capacitors = Capacitors()
+  for capacitor in Capacitor.all[..closed] { capacitors.switch(capacitor, :closed) }
+  Situation { bus, is_collapsing: false, load_mvar, group: group_at(taps), capacitors }
+}
+
+fn Situation.collapsing(self) -> Situation { Situation { ..self, is_collapsing: true } }
+
+test "nothing moves while the bus is in its band" {
+  expect situation(each(32.50, 33.50), load_mvar: 30).best_command() is none
+  expect situation(32.49).best_command() == :step(:together, :raise)
+  expect situation(33.51).best_command() == :step(:together, :lower)
+}
+
+test "a capacitor is preferred just when it leaves the line less reactive power to carry" {
+  expect situation(32, load_mvar: 8, closed: 1).best_command() == :switch(:c2, :closed)
+  expect situation(32, load_mvar: 7, closed: 1).best_command() == :step(:together, :raise)
+  expect situation(34, load_mvar: 2, closed: 1).best_command() == :switch(:c1, :open)
+  expect situation(34, load_mvar: 3, closed: 1).best_command() == :step(:together, :lower)
+}
+
+test "when the preferred means has run out, the other is used" {
+  expect situation(32, load_mvar: 30, closed: 3).best_command() == :step(:together, :raise)
+  expect situation(32, taps: [8; 3]).best_command() == :switch(:c1, :closed)
+  expect situation(34, 30, closed: 1, taps: [-8; 3]).best_command() == :switch(:c1, :open)
+  expect situation(32, closed: 3, taps: [8; 3]).best_command() is none
+}
+
+test "mismatched taps are brought together, in the direction that the bus needs" {
+  expect situation(33, taps: [0, 1, 0]).best_command() == :step(:one(:t2), :lower)
+  expect situation(33, taps: [1, 1, 0]).best_command() == :step(:one(:t3), :raise)
+  expect situation(32, taps: [0, 1, 0]).best_command() == :step(:one(:t1), :raise)
+  expect situation(34, taps: [1, 1, 0]).best_command() == :step(:one(:t1), :lower)
+}
+
+test "in a collapse, taps only go down and capacitors only close" {
+  expect situation(32).collapsing().best_command() == :switch(:c1, :closed)
+  expect situation(32, closed: 3).collapsing().best_command() is none
+  expect situation(33, taps: [1, 1, 0]).collapsing().best_command() is none
+  expect situation(34, closed: 3).collapsing().best_command() == :step(:together, :lower)
+}
+
+test "a moving mechanism is waited for, and a stuck one leaves just the capacitors" {
+  var low = situation(32)
+  low.group.set_jammed(:t1, true)
+  low.group.start(:one(:t1), :raise)
+  expect low.best_command() is none
+  for _ in 0..2 { low.group.advance() }
+  expect low.best_command() == :switch(:c1, :closed)
+}
