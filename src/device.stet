@@ -3,10 +3,12 @@ import ./capacitors { Breaker, Capacitor }
 import ./group { Movers }
 import ./mechanism { Direction }
 
-pub type Device = taps(Movers) | capacitor(Capacitor)
-pub type Command = step(Movers, Direction) | switch(Capacitor, Breaker)
+pub type Mode = automatic | manual
+pub type Device = taps(Movers) | capacitor(Capacitor) | controller
+pub type Command = step(Movers, Direction) | switch(Capacitor, Breaker) | set_mode(Mode)
 
 pub fn Device.from_name(name: Str) -> Device? {
+  if name == "controller" { return :controller }
   if name == "group" { return :taps(:together) }
   if Capacitor.from_name(name) is some(capacitor) { return :capacitor(capacitor) }
   :taps(:one(try group.Unit.from_name(name)))
@@ -30,6 +32,7 @@ pub fn Device.command(self, action: Str) -> Command? {
       "close" => :switch(capacitor, :closed)
       else => none
     }
+    :controller => :set_mode(try Mode.from_name(action))
   }
 }
 
@@ -37,5 +40,6 @@ pub fn Command.device(self) -> Device {
   match self {
     :step(movers, _) => :taps(movers)
     :switch(capacitor, _) => :capacitor(capacitor)
+    :set_mode(_) => :controller
   }
 }

@@ -18,7 +18,7 @@ fn outcome(connection: Str, request: Str) -> Text {
   match reply.words().list() {
     ["ok", ..] => "ok"
     ["error", code, ..] => code
-    else => panic("that isn't a reply: {reply}")
+    else => panic("that isn't a reply")
   }
 }
 
@@ -26,7 +26,8 @@ fn outcome(connection: Str, request: Str) -> Text {
 // up.
 fn select(connection: Str, device: Str) -> Int {
   reply = send(connection, "select {device}")
-  reply.trim_prefix("ok expires_ms=10000 caller=").trim_suffix("\n").to_int() else panic("{reply}")
+  reply.trim_prefix("ok expires_ms=10000 caller=").trim_suffix("\n").to_int()
+    else panic("the select was refused")
 }
 
 fn select_and_operate(device: Str, action: Str) -> Text {
@@ -34,11 +35,20 @@ fn select_and_operate(device: Str, action: Str) -> Text {
   outcome("operator", "operate {device} {action}")
 }
 
+fn in_manual_mode(scenario: fn()) {
+  with_server(() => {
+    expect select_and_operate("controller", "manual") == "ok"
+    scenario()
+  })
+}
+
 // Polls once, and returns the values of the points whose names are given, with spaces between.
 fn poll(names: Str) -> Text {
   reply = send("poller", "poll")
+  close("poller")
   values = names.words().map(name => {
-    line = reply.lines().first_where(line => line.starts_with("{name} ")) else panic("no {name}")
+    line =
+      reply.lines().first_where(line => line.starts_with("{name} ")) else panic("no such point")
     "{line.trim_prefix("{name} ")}"
   })
 
@@ -123,7 +133,7 @@ test "of callers who select at once, exactly one wins" with scenarios {
 // ## Operating
 
 test "an operate works once, and only for the holder of that device" with scenarios {
-  with_server(() => {
+  in_manual_mode(() => {
     expect outcome("a", "operate t1 raise") == "not_selected"
     expect outcome("a", "select t1") == "ok"
     expect outcome("b", "operate t1 raise") == "not_selected"
@@ -139,7 +149,7 @@ test "an operate works once, and only for the holder of that device" with scenar
 }
 
 test "an operate that comes too late does nothing" with scenarios {
-  with_server(() => {
+  in_manual_mode(() => {
     expect outcome("a", "select t1") == "ok"
     wait(10s)
     expect outcome("a", "operate t1 raise") == "not_selected"
@@ -148,7 +158,7 @@ test "an operate that comes too late does nothing" with scenarios {
 }
 
 test "a step past the current limit is refused, and uses up the selection" with scenarios {
-  with_server(() => {
+  in_manual_mode(() => {
     for _ in 0..2 {
       expect select_and_operate("t3", "lower") == "ok"
       wait(4s)
@@ -161,7 +171,7 @@ test "a step past the current limit is refused, and uses up the selection" with 
 }
 
 test "two callers can't take steps at once that are only safe one at a time" with scenarios {
-  with_server(() => {
+  in_manual_mode(() => {
     expect select_and_operate("t1", "raise") == "ok"
     wait(4s)
     expect outcome("caller-0", "select t1") == "ok" and outcome("caller-1", "select t2") == "ok"
@@ -172,7 +182,7 @@ test "two callers can't take steps at once that are only safe one at a time" wit
 }
 
 test "a mechanism sticks halfway until it's freed" with scenarios {
-  with_server(() => {
+  in_manual_mode(() => {
     expect outcome("a", "stick t2") == "ok"
     expect select_and_operate("group", "lower") == "ok"
     wait(20s)
@@ -186,7 +196,7 @@ test "a mechanism sticks halfway until it's freed" with scenarios {
 }
 
 test "a capacitor lifts the voltage while it's closed" with scenarios {
-  with_server(() => {
+  in_manual_mode(() => {
     expect send("a", "source 132\nload 0 5") == "ok\nok\n"
     expect select_and_operate("c2", "close") == "ok"
     expect poll("c1.breaker c2.breaker bus.kv") == "open closed 33.00"
@@ -210,23 +220,63 @@ test "a dip in the source shows as a collapse until thirty seconds after it" wit
   })
 }
 
+test "taps and capacitors obey either the controller or the operators" with scenarios {
+  with_server(() => {
+    expect select_and_operate("t1", "raise") == "automatic_mode"
+    expect select_and_operate("c1", "close") == "automatic_mode"
+    expect outcome("a", "operate controller manual") == "not_selected"
+    expect select_and_operate("controller", "manual") == "ok"
+    expect outcome("a", "load 70 25") == "ok"
+    wait(30s)
+    expect poll("t1.tap c1.breaker") == "0 open"
+
+    expect select_and_operate("controller", "automatic") == "ok"
+    wait(10s)
+    expect send("a", "reports 0").contains(" controller c1.breaker closed\n")
+  })
+}
+
+test "automatic raising stops for a collapse, and resumes after it" with scenarios {
+  with_server(() => {
+    expect send("a", "load 70 25\nsource 115") == "ok\nok\n"
+    wait(2m)
+    expect poll("incoming.state t1.tap c3.breaker") == "collapsing 0 closed"
+    expect outcome("b", "source 135") == "ok"
+    wait(2m)
+    expect poll("incoming.state t1.tap t2.tap t3.tap") == "healthy 4 4 4"
+  })
+}
+
+test "an operator can raise taps in a collapse" with scenarios {
+  in_manual_mode(() => {
+    expect outcome("a", "source 100") == "ok"
+    wait(1s)
+    expect select_and_operate("group", "raise") == "ok"
+    expect poll("incoming.state t1.drive") == "collapsing raising"
+  })
+}
+
 // ## Reports
 
 test "every caller can collect the same numbered reports" with scenarios {
   with_server(() => {
     expect send("operator", "reports 0") == "ok lines=0 lost=0 latest=0\n"
+    expect select_and_operate("controller", "manual") == "ok"
     caller = select("operator", "t1")
     expect outcome("operator", "operate t1 raise") == "ok"
     for reader in ["a", "b", "a"] {
-      expect send(reader, "reports 0")
-        == "ok lines=1 lost=0 latest=1\n1 0 caller-{caller} t1.drive raising\n"
+      expect send(reader, "reports 0").lines() == [
+        "ok lines=2 lost=0 latest=2",
+        "1 0 caller-{caller} controller.mode manual",
+        "2 0 caller-{caller} t1.drive raising",
+      ]
     }
 
-    expect outcome("a", "reports 2") == "no_such_report"
-    expect send("a", "poll").lines()[0].ends_with(" time=0 latest=1")
+    expect outcome("a", "reports 3") == "no_such_report"
+    expect send("a", "poll").lines()[0].ends_with(" time=1 latest=2")
 
     wait(4s)
-    expect send("a", "reports 1").lines().filter(line => line.contains("t1.tap"))
-      == ["4 2 plant t1.tap 0.5", "10 4 plant t1.tap 1"]
+    expect send("a", "reports 2").lines().filter(line => line.contains("t1.tap"))
+      == ["5 2 plant t1.tap 0.5", "11 4 plant t1.tap 1"]
   })
 }

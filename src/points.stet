@@ -17,6 +17,7 @@ pub fn scan(station: Station) -> List<Point> {
     point("incoming.kv", "{voltages.incoming}"),
     point("incoming.state", if station.watch.is_collapsing() { "collapsing" } else { "healthy" }),
     point("bus.kv", "{voltages.bus}"),
+    point("controller.mode", station.controller.mode.name),
   ]
   for unit in Unit.all {
     mechanism = station.group.mechanism(unit)

@@ -74,6 +74,7 @@ pub fn reports_reply(page: Page) -> Text {
 fn report_line(report: Report) -> Text {
   cause: Text = match report.cause {
     :plant => "plant"
+    :controller => "controller"
     :caller(caller) => "caller-{Int(caller)}"
   }
 

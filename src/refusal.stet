@@ -15,4 +15,5 @@ pub table Refusal   | explanation: Str {
   unknown_action    | "that device has no such action"
   no_such_report    | "no report has that number yet"
   already_so        | "the device is already in that state"
+  automatic_mode    | "put the controller in manual mode first"
 }

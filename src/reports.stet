@@ -8,7 +8,7 @@ const max_kept = 100_000
 const max_per_page = 500
 
 // Why a point changed. A mechanism that's running its course is the `plant`.
-pub type Cause = plant | caller(Caller)
+pub type Cause = plant | controller | caller(Caller)
 
 pub data Report { number: Int, seconds: Int, cause: Cause, point: Point }
 

@@ -2,6 +2,7 @@
 // state stays as it was and the other connections carry on.
 import shared_state { SharedState, Visitor }
 import ./device { Command, Device }
+import ./group { Unit }
 import ./points
 import ./refusal { Refusal }
 import ./reports { Cause, Reports }
@@ -63,7 +64,18 @@ pub fn State.disturb(edit self, caller: Caller, disturbance: Disturbance) {
 }
 
 // Lets one simulated second pass.
-pub fn State.tick(edit self) { @change_station(:plant, station => station.advance()) }
+pub fn State.tick(edit self) {
+  // **Rule 4.** In a collapse, no tap is sent any higher than it was already going.
+  claim if @station.watch.is_collapsing() {
+    every unit: Unit {
+      @station.group.mechanism(unit).destination()
+        <= (old @station).group.mechanism(unit).destination()
+    }
+  }
+
+  @change_station(:plant, station => station.advance())
+  @change_station(:controller, station => station.regulate())
+}
 
 // Every change to the station goes through here. The reports come from comparing its points, so a
 // new command or point can't forget to make one.

@@ -1,9 +1,12 @@
 // The simulated substation. It knows nothing of callers.
 import ./capacitors { Capacitors }
 import ./collapse { Watch }
+import ./controller { Controller }
 import ./device { Command }
 import ./grid { Load, SourceKilovolts, Voltages }
 import ./group { Group, Unit }
+import ./policy { Situation }
+import ./refusal { Refusal }
 
 // Something that happens to the station, as opposed to a command that it's given.
 pub type Disturbance = source(SourceKilovolts) | load(Load) | stick(Unit) | free(Unit)
@@ -15,6 +18,7 @@ pub type Station {
   pub readonly group: Group = Group(),
   pub readonly capacitors: Capacitors = Capacitors(),
   pub readonly watch: Watch = Watch(),
+  pub readonly controller: Controller = Controller(),
 }
 
 pub fn Station.new() -> Station { Station {} }
@@ -32,10 +36,17 @@ pub fn Station.disturb(edit self, disturbance: Disturbance) {
   }
 }
 
+// Obeys an operator.
 pub fn Station.operate(edit self, command: Command) {
+  if @controller.mode is :automatic and command is not :set_mode(_) { fail Refusal.automatic_mode }
+  @carry_out(command)
+}
+
+fn Station.carry_out(edit self, command: Command) {
   match command {
     :step(movers, direction) => @group.start(movers, direction)
     :switch(capacitor, to) => @capacitors.switch(capacitor, to)
+    :set_mode(mode) => @controller.set_mode(mode)
   }
 }
 
@@ -44,4 +55,20 @@ pub fn Station.advance(edit self) {
   @seconds += 1
   @group.advance()
   @watch.sample(@voltages().incoming)
+}
+
+// Gives the controller its turn, once a second.
+pub fn Station.regulate(edit self) {
+  situation = Situation {
+    bus: @voltages().bus,
+    is_collapsing: @watch.is_collapsing(),
+    load_mvar: @load.mvar,
+    group: @group,
+    capacitors: @capacitors,
+  }
+
+  command = @controller.consider(situation.best_command()) else return
+  @carry_out(command) catch _ {
+    panic("the policy only chooses commands that can be carried out")
+  }
 }

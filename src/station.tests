@@ -1,0 +1,89 @@
+fn Station.run(edit self, seconds: Size) {
+  for _ in 0..seconds {
+    @advance()
+    @regulate()
+  }
+}
+
+fn Station.taps(self) -> List<Int> {
+  Unit.all.map(unit => Int(@group.mechanism(unit).destination()))
+}
+
+fn Station.expect_to_come_to_rest(edit self) {
+  @run(600)
+  equipment = (@group, @capacitors)
+  for _ in 0..60 {
+    @run(1)
+    expect (@group, @capacitors) == equipment
+  }
+
+  is_stuck = Unit.all.any(unit => @group.mechanism(unit).drive() is :stuck)
+  is_blocked = is_stuck or @voltages().incoming < 118.80
+  if @voltages().bus < 32.50 {
+    expect @capacitors.mvar() == 15 and (is_blocked or @taps() == [8, 8, 8])
+  }
+
+  if @voltages().bus > 33.50 {
+    expect @capacitors.mvar() == 0 and (is_stuck or @taps() == [-8, -8, -8])
+  }
+
+  expect is_blocked or @taps().min() == @taps().max()
+}
+
+test "the controller waits ten seconds, and starts again if the voltage comes back" {
+  var station = Station()
+  station.disturb(:source(145))
+  station.run(9)
+  station.disturb(:source(139))
+  station.run(1)
+  station.disturb(:source(145))
+  station.run(9)
+  expect station.taps() == [0, 0, 0]
+  station.run(1)
+  expect station.taps() == [-1, -1, -1]
+}
+
+test "a raise that's about to begin is dropped when the line collapses" {
+  var station = Station { source: 130, load: Load { mw: 40, mvar: 0 } }
+  station.run(9)
+  var healthy = copy station
+  healthy.run(1)
+  expect healthy.taps() == [1, 1, 1]
+
+  station.disturb(:source(105))
+  station.run(300)
+  expect station.taps() == [0, 0, 0] and station.capacitors.mvar() == 15
+}
+
+test "the controller stops raising when its own steps have pulled the line down" {
+  // With every capacitor closed, this leaves the line 119.2 kV at tap 6, and 118.6 kV at tap 7.
+  var station = Station { load: Load { mw: 145, mvar: 10 } }
+  expect station.voltages().incoming > 118.80
+  station.expect_to_come_to_rest()
+  expect station.watch.is_collapsing() and station.voltages().bus < 32.50
+  expect station.taps() == [7, 7, 7]
+}
+
+test "the controller comes to rest across the ordinary range of sources and loads" {
+  var station = Station()
+  station.disturb(:source(each(120, 126, 132, 139, 150)))
+  station.disturb(:load(Load { mw: each(0, 40, 100), mvar: each(0, 8, 15, 40) }))
+  station.expect_to_come_to_rest()
+}
+
+type Seconds = Int where 0 <= it <= 120
+type Event = by_hand(Command) | disturb(Disturbance) | wait(Seconds)
+
+test "the controller comes to rest, whatever happened before" (events: List<Event>) {
+  var station = Station()
+  for event in events {
+    match event {
+      :by_hand(command) => station.carry_out(command) catch _ {}
+      :disturb(disturbance) => station.disturb(disturbance)
+      :wait(seconds) => station.run(seconds)
+    }
+  }
+
+  if station.controller.mode is :manual { station.operate(:set_mode(:automatic)) }
+  station.expect_to_come_to_rest()
+}
