@@ -12,8 +12,9 @@ pub fn scan(station: Station) -> List<Point> {
   voltages = station.voltages()
   var points: List<Point> = [
     point("source.kv", "{station.source}"),
-    point("load.mw", "{station.load.mw}"),
-    point("load.mvar", "{station.load.mvar}"),
+    point("load.mode", if station.demand is :daily { "daily" } else { "fixed" }),
+    point("load.mw", "{station.load().mw}"),
+    point("load.mvar", "{station.load().mvar}"),
     point("incoming.kv", "{voltages.incoming}"),
     point("incoming.state", if station.watch.is_collapsing() { "collapsing" } else { "healthy" }),
     point("bus.kv", "{voltages.bus}"),

@@ -31,7 +31,8 @@ pub fn parse(line: [u8]) -> Request {
     ["stick", name] => :disturb(:stick(parse_unit(name)))
     ["free", name] => :disturb(:free(parse_unit(name)))
     ["source", kv] => :disturb(:source(parse_source(kv) else fail Refusal.bad_number))
-    ["load", mw, mvar] => :disturb(:load(parse_load(mw, mvar) else fail Refusal.bad_number))
+    ["load", "daily"] => :disturb(:load(:daily))
+    ["load", mw, mvar] => :disturb(:load(:fixed(parse_load(mw, mvar) else fail Refusal.bad_number)))
     [verb, ..] if verbs.has(verb) => fail Refusal.bad_arguments
     else => fail Refusal.unknown_command
   }

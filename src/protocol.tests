@@ -1,6 +1,7 @@
 expect parse("  POLL ") == :poll
 expect parse("source 118.8") == :disturb(:source(118.80))
-expect parse("load 500 0") == :disturb(:load(Load { mw: 500, mvar: 0 }))
+expect parse("load daily") == :disturb(:load(:daily))
+expect parse("load 500 0") == :disturb(:load(:fixed(Load { mw: 500, mvar: 0 })))
 expect parse(each("poll now", "source", "load 1 2 3")) fails :bad_arguments
 expect parse(each("", "hello")) fails :unknown_command
 expect parse([0xff]) fails :unknown_command

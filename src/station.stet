@@ -2,6 +2,7 @@
 import ./capacitors { Capacitors }
 import ./collapse { Watch }
 import ./controller { Controller }
+import ./demand { Demand }
 import ./device { Command }
 import ./grid { Load, SourceKilovolts, Voltages }
 import ./group { Group, Unit }
@@ -9,12 +10,12 @@ import ./policy { Situation }
 import ./refusal { Refusal }
 
 // Something that happens to the station, as opposed to a command that it's given.
-pub type Disturbance = source(SourceKilovolts) | load(Load) | stick(Unit) | free(Unit)
+pub type Disturbance = source(SourceKilovolts) | load(Demand) | stick(Unit) | free(Unit)
 
 pub type Station {
-  pub readonly seconds: Int = 0,  // Simulated time since the start.
+  pub readonly seconds: Size = 0,  // Simulated time since the start.
   pub readonly source: SourceKilovolts = 139,
-  pub readonly load: Load = Load { mw: 40, mvar: 10 },
+  pub readonly demand: Demand = :daily,
   pub readonly group: Group = Group(),
   pub readonly capacitors: Capacitors = Capacitors(),
   pub readonly watch: Watch = Watch(),
@@ -23,14 +24,16 @@ pub type Station {
 
 pub fn Station.new() -> Station { Station {} }
 
+pub fn Station.load(self) -> Load { @demand.load_at(@seconds) }
+
 pub fn Station.voltages(self) -> Voltages {
-  grid.solve(@source, @load, @capacitors.mvar(), @group.mean_tap())
+  grid.solve(@source, @load(), @capacitors.mvar(), @group.mean_tap())
 }
 
 pub fn Station.disturb(edit self, disturbance: Disturbance) {
   match disturbance {
     :source(kv) => @source = kv
-    :load(load) => @load = load
+    :load(demand) => @demand = demand
     :stick(unit) => @group.set_jammed(unit, true)
     :free(unit) => @group.set_jammed(unit, false)
   }
@@ -62,7 +65,7 @@ pub fn Station.regulate(edit self) {
   situation = Situation {
     bus: @voltages().bus,
     is_collapsing: @watch.is_collapsing(),
-    load_mvar: @load.mvar,
+    load_mvar: @load().mvar,
     group: @group,
     capacitors: @capacitors,
   }

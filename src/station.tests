@@ -44,7 +44,7 @@ test "the controller waits ten seconds, and starts again if the voltage comes ba
 }
 
 test "a raise that's about to begin is dropped when the line collapses" {
-  var station = Station { source: 130, load: Load { mw: 40, mvar: 0 } }
+  var station = Station { source: 130, demand: :fixed(Load { mw: 40, mvar: 0 }) }
   station.run(9)
   var healthy = copy station
   healthy.run(1)
@@ -57,7 +57,7 @@ test "a raise that's about to begin is dropped when the line collapses" {
 
 test "the controller stops raising when its own steps have pulled the line down" {
   // With every capacitor closed, this leaves the line 119.2 kV at tap 6, and 118.6 kV at tap 7.
-  var station = Station { load: Load { mw: 145, mvar: 10 } }
+  var station = Station { demand: :fixed(Load { mw: 145, mvar: 10 }) }
   expect station.voltages().incoming > 118.80
   station.expect_to_come_to_rest()
   expect station.watch.is_collapsing() and station.voltages().bus < 32.50
@@ -67,7 +67,7 @@ test "the controller stops raising when its own steps have pulled the line down"
 test "the controller comes to rest across the ordinary range of sources and loads" {
   var station = Station()
   station.disturb(:source(each(120, 126, 132, 139, 150)))
-  station.disturb(:load(Load { mw: each(0, 40, 100), mvar: each(0, 8, 15, 40) }))
+  station.disturb(:load(:fixed(Load { mw: each(0, 40, 100), mvar: each(0, 8, 15, 40) })))
   station.expect_to_come_to_rest()
 }
 
@@ -84,6 +84,20 @@ test "the controller comes to rest, whatever happened before" (events: List<Even
     }
   }
 
+  station.disturb(:load(:fixed(station.load())))
   if station.controller.mode is :manual { station.operate(:set_mode(:automatic)) }
   station.expect_to_come_to_rest()
+}
+
+test "over two days, the controller uses both taps and capacitors to keep the bus within 3%" {
+  var station = Station(), taps = Set<Int>(), mvars = Set<Int>()
+  for _ in 0..2 * 1440 {
+    station.run(1)
+    expect 32.01 <= station.voltages().bus <= 33.99 and not station.watch.is_collapsing()
+    expect Unit.all.all(unit => station.group.circulating_amps(unit) == 0)
+    taps.add(station.taps()[0])
+    mvars.add(station.capacitors.mvar())
+  }
+
+  expect taps.size > 3 and mvars == Set.of([0, 5, 10, 15])
 }
