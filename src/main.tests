@@ -81,6 +81,15 @@ test "a line that isn't a command closes the connection" with scenarios {
   })
 }
 
+test "a caller who's silent for a minute is told why the connection closes" with scenarios {
+  with_server(() => {
+    expect outcome("a", "poll") == "ok"
+    wait(61s)
+    goodbye = write_bytes("a", "", 1s)
+    expect goodbye.bytes().starts_with("error idle") and goodbye.is_closed()
+  })
+}
+
 test "a shutdown doesn't wait for an idle caller" with scenarios {
   with_server(() => {
     expect outcome("a", "poll") == "ok"

@@ -4,6 +4,7 @@ pub table Refusal   | explanation: Str {
   bad_arguments     | "the command has too few or too many words"
   bad_number        | "a number is malformed or out of range"
   line_too_long     | "the line is too long to be a command"
+  idle              | "nothing has arrived for too long"
   server_full       | "there's no room for another connection"
   moving            | "a mechanism is still moving"
   stuck             | "a mechanism is stuck between taps"

@@ -73,6 +73,7 @@ pub fn send_goodbye(socket: net.Conn, reason: listener.EndReason) {
   match reason {
     :full => _ = Net.write(socket, protocol.refusal_reply(:server_full))
     :too_long => _ = Net.write(socket, protocol.refusal_reply(:line_too_long))
-    :draining | :idle | :stopped(_) | :closed | :aborted => {}
+    :idle => _ = Net.write(socket, protocol.refusal_reply(:idle))
+    :draining | :stopped(_) | :closed | :aborted => {}
   }
 }
