@@ -68,6 +68,10 @@ pub fn Selections.use_up(edit self, caller: Caller, device: Device, now: Monoton
     every time: MonotonicTime { not @holds(caller, device, time) }
   }
 
+  claim every who: Caller, what: Device, time: MonotonicTime {
+    if what != device { @holds(who, what, time) == (old self).holds(who, what, time) }
+  }
+
   if not @holds(caller, device, now) { fail Refusal.not_selected }
   @held.retain(each => each.device != device)
 }

@@ -1,6 +1,7 @@
 // The state that all connections share. A change runs on a draft, so if it fails or panics, the
 // state stays as it was and the other connections carry on.
 import shared_state { SharedState, Visitor }
+import ./capacitors { Capacitor }
 import ./device { Command, Device }
 import ./group { Unit }
 import ./points
@@ -16,6 +17,44 @@ pub type State {
   pub readonly reports: Reports = Reports(),
   selections: Selections = Selections(),
   callers_so_far: Int = 0,
+}
+  // There's no way around select-before-operate, and no other way to gain a selection.
+  claim every pub method except [operate, tick] { has_same_orders(old @station, @station) }
+  claim every pub method except [select] {
+    every who: Caller, what: Device, time: MonotonicTime {
+      if @selections.holds(who, what, time) { (old @selections).holds(who, what, time) }
+    }
+  }
+
+spec fn tap_ordered(station: Station, unit: Unit) -> Int {
+  station.group.mechanism(unit).destination()
+}
+
+// No device was given a command between the two.
+spec fn has_same_orders(before: Station, after: Station) -> Bool {
+  after.capacitors == before.capacitors
+    and after.controller.mode == before.controller.mode
+    and every unit: Unit { tap_ordered(after, unit) == tap_ordered(before, unit) }
+}
+
+// The command's device did as it was told, and no other did anything.
+spec fn was_obeyed(command: Command, before: Station, after: Station) -> Bool {
+  taps_agree = every unit: Unit {
+    tap_ordered(after, unit) - tap_ordered(before, unit)
+      == if command is :step(movers, direction) and movers.has(unit) { direction.sign } else { 0 }
+  }
+
+  breakers_agree = every each: Capacitor {
+    after.capacitors.breaker(each)
+      == if command is :switch(one, to) and one == each {
+        to
+      } else {
+        before.capacitors.breaker(each)
+      }
+  }
+
+  mode = if command is :set_mode(to) { to } else { before.controller.mode }
+  taps_agree and breakers_agree and after.controller.mode == mode
 }
 
 fn State.visit_tables(edit self, edit visitor: Visitor) { @reports.visit(edit visitor) }
@@ -44,7 +83,12 @@ pub fn State.operate(edit self, caller: Caller, command: Command, now: Monotonic
 
   // **Rule 1.** Just the holder of an unexpired selection gets through, and just once.
   claim (result == :not_selected) == not was_held
-  claim if result is not none { @station == old @station }
+  claim if result is none {
+    was_obeyed(command, old @station, @station)
+  } else {
+    @station == old @station
+  }
+
   claim if was_held {
     every time: MonotonicTime { not @selections.holds(caller, command.device(), time) }
   } else {
@@ -68,10 +112,11 @@ pub fn State.tick(edit self) {
   // **Rule 4.** In a collapse, no tap is sent any higher than it was already going.
   claim if @station.watch.is_collapsing() {
     every unit: Unit {
-      @station.group.mechanism(unit).destination()
-        <= (old @station).group.mechanism(unit).destination()
+      tap_ordered(@station, unit) <= tap_ordered(old @station, unit)
     }
   }
+
+  claim if (old @station).controller.mode is :manual { has_same_orders(old @station, @station) }
 
   @change_station(:plant, station => station.advance())
   @change_station(:controller, station => station.regulate())

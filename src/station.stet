@@ -55,6 +55,8 @@ fn Station.carry_out(edit self, command: Command) {
 
 // Lets one second pass.
 pub fn Station.advance(edit self) {
+  claim if @voltages().incoming < 118.80 { @watch.is_collapsing() }
+
   @seconds += 1
   @group.advance()
   @watch.sample(@voltages().incoming)
