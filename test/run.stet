@@ -2,6 +2,7 @@
 import exec
 import net
 import settings
+import tasks
 import server/listener
 
 fn next_line(edit connection: listener.Connection) -> Text {
@@ -32,16 +33,65 @@ fn ask(socket: net.Conn, request: Str) -> Reply {
   read_reply(edit connection)
 }
 
+fn check_the_controller_runs(socket: net.Conn) {
+  if ask(socket, "load 80 30").header != "ok" { panic("the load was refused") }
+
+  // At the default tick, the third capacitor would take 30 seconds.
+  deadline = Clock.monotonic() + 20s
+  while not ask(socket, "poll").lines.has("c3.breaker closed") {
+    if Clock.monotonic() > deadline { panic("the controller didn't answer the load") }
+    _ = tasks.sleep(10ms)
+  }
+}
+
+// Overflows the log, and then collects all that's left of it.
+fn check_a_full_log(socket: net.Conn) {
+  var connection = listener.wrap_outgoing(socket.id(), 30s)
+  for _ in 0..40 {
+    connection.send("source 140\nsource 139\n".repeat(500))
+    for _ in 0..1000 {
+      if next_line(edit connection) != "ok" { panic("a source was refused") }
+    }
+  }
+
+  var seen = 0, collected = 0
+  loop {
+    page = ask(socket, "reports {seen}")
+    seen += field(page.header, "lost") else panic("the reports were refused")
+    for line in page.lines {
+      seen += 1
+      if not line.starts_with("{seen} ") { panic("a report is out of sequence") }
+    }
+
+    collected += page.lines.size
+    if field(page.header, "latest") == seen { break }
+  }
+
+  if not (100_000 <= collected < seen) { panic("the log didn't keep its last 100,000 reports") }
+}
+
+fn check_a_crowd(port: net.Port) {
+  var sockets = List<net.Conn>()
+  for _ in 0..300 { sockets.push(net.connect("127.0.0.1", port)) }
+
+  selected = tasks.map(sockets, socket => ask(socket, "select controller").header.starts_with("ok"))
+  operated = tasks.map(sockets, socket => ask(socket, "operate controller manual").header == "ok")
+  if selected.count(has_won => has_won) != 1 { panic("there wasn't exactly one holder") }
+  if operated != selected { panic("it wasn't just the holder who could operate") }
+}
+
 fn main() {
   program = Env.get("PROGRAM") else panic("PROGRAM isn't set")
   port = settings.port("PORT") else panic("PORT isn't set")
-  command = exec.any_program(program, ["--listen", "127.0.0.1:{port}"])
+  command = exec.any_program(program, ["--listen", "127.0.0.1:{port}", "--tick", "2ms"])
   :started(server) = exec.start(command, exec.Start { output: :pipe, error: :inherit })
     else panic("the server didn't start")
   if Exec.stream(server, :output)?.next() is none { panic("the server didn't start") }
 
   socket = net.connect("127.0.0.1", port)
-  if not ask(socket, "poll").lines.has("source.kv 139.00") { panic("the poll is wrong") }
+  check_the_controller_runs(socket)
+  check_a_full_log(socket)
+  check_a_crowd(port)
 
   if exec.stop(server, :term, 10s) is not :exited(0) { panic("the server didn't stop cleanly") }
 }
