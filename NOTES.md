@@ -16,3 +16,15 @@ SPEC.md leaves these open. Each has the answer that the program gives today.
 4. The controller never starts to raise a tap while the incoming voltage is collapsing.
 5. I never miss a change without being told: reports are numbered in order with no gaps, and following them gives me what a poll would.
 6. Under a steady load the controller comes to rest, with the voltage in its band if it has the means. It never hunts.
+
+## Other rules that a user would notice
+- Selecting a device that you already hold starts its 10 seconds again, and still allows just one operate.
+- A caller may hold several devices, and loses them all when its connection ends.
+- An operate with a misspelled device or action isn't a command to the plant, and leaves the selection in place.
+- A selection doesn't hold off the controller. Manual mode does.
+- A group step starts all three mechanisms or none.
+- Switching a capacitor or the controller to the state that it's already in is refused. Sticking or freeing a mechanism twice isn't.
+- A jam doesn't show in any point until the mechanism sticks, and it lasts until it's freed.
+- Circulating current is worked out at rated voltage, so it depends on the taps alone.
+- The incoming voltage is sampled once a simulated second, just before the controller's turn, so `incoming.state` can lag by that long and misses a shorter dip.
+- The controller matches taps in the direction that the bus needs, or toward the majority if it needs neither. If that would take a raise, it waits until any collapse is over.
