@@ -1,5 +1,4 @@
 // The three transformers in parallel, and the interlock on the current that circulates among them.
-import arrays
 import ./mechanism { Direction, HalfTaps, Mechanism }
 import ./refusal { Refusal }
 
@@ -34,7 +33,8 @@ pub fn Group.circulating_amps(self, unit: Unit) -> Int {
   // **Rule 3.** This holds for every Group that can exist, whatever is moving or stuck.
   claim -100 <= result <= 100
 
-  amps_through(@mechanism(unit).position(), arrays.map(@mechanisms, each => each.position()))
+  [a, b, c] = @mechanisms
+  amps_through(@mechanism(unit).position(), [a.position(), b.position(), c.position()])
 }
 
 // What the limit means on the windings, which doesn't rest on how the current is worked out.
