@@ -99,5 +99,9 @@ pub fn Group.set_jammed(edit self, unit: Unit, is_jammed: Bool) {
 
 // Lets one second pass.
 pub fn Group.advance(edit self) {
+  claim every unit: Unit {
+    @mechanism(unit).destination() == (old self).mechanism(unit).destination()
+  }
+
   for edit each in @mechanisms { each.advance() }
 }

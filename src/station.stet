@@ -41,6 +41,8 @@ pub fn Station.disturb(edit self, disturbance: Disturbance) {
 
 // Obeys an operator.
 pub fn Station.operate(edit self, command: Command) {
+  claim never (fails :not_selected)
+
   if @controller.mode is :automatic and command is not :set_mode(_) { fail Refusal.automatic_mode }
   @carry_out(command)
 }
