@@ -71,6 +71,10 @@ fn lowest(mover: Mechanism) -> HalfTaps { min(mover.position(), 2 * mover.destin
 // Starts all of the movers, or none of them.
 pub fn Group.start(edit self, movers: Movers, direction: Direction) {
   claim if fails { self == old self }
+  claim every unit: Unit {
+    @mechanism(unit).position() == (old self).mechanism(unit).position()
+  }
+
   claim if succeeds {
     every unit: Unit {
       @mechanism(unit).destination() - (old self).mechanism(unit).destination()
@@ -100,7 +104,7 @@ pub fn Group.set_jammed(edit self, unit: Unit, is_jammed: Bool) {
 // Lets one second pass.
 pub fn Group.advance(edit self) {
   claim every unit: Unit {
-    @mechanism(unit).destination() == (old self).mechanism(unit).destination()
+    mechanism.ran_a_second((old self).mechanism(unit), @mechanism(unit))
   }
 
   for edit each in @mechanisms { each.advance() }

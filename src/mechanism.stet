@@ -48,6 +48,8 @@ pub fn Mechanism.drive(self) -> Drive {
 }
 
 pub fn Mechanism.start(edit self, direction: Direction) {
+  claim @position() == (old self).position()
+
   match @drive() {
     :stuck => fail Refusal.stuck
     :raising | :lowering => fail Refusal.moving
@@ -59,8 +61,41 @@ pub fn Mechanism.start(edit self, direction: Direction) {
 
 pub fn Mechanism.set_jammed(edit self, is_jammed: Bool) { @is_jammed = is_jammed }
 
+// ## The passing of time
+
+// How long it has to run to reach its destination.
+pub spec fn Mechanism.seconds_left(self) -> Int {
+  if @step is some(step) { 4 - step.seconds } else { 0 }
+}
+
+// What a second does to a mechanism. If it's stuck or idle, it stays put. Otherwise it's a second
+// nearer to arriving, and has moved half a tap toward its destination or not at all.
+pub spec fn ran_a_second(before: Mechanism, after: Mechanism) -> Bool {
+  if before.drive() is :stuck | :idle { return after == before }
+
+  moved = after.position() - before.position()
+  half_a_tap = if 2 * before.destination() > before.position() { 1 } else { -1 }
+  (moved == 0 or moved == half_a_tap)
+    and after.destination() == before.destination()
+    and after.is_jammed == before.is_jammed
+    and after.seconds_left() == before.seconds_left() - 1
+}
+
+// What `drive` says can be trusted, since other claims are worded with it.
+pub proof fn drive_is_truthful(mechanism: Mechanism) {
+  spec to_go = 2 * mechanism.destination() - mechanism.position()
+
+  claim (mechanism.drive() is :idle) == (to_go == 0)
+  claim (mechanism.drive() is :idle) == (mechanism.seconds_left() == 0)
+  claim (mechanism.drive() is :stuck) == (mechanism.is_jammed and (to_go == 1 or to_go == -1))
+  claim if mechanism.drive() is :raising { 1 <= to_go <= 2 }
+  claim if mechanism.drive() is :lowering { -2 <= to_go <= -1 }
+}
+
 // Lets one second pass.
 pub fn Mechanism.advance(edit self) {
+  claim ran_a_second(old self, self)
+
   step = @step else return
   if @drive() is :stuck { return }
   if Progress.of(step.seconds + 1) is some(seconds) {

@@ -1,12 +1,12 @@
 // The state that all connections share. A change runs on a draft, so if it fails or panics, the
 // state stays as it was and the other connections carry on.
 import shared_state { SharedState, Visitor }
-import ./capacitors { Capacitor }
 import ./device { Command, Device }
 import ./group { Unit }
 import ./points
 import ./refusal { Refusal }
 import ./reports { Cause, Reports }
+import ./rules { has_same_orders, has_same_positions, moved_in_a_tick, tap_ordered, was_obeyed }
 import ./selections { Caller, Selections }
 import ./station { Disturbance, Station }
 
@@ -20,42 +20,12 @@ pub type State {
 }
   // There's no way around select-before-operate, and no other way to gain a selection.
   claim every pub method except [operate, tick] { has_same_orders(old @station, @station) }
+  claim every pub method except [tick] { has_same_positions(old @station, @station) }
   claim every pub method except [select] {
     every who: Caller, what: Device, time: MonotonicTime {
       if @selections.holds(who, what, time) { (old @selections).holds(who, what, time) }
     }
   }
-
-spec fn tap_ordered(station: Station, unit: Unit) -> Int {
-  station.group.mechanism(unit).destination()
-}
-
-// No device was given a command between the two.
-spec fn has_same_orders(before: Station, after: Station) -> Bool {
-  after.capacitors == before.capacitors
-    and after.controller.mode == before.controller.mode
-    and every unit: Unit { tap_ordered(after, unit) == tap_ordered(before, unit) }
-}
-
-// The command's device did as it was told, and no other did anything.
-spec fn was_obeyed(command: Command, before: Station, after: Station) -> Bool {
-  taps_agree = every unit: Unit {
-    tap_ordered(after, unit) - tap_ordered(before, unit)
-      == if command is :step(movers, direction) and movers.has(unit) { direction.sign } else { 0 }
-  }
-
-  breakers_agree = every each: Capacitor {
-    after.capacitors.breaker(each)
-      == if command is :switch(one, to) and one == each {
-        to
-      } else {
-        before.capacitors.breaker(each)
-      }
-  }
-
-  mode = if command is :set_mode(to) { to } else { before.controller.mode }
-  taps_agree and breakers_agree and after.controller.mode == mode
-}
 
 fn State.visit_tables(edit self, edit visitor: Visitor) { @reports.visit(edit visitor) }
 
@@ -117,6 +87,11 @@ pub fn State.tick(edit self) {
   }
 
   claim if (old @station).controller.mode is :manual { has_same_orders(old @station, @station) }
+
+  // Each mechanism runs for a second, and then the controller may start one that's at rest.
+  claim every unit: Unit {
+    moved_in_a_tick((old @station).group.mechanism(unit), @station.group.mechanism(unit))
+  }
 
   @change_station(:plant, station => station.advance())
   @change_station(:controller, station => station.regulate())

@@ -8,6 +8,7 @@ import ./grid { Load, SourceKilovolts, Voltages }
 import ./group { Group, Unit }
 import ./policy { Situation }
 import ./refusal { Refusal }
+import ./rules
 
 // Something that happens to the station, as opposed to a command that it's given.
 pub type Disturbance = source(SourceKilovolts) | load(Demand) | stick(Unit) | free(Unit)
@@ -66,6 +67,18 @@ pub fn Station.advance(edit self) {
 
 // Gives the controller its turn, once a second.
 pub fn Station.regulate(edit self) {
+  claim rules.has_same_positions(old self, self)
+  claim every unit: Unit {
+    before = (old @group).mechanism(unit)
+    if before.drive() is not :idle { @group.mechanism(unit) == before }
+  }
+
+  claim if @watch.is_collapsing() {
+    every unit: Unit {
+      rules.tap_ordered(self, unit) <= rules.tap_ordered(old self, unit)
+    }
+  }
+
   situation = Situation {
     bus: @voltages().bus,
     is_collapsing: @watch.is_collapsing(),

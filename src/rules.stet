@@ -1,0 +1,56 @@
+// The terms in which claims describe a change to the station. None of this is built into the
+// server.
+import ./capacitors { Capacitor }
+import ./device { Command }
+import ./group { Unit }
+import ./mechanism { Mechanism }
+import ./station { Station }
+
+pub spec fn tap_ordered(station: Station, unit: Unit) -> Int {
+  station.group.mechanism(unit).destination()
+}
+
+pub spec fn has_same_positions(before: Station, after: Station) -> Bool {
+  every unit: Unit {
+    after.group.mechanism(unit).position() == before.group.mechanism(unit).position()
+  }
+}
+
+// No device was given a command between the two.
+pub spec fn has_same_orders(before: Station, after: Station) -> Bool {
+  after.capacitors == before.capacitors
+    and after.controller.mode == before.controller.mode
+    and every unit: Unit { tap_ordered(after, unit) == tap_ordered(before, unit) }
+}
+
+// The command's device did as it was told, and no other did anything.
+pub spec fn was_obeyed(command: Command, before: Station, after: Station) -> Bool {
+  taps_agree = every unit: Unit {
+    tap_ordered(after, unit) - tap_ordered(before, unit)
+      == if command is :step(movers, direction) and movers.has(unit) { direction.sign } else { 0 }
+  }
+
+  breakers_agree = every each: Capacitor {
+    after.capacitors.breaker(each)
+      == if command is :switch(one, to) and one == each {
+        to
+      } else {
+        before.capacitors.breaker(each)
+      }
+  }
+
+  mode = if command is :set_mode(to) { to } else { before.controller.mode }
+  taps_agree and breakers_agree and after.controller.mode == mode
+}
+
+pub spec fn moved_in_a_tick(before: Mechanism, after: Mechanism) -> Bool {
+  match before.drive() {
+    :stuck => after == before
+    :idle => after.position() == before.position()
+    :raising | :lowering => if before.seconds_left() == 1 {
+      after.position() == 2 * before.destination()
+    } else {
+      mechanism.ran_a_second(before, after)
+    }
+  }
+}
