@@ -32,6 +32,11 @@ pub fn Group.mean_tap(self) -> F64 { F64(@mechanisms.sum(each => each.position()
 pub fn Group.circulating_amps(self, unit: Unit) -> Int {
   // **Rule 3.** This holds for every Group that can exist, whatever is moving or stuck.
   claim -100 <= result <= 100
+  claim 6 * result
+    == 72 * (
+      3 * @mechanism(unit).position() - @mechanism(:t1).position() - @mechanism(:t2).position()
+        - @mechanism(:t3).position()
+    )
 
   [a, b, c] = @mechanisms
   amps_through(@mechanism(unit).position(), [a.position(), b.position(), c.position()])
@@ -68,8 +73,50 @@ fn lowest(mover: Mechanism) -> HalfTaps { min(mover.position(), 2 * mover.destin
 
 // ## Moving
 
+// How many taps a step asks of one transformer. It doesn't use `has` or `sign`, so that a slip in
+// those can't change the claims too.
+pub spec fn taps_asked(movers: Movers, direction: Direction, unit: Unit) -> Int {
+  if movers is :one(mover) and mover != unit { return 0 }
+  if direction is :raise { 1 } else { -1 }
+}
+
+// Whether 72 A for each tap from the mean comes to 100 A or less, at these places in half taps.
+spec fn is_within_limit(a: Int, b: Int, c: Int) -> Bool {
+  -600 <= 72 * (2 * a - b - c) <= 600
+    and -600 <= 72 * (2 * b - a - c) <= 600
+    and -600 <= 72 * (2 * c - a - b) <= 600
+}
+
+// Every mover is free to step, and every mix of where the mechanisms are and where they would be
+// going is within the limit.
+pub spec fn Group.allows(self, movers: Movers, direction: Direction) -> Bool {
+  are_free = every unit: Unit {
+    taps_asked(movers, direction, unit) == 0 or @mechanism(unit).can_step(direction)
+  }
+
+  are_free and every a: Bool, b: Bool, c: Bool {
+    is_within_limit(
+      @end_of_travel(movers, direction, :t1, a),
+      @end_of_travel(movers, direction, :t2, b),
+      @end_of_travel(movers, direction, :t3, c),
+    )
+  }
+}
+
+spec fn Group.end_of_travel(
+  self,
+  movers: Movers,
+  direction: Direction,
+  unit: Unit,
+  has_arrived: Bool,
+) -> Int {
+  if not has_arrived { return @mechanism(unit).position() }
+  2 * (@mechanism(unit).destination() + taps_asked(movers, direction, unit))
+}
+
 // Starts all of the movers, or none of them.
 pub fn Group.start(edit self, movers: Movers, direction: Direction) {
+  claim succeeds == (old self).allows(movers, direction)
   claim if fails { self == old self }
   claim every unit: Unit {
     @mechanism(unit).position() == (old self).mechanism(unit).position()
@@ -78,7 +125,7 @@ pub fn Group.start(edit self, movers: Movers, direction: Direction) {
   claim if succeeds {
     every unit: Unit {
       @mechanism(unit).destination() - (old self).mechanism(unit).destination()
-        == if movers.has(unit) { direction.sign } else { 0 }
+        == taps_asked(movers, direction, unit)
     }
   }
 

@@ -47,7 +47,12 @@ pub fn Mechanism.drive(self) -> Drive {
   }
 }
 
+pub spec fn Mechanism.can_step(self, direction: Direction) -> Bool {
+  @drive() is :idle and @destination() != if direction is :raise { 8 } else { -8 }
+}
+
 pub fn Mechanism.start(edit self, direction: Direction) {
+  claim succeeds == (old self).can_step(direction)
   claim @position() == (old self).position()
 
   match @drive() {

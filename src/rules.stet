@@ -23,11 +23,25 @@ pub spec fn has_same_orders(before: Station, after: Station) -> Bool {
     and every unit: Unit { tap_ordered(after, unit) == tap_ordered(before, unit) }
 }
 
+// The station has no reason to refuse this command from an operator.
+pub spec fn is_allowed(command: Command, station: Station) -> Bool {
+  is_manual = station.controller.mode is :manual
+  match command {
+    :step(movers, direction) => is_manual and station.group.allows(movers, direction)
+    :switch(capacitor, to) => is_manual and station.capacitors.breaker(capacitor) != to
+    :set_mode(to) => station.controller.mode != to
+  }
+}
+
 // The command's device did as it was told, and no other did anything.
 pub spec fn was_obeyed(command: Command, before: Station, after: Station) -> Bool {
   taps_agree = every unit: Unit {
     tap_ordered(after, unit) - tap_ordered(before, unit)
-      == if command is :step(movers, direction) and movers.has(unit) { direction.sign } else { 0 }
+      == if command is :step(movers, direction) {
+        group.taps_asked(movers, direction, unit)
+      } else {
+        0
+      }
   }
 
   breakers_agree = every each: Capacitor {

@@ -53,6 +53,7 @@ pub fn State.operate(edit self, caller: Caller, command: Command, now: Monotonic
 
   // **Rule 1.** Just the holder of an unexpired selection gets through, and just once.
   claim (result == :not_selected) == not was_held
+  claim (result is none) == (was_held and rules.is_allowed(command, old @station))
   claim if result is none {
     was_obeyed(command, old @station, @station)
   } else {

@@ -42,6 +42,7 @@ pub fn Station.disturb(edit self, disturbance: Disturbance) {
 
 // Obeys an operator.
 pub fn Station.operate(edit self, command: Command) {
+  claim succeeds == rules.is_allowed(command, old self)
   claim never (fails :not_selected)
 
   if @controller.mode is :automatic and command is not :set_mode(_) { fail Refusal.automatic_mode }
