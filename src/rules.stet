@@ -1,7 +1,7 @@
 // The terms in which claims describe a change to the station. None of this is built into the
 // server.
 import ./capacitors { Capacitor }
-import ./device { Command }
+import ./device { Command, Device }
 import ./group { Unit }
 import ./mechanism { Mechanism }
 import ./station { Station }
@@ -21,6 +21,16 @@ pub spec fn has_same_orders(before: Station, after: Station) -> Bool {
   after.capacitors == before.capacitors
     and after.controller.mode == before.controller.mode
     and every unit: Unit { tap_ordered(after, unit) == tap_ordered(before, unit) }
+}
+
+// None of this device's equipment was given a command between the two.
+pub spec fn is_left_alone(device: Device, before: Station, after: Station) -> Bool {
+  match device {
+    :taps(:one(unit)) => tap_ordered(after, unit) == tap_ordered(before, unit)
+    :taps(:together) => every unit: Unit { tap_ordered(after, unit) == tap_ordered(before, unit) }
+    :capacitor(one) => after.capacitors.breaker(one) == before.capacitors.breaker(one)
+    :controller => after.controller.mode == before.controller.mode
+  }
 }
 
 // The station has no reason to refuse this command from an operator.

@@ -37,8 +37,20 @@ pub proof fn one_holder(selections: Selections, a: Caller, b: Caller, now: Monot
   }
 }
 
+// Someone else holds the device, or the group that it's in, or a transformer that's in it.
+pub spec fn Selections.is_taken(self, caller: Caller, device: Device, now: MonotonicTime) -> Bool {
+  any other: Caller, what: Device {
+    other != caller
+      and @holds(other, what, now)
+      and (what == device
+        or (what is :taps(:together) and device is :taps(_))
+        or (what is :taps(_) and device is :taps(:together)))
+  }
+}
+
 // Selecting a device that the caller already holds starts its time again.
 pub fn Selections.select(edit self, caller: Caller, device: Device, now: MonotonicTime) {
+  claim fails == (old self).is_taken(caller, device, now)
   claim if fails { self == old self }
   claim if succeeds {
     every time: MonotonicTime { @holds(caller, device, time) == (time < now + 10s) }
@@ -54,23 +66,34 @@ pub fn Selections.select(edit self, caller: Caller, device: Device, now: Monoton
     each.caller != caller and each.device.overlaps(device) and now < each.expires
   })
 
+  prove every each in @held {
+    if now < each.expires { @holds(each.caller, each.device, now) }
+  }
+
   if is_taken { fail Refusal.selected_by_other }
 
   @held.retain(each => each.device != device and now < each.expires)
   @held.push(Selection { caller, device, expires: now + lifetime })
 }
 
+// This caller's selection of this device is over, and every other is as it was.
+pub spec fn ended_just(
+  caller: Caller,
+  device: Device,
+  before: Selections,
+  after: Selections,
+) -> Bool {
+  every who: Caller, what: Device, time: MonotonicTime {
+    after.holds(who, what, time)
+      == (before.holds(who, what, time) and (who != caller or what != device))
+  }
+}
+
 // Ends the caller's selection, to operate the device or to cancel.
 pub fn Selections.use_up(edit self, caller: Caller, device: Device, now: MonotonicTime) {
   claim succeeds == (old self).holds(caller, device, now)
   claim if fails { self == old self }
-  claim if succeeds {
-    every time: MonotonicTime { not @holds(caller, device, time) }
-  }
-
-  claim every who: Caller, what: Device, time: MonotonicTime {
-    if what != device { @holds(who, what, time) == (old self).holds(who, what, time) }
-  }
+  claim if succeeds { ended_just(caller, device, old self, self) }
 
   if not @holds(caller, device, now) { fail Refusal.not_selected }
   @held.retain(each => each.device != device)

@@ -17,6 +17,7 @@ pub type State {
   pub readonly reports: Reports = Reports(),
   selections: Selections = Selections(),
   callers_so_far: Int = 0,
+  callers: ProofOnly<List<Caller>> = proof_only([]),  // Every number that has been given out.
 }
   // There's no way around select-before-operate, and no other way to gain a selection.
   claim every pub method except [operate, tick] { has_same_orders(old @station, @station) }
@@ -27,22 +28,63 @@ pub type State {
     }
   }
 
+  // Nothing else can end a selection, and each of these four claims which it ends.
+  claim every pub method except [select, cancel, operate, disconnect] {
+    @selections == old @selections
+  }
+
+  claim every caller in @callers { Int(caller) <= @callers_so_far }
+  claim every pub method except [connect] { @callers == old @callers }
+
 fn State.visit_tables(edit self, edit visitor: Visitor) { @reports.visit(edit visitor) }
 
 pub fn new() -> SharedState<State> { shared_state.new(State {}, State.visit_tables) }
 
 pub fn State.connect(edit self) -> Caller {
+  // No two connections get the same number.
+  claim not (old @callers).has(result)
+  claim @callers == old @callers + [result]
+
   @callers_so_far += 1
-  Caller(@callers_so_far)
+  caller = Caller(@callers_so_far)
+  @callers = proof_only(@callers + [caller])
+  caller
 }
 
-pub fn State.disconnect(edit self, caller: Caller) { @selections.release_all(caller) }
+pub fn State.disconnect(edit self, caller: Caller) {
+  claim every who: Caller, what: Device, time: MonotonicTime {
+    @selections.holds(who, what, time)
+      == (who != caller and (old @selections).holds(who, what, time))
+  }
+
+  @selections.release_all(caller)
+}
 
 pub fn State.select(edit self, caller: Caller, device: Device, now: MonotonicTime) {
+  // A free device goes to the caller who asked, for ten seconds. No other holding changes.
+  claim fails == (old @selections).is_taken(caller, device, now)
+  claim every who: Caller, what: Device, time: MonotonicTime {
+    if time >= now {
+      @selections.holds(who, what, time)
+        == if succeeds and who == caller and what == device {
+          time < now + 10s
+        } else {
+          (old @selections).holds(who, what, time)
+        }
+    }
+  }
+
   @selections.select(caller, device, now)
 }
 
 pub fn State.cancel(edit self, caller: Caller, device: Device, now: MonotonicTime) {
+  claim succeeds == (old @selections).holds(caller, device, now)
+  claim if succeeds {
+    selections.ended_just(caller, device, old @selections, @selections)
+  } else {
+    @selections == old @selections
+  }
+
   @selections.use_up(caller, device, now)
 }
 
@@ -61,9 +103,16 @@ pub fn State.operate(edit self, caller: Caller, command: Command, now: Monotonic
   }
 
   claim if was_held {
-    every time: MonotonicTime { not @selections.holds(caller, command.device(), time) }
+    selections.ended_just(caller, command.device(), old @selections, @selections)
   } else {
     @selections == old @selections
+  }
+
+  // **Rule 2.** Whatever someone else holds is left alone.
+  claim every other: Caller, device: Device {
+    if other != caller and (old @selections).holds(other, device, now) {
+      rules.is_left_alone(device, old @station, @station)
+    }
   }
 
   @selections.use_up(caller, command.device(), now) catch refusal { return refusal }
