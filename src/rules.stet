@@ -2,6 +2,7 @@
 // server.
 import ./capacitors { Capacitor }
 import ./device { Command, Device }
+import ./grid { Reading }
 import ./group { Unit }
 import ./mechanism { Mechanism }
 import ./station { Station }
@@ -77,4 +78,9 @@ pub spec fn moved_in_a_tick(before: Mechanism, after: Mechanism) -> Bool {
       mechanism.ran_a_second(before, after)
     }
   }
+}
+
+// The incoming voltage at the end of a tick, but for any capacitor that the controller switched.
+pub spec fn incoming_before_switching(before: Station, after: Station) -> Reading {
+  grid.solve(after.source, after.load(), before.capacitors.mvar(), after.group.mean_tap()).incoming
 }

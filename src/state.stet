@@ -1,6 +1,7 @@
 // The state that all connections share. A change runs on a draft, so if it fails or panics, the
 // state stays as it was and the other connections carry on.
 import shared_state { SharedState, Visitor }
+import ./collapse
 import ./device { Command, Device }
 import ./group { Unit }
 import ./points
@@ -22,6 +23,7 @@ pub type State {
   // There's no way around select-before-operate, and no other way to gain a selection.
   claim every pub method except [operate, tick] { has_same_orders(old @station, @station) }
   claim every pub method except [tick] { has_same_positions(old @station, @station) }
+  claim every pub method except [tick] { identical(@station.watch, old @station.watch) }
   claim every pub method except [select] {
     every who: Caller, what: Device, time: MonotonicTime {
       if @selections.holds(who, what, time) { (old @selections).holds(who, what, time) }
@@ -129,10 +131,24 @@ pub fn State.disturb(edit self, caller: Caller, disturbance: Disturbance) {
 
 // Lets one simulated second pass.
 pub fn State.tick(edit self) {
+  claim @station.seconds == old @station.seconds + 1
+
   // **Rule 4.** In a collapse, no tap is sent any higher than it was already going.
   claim if @station.watch.is_collapsing() {
     every unit: Unit {
       tap_ordered(@station, unit) <= tap_ordered(old @station, unit)
+    }
+  }
+
+  // A collapse is declared just when the readings show one, and this second's is among them.
+  claim @station.watch.is_collapsing() == collapse.show_a_collapse(@station.watch.readings)
+  claim @station.watch.readings
+    == old @station.watch.readings + [rules.incoming_before_switching(old @station, @station)]
+
+  // The harm: whatever the watch says, no raise begins on a line that's under 90%.
+  claim every unit: Unit {
+    if tap_ordered(@station, unit) > tap_ordered(old @station, unit) {
+      @station.voltages().incoming >= 118.80
     }
   }
 

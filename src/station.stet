@@ -60,6 +60,7 @@ fn Station.carry_out(edit self, command: Command) {
 // Lets one second pass.
 pub fn Station.advance(edit self) {
   claim if @voltages().incoming < 118.80 { @watch.is_collapsing() }
+  claim @watch.readings == old @watch.readings + [@voltages().incoming]
 
   @seconds += 1
   @group.advance()
@@ -69,6 +70,7 @@ pub fn Station.advance(edit self) {
 // Gives the controller its turn, once a second.
 pub fn Station.regulate(edit self) {
   claim rules.has_same_positions(old self, self)
+  claim identical(@group.mean_tap(), (old @group).mean_tap())
   claim every unit: Unit {
     before = (old @group).mechanism(unit)
     if before.drive() is not :idle { @group.mechanism(unit) == before }
