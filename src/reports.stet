@@ -1,5 +1,5 @@
 // The numbered log of changes. Reading it removes nothing, so each caller goes at its own pace.
-import shared_state { Queue, Visitor }
+import shared_state { Table, Visitor }
 import ./points { Point }
 import ./refusal { Refusal }
 import ./selections { Caller }
@@ -18,7 +18,21 @@ pub data Page {
   latest: Int,
 }
 
-pub type Reports { kept: Queue<Report> = Queue(), pub readonly latest: Size = 0 }
+pub type Reports {
+  kept: Table<Int, Report> = Table(),  // By number. A Queue lacks the claims that the proofs need.
+  pub readonly latest: Size = 0,
+  pub readonly history: ProofOnly<List<Report>> = proof_only([]),  // Every report so far.
+}
+  // **Rule 5.** Reports are numbered from 1 with no gaps, and the last 100,000 are kept.
+  claim @history.size == @latest
+  claim every at, report in @history { report.number == at + 1 }
+  claim every number: Int {
+    if max(@latest - 100_000, 0) < number <= @latest {
+      @kept.get(number) == @history[number - 1]
+    } else {
+      @kept.get(number) is none
+    }
+  }
 
 pub fn Reports.new() -> Reports { Reports {} }
 
@@ -26,22 +40,35 @@ pub fn Reports.visit(edit self, edit visitor: Visitor) { @kept.visit(edit visito
 
 pub fn Reports.add(edit self, seconds: Int, cause: Cause, take point: Point) {
   claim @latest == old @latest + 1
+  claim @history == old @history + [Report { number: @latest, seconds, cause, point }]
 
   @latest += 1
-  @kept.push_back(Report { number: @latest, seconds, cause, point })
-  if @kept.size() > max_kept { @kept.pop_front() }
+  report = Report { number: @latest, seconds, cause, point }
+  @history = proof_only(@history + [report])
+  @kept.put(@latest, report)
+  @kept.remove(@latest - max_kept)
 }
 
 // The oldest reports whose numbers are above `seen`.
 pub fn Reports.after(self, seen: Size) -> Page {
-  if seen > @latest { fail Refusal.no_such_report }
-
-  dropped = @latest - @kept.size()
-  first = max(seen - dropped, 0)
-  var reports = List<Report>()
-  for index in first..min(first + max_per_page, @kept.size()) {
-    reports.push(@kept.get(index) else panic("the index is below the queue's size"))
+  claim fails == (seen > @latest)
+  claim if succeeds {
+    from = seen + result.lost
+    result.latest == @latest
+      and result.lost == max(@latest - 100_000 - seen, 0)
+      and result.reports == @history[from..min(from + 500, @latest)]
   }
 
-  Page { reports, lost: max(dropped - seen, 0), latest: @latest }
+  if seen > @latest { fail Refusal.no_such_report }
+
+  lost = max(@latest - max_kept - seen, 0)
+  first = seen + lost + 1
+  var reports = List<Report>()
+  for number in first..min(first + max_per_page, @latest + 1) {
+    invariant reports == @history[first - 1..number - 1]
+
+    reports.push(@kept.at(number))
+  }
+
+  Page { reports, lost, latest: @latest }
 }
