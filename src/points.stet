@@ -7,8 +7,18 @@ pub data Point { name: Text, value: Text }
 
 fn point(name: Str, value: Str) -> Point { Point { name, value } }
 
-// Always gives the same names in the same order.
+// The names that README.md gives, in the order of a poll. Only claims use this.
+const names: List<Text> = [
+  "source.kv", "load.mode", "load.mw", "load.mvar", "incoming.kv", "incoming.state", "bus.kv",
+  "controller.mode", "t1.tap", "t1.drive", "t1.circulating_amps", "t2.tap", "t2.drive",
+  "t2.circulating_amps", "t3.tap", "t3.drive", "t3.circulating_amps", "c1.breaker", "c2.breaker",
+  "c3.breaker",
+]
+
 pub fn scan(station: Station) -> List<Point> {
+  claim result.size == 20
+  claim every at, each in result { each.name == names[at] }
+
   voltages = station.voltages()
   var points: List<Point> = [
     point("source.kv", "{station.source}"),
@@ -36,8 +46,24 @@ pub fn scan(station: Station) -> List<Point> {
   points
 }
 
+// What a caller believes of a point, after hearing of these changes in order.
+pub spec fn followed(start: Point, heard: [Point]) -> Point {
+  heard.last_where(each => each.name == start.name) else start
+}
+
+pub spec fn lead_from(before: [Point], heard: [Point], after: [Point]) -> Bool {
+  after.size == before.size and every at, each in before { followed(each, heard) == after[at] }
+}
+
+// So what's proved of each change holds for any run of them.
+pub proof fn leads_on(a: [Point], early: [Point], b: [Point], late: [Point], c: [Point]) {
+  claim if lead_from(a, early, b) and lead_from(b, late, c) { lead_from(a, early + late, c) }
+}
+
 // The points that differ, with their new values.
 pub fn changes(before: Station, after: Station) -> List<Point> {
+  claim lead_from(scan(before), result, scan(after))
+
   previous = scan(before)
   scan(after).filter(point => not previous.has(point))
 }

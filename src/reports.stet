@@ -49,6 +49,26 @@ pub fn Reports.add(edit self, seconds: Int, cause: Cause, take point: Point) {
   @kept.remove(@latest - max_kept)
 }
 
+pub fn Reports.add_all(edit self, seconds: Int, cause: Cause, changed: [Point]) {
+  claim @continues(old self)
+  claim @points_after((old self).latest) == changed
+
+  for at, point in changed {
+    invariant @continues(old self) and @points_after((old self).latest) == changed[..at]
+
+    @add(seconds, cause, point)
+  }
+}
+
+// No report of the earlier log has been changed or forgotten.
+pub spec fn Reports.continues(self, earlier: Reports) -> Bool {
+  @latest >= earlier.latest and @history[..earlier.latest] == earlier.history
+}
+
+pub spec fn Reports.points_after(self, seen: Size) -> [Point] {
+  @history[min(seen, @latest)..].map(report => report.point)
+}
+
 // The oldest reports whose numbers are above `seen`.
 pub fn Reports.after(self, seen: Size) -> Page {
   claim fails == (seen > @latest)

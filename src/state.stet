@@ -35,6 +35,16 @@ pub type State {
     @selections == old @selections
   }
 
+  // **Rule 5.** A poll from before any change, with the reports since, gives the poll after it.
+  claim every pub method { @reports.continues(old @reports) }
+  claim every pub method {
+    points.lead_from(
+      points.scan(old @station),
+      @reports.points_after(old @reports.latest),
+      points.scan(@station),
+    )
+  }
+
   claim every caller in @callers { Int(caller) <= @callers_so_far }
   claim every pub method except [connect] { @callers == old @callers }
 
@@ -159,8 +169,21 @@ pub fn State.tick(edit self) {
     moved_in_a_tick((old @station).group.mechanism(unit), @station.group.mechanism(unit))
   }
 
+  spec start = self
   @change_station(:plant, station => station.advance())
+  spec middle = self
   @change_station(:controller, station => station.regulate())
+
+  spec early = middle.reports.points_after(start.reports.latest)
+  spec late = @reports.points_after(middle.reports.latest)
+  prove @reports.points_after(start.reports.latest) == early + late
+  proof points.leads_on(
+    points.scan(start.station),
+    early,
+    points.scan(middle.station),
+    late,
+    points.scan(@station),
+  )
 }
 
 // Every change to the station goes through here. The reports come from comparing its points, so a
@@ -168,5 +191,5 @@ pub fn State.tick(edit self) {
 fn State.change_station<E>(edit self, cause: Cause, change: fn(edit Station) fails E) fails E {
   before = @station
   change(edit @station)
-  for point in points.changes(before, @station) { @reports.add(@station.seconds, cause, point) }
+  @reports.add_all(@station.seconds, cause, points.changes(before, @station))
 }
