@@ -9,8 +9,16 @@ import net
 import shared_state
 import tasks
 import server/listener
-import ./state { Shared }
+import ./state { Shared, State }
 import ./talk
+
+// Nothing else acts in a caller's name, or makes time pass.
+claim never uses State.select except [talk.answer]
+claim never uses State.cancel except [talk.answer]
+claim never uses State.operate except [talk.answer]
+claim never uses State.disconnect except [talk.disconnect]
+claim never uses talk.answer except [talk.handle_connection]
+claim never uses State.tick except [run_station]
 
 type Tick = Duration where it > 0s, "has to be more than 0s"
 

@@ -5,7 +5,7 @@ import tasks
 import server/listener
 import ./protocol { Request }
 import ./selections { Caller }
-import ./state { Shared }
+import ./state { Shared, State }
 
 const max_line_size = 256
 
@@ -19,10 +19,23 @@ pub const options: listener.Options = listener.Options {
 unique type Session { caller: Caller } cleanup disconnect(caller)
 
 fn disconnect(caller: Caller) {
+  claim before State.disconnect(_, who) { who == caller }
+  claim State.disconnect called
+
   shared_state.change(Shared, (state, _) => state.disconnect(caller))
 }
 
 pub fn handle_connection(edit connection: listener.Connection) {
+  // Each request is made with the number that this connection was given.
+  claim before answer(caller, request) {
+    last State.connect returned caller and last protocol.parse returned request
+  }
+
+  // Hanging up releases this caller's selections, and nobody else's.
+  claim if succeeds or fails {
+    disconnect.calls.size == 1 and last State.connect returned caller and disconnect(caller) called
+  }
+
   session = Session { caller: shared_state.change(Shared, (state, _) => state.connect()) }
   loop {
     connection.mark_idle()  // A shutdown doesn't wait for a connection that is between requests.
@@ -40,6 +53,24 @@ pub fn handle_connection(edit connection: listener.Connection) {
 }
 
 fn answer(caller: Caller, request: Request) -> Text {
+  // The rules are given this caller, what it asked for, and the time now.
+  claim before State.select(_, who, device, now) {
+    who == caller and request == :select(device) and last Clock.monotonic returned now
+  }
+
+  claim before State.cancel(_, who, device, now) {
+    who == caller and request == :cancel(device) and last Clock.monotonic returned now
+  }
+
+  claim before State.operate(_, who, command, now) {
+    who == caller and request == :operate(command) and last Clock.monotonic returned now
+  }
+
+  // The caller hears `ok` just if the rules agreed.
+  claim if request is :select(_) { succeeds == (last State.select returned _) }
+  claim if request is :cancel(_) { succeeds == (last State.cancel returned _) }
+  claim if request is :operate(_) { succeeds == (last State.operate returned none) }
+
   match request {
     :poll =>
       shared_state.read(Shared, state => protocol.poll_reply(state.station, state.reports.latest))
