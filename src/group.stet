@@ -139,6 +139,8 @@ pub fn Group.start(edit self, movers: Movers, direction: Direction) {
 }
 
 pub fn Group.can_start(self, movers: Movers, direction: Direction) -> Bool {
+  claim result == @allows(movers, direction)
+
   var trial = copy self
   trial.start(movers, direction) catch _ { return false }
   true

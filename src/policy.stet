@@ -18,11 +18,49 @@ pub data Situation {
   capacitors: Capacitors,
 }
 
+spec fn Situation.has_means_to_raise(self) -> Bool {
+  (any each: Capacitor { @capacitors.breaker(each) is :open })
+    or (not @is_collapsing and any unit: Unit { @tap(unit) < 8 })
+}
+
+spec fn Situation.has_means_to_lower(self) -> Bool {
+  (not @is_collapsing and any each: Capacitor { @capacitors.breaker(each) is :closed })
+    or any unit: Unit { @tap(unit) > -8 }
+}
+
+pub spec fn Situation.can_carry_out(self, command: Command) -> Bool {
+  match command {
+    :step(movers, direction) => @group.allows(movers, direction)
+    :switch(capacitor, to) => @capacitors.breaker(capacitor) != to
+    :set_mode(_) => false
+  }
+}
+
 pub fn Situation.best_command(self) -> Command? {
   // Nothing is chosen that would draw more from a collapsing line.
   claim if @is_collapsing and result is some(command) {
     command is :step(_, :lower) | :switch(_, :closed)
   }
+
+  // **Rule 6.** It only pushes the bus toward its band, and rests there once the taps match.
+  claim if result is some(command) {
+    if @bus < 32.50 {
+      command is :step(_, :raise) | :switch(_, :closed)
+    } else if @bus > 33.50 {
+      command is :step(_, :lower) | :switch(_, :open)
+    } else {
+      command is :step(:one(_), _) and any a: Unit, b: Unit { @tap(a) != @tap(b) }
+    }
+  }
+
+  // It doesn't give up while it has the means.
+  claim if every unit: Unit { @group.mechanism(unit).drive() is :idle } {
+    if @bus < 32.50 and @has_means_to_raise() or @bus > 33.50 and @has_means_to_lower() {
+      result is not none
+    }
+  }
+
+  claim if result is some(command) { @can_carry_out(command) }
 
   if Unit.all.any(unit => @group.mechanism(unit).drive() is :raising | :lowering) { return none }
 

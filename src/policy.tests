@@ -69,3 +69,19 @@ test "a moving mechanism is waited for, and a stuck one leaves just the capacito
   for _ in 0..2 { low.group.advance() }
   expect low.best_command() == :switch(:c1, :closed)
 }
+
+// The policy only pushes the bus toward its band, so it could only hunt by overshooting. The bus is
+// proportional to the source, so comparing ratios at one source covers them all.
+test "no one step or capacitor can carry the bus across its whole band" {
+  band = F64(highest_bus.units) / F64(lowest_bus.units)
+  powers: List<Power> = [0, 1, 5, 15, 40, 100, 250, 500]
+  load = grid.Load { mw: each(powers), mvar: each(powers) }
+  for tap in -8..=8 {
+    for mvar in 0..=15 by 5 {
+      bus = F64(grid.solve(200, load, mvar, F64(tap)).bus.units)
+      stepped = F64(grid.solve(200, load, mvar, F64(min(tap + 1, 8))).bus.units)
+      switched = F64(grid.solve(200, load, min(mvar + 5, 15), F64(tap)).bus.units)
+      expect 1.0 / band < stepped / bus < band and 1.0 <= switched / bus < band
+    }
+  }
+}

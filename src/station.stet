@@ -82,6 +82,9 @@ pub fn Station.regulate(edit self) {
     }
   }
 
+  // The panic below, which would end the server, can't happen.
+  claim Station.carry_out never failed
+
   situation = Situation {
     bus: @voltages().bus,
     is_collapsing: @watch.is_collapsing(),

@@ -71,6 +71,22 @@ test "the controller comes to rest across the ordinary range of sources and load
   station.expect_to_come_to_rest()
 }
 
+// Steps of 0.25 kV are 0.06 kV at the bus, so some of these stop at each edge of the band.
+test "under a steady load, the controller never undoes its own move" {
+  load = each(Load { mw: 0, mvar: 0 }, Load { mw: 70, mvar: 25 }, Load { mw: 145, mvar: 10 })
+  for hundredths in 11_500..=15_500 by 25 {
+    var station = Station { source: grid.Kilovolts.units(hundredths), demand: :fixed(load) }
+    var taps = List<Int>(), mvars = List<Int>()
+    for _ in 0..200 {
+      station.run(1)
+      taps.push(station.taps()[0].abs())
+      mvars.push(station.capacitors.mvar())
+    }
+
+    expect taps.is_sorted() and mvars.is_sorted()
+  }
+}
+
 type Seconds = Int where 0 <= it <= 120
 type Event = by_hand(Command) | disturb(Disturbance) | wait(Seconds)
 
