@@ -119,6 +119,10 @@ pub fn Group.start(edit self, movers: Movers, direction: Direction) {
   claim succeeds == (old self).allows(movers, direction)
   claim if fails { self == old self }
   claim every unit: Unit {
+    @mechanism(unit).is_jammed == (old self).mechanism(unit).is_jammed
+  }
+
+  claim every unit: Unit {
     @mechanism(unit).position() == (old self).mechanism(unit).position()
   }
 

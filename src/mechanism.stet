@@ -23,7 +23,7 @@ data Step { direction: Direction, seconds: Progress = 0 }
 pub type Mechanism {
   tap: Tap = 0,  // The last tap that it reached.
   step: Step? = none,
-  is_jammed: Bool = false,  // If so, it can't get past the middle of a step.
+  pub readonly is_jammed: Bool = false,  // If so, it can't get past the middle of a step.
 } where if step is some(current) { Tap.of(tap + current.direction.sign) is not none }
 
 pub fn Mechanism.new() -> Mechanism { Mechanism {} }

@@ -5,7 +5,7 @@ import ./device { Command, Device }
 import ./grid { Reading }
 import ./group { Unit }
 import ./mechanism { Mechanism }
-import ./station { Station }
+import ./station { Disturbance, Station }
 
 pub spec fn tap_ordered(station: Station, unit: Unit) -> Int {
   station.group.mechanism(unit).destination()
@@ -83,4 +83,17 @@ pub spec fn moved_in_a_tick(before: Mechanism, after: Mechanism) -> Bool {
 // The incoming voltage at the end of a tick, but for any capacitor that the controller switched.
 pub spec fn incoming_before_switching(before: Station, after: Station) -> Reading {
   grid.solve(after.source, after.load(), before.capacitors.mvar(), after.group.mean_tap()).incoming
+}
+
+// A disturbance sets the one thing that it names, and each lasts until another replaces it.
+pub spec fn has_conditions(disturbance: Disturbance?, before: Station, after: Station) -> Bool {
+  jams_agree = every unit: Unit {
+    after.group.mechanism(unit).is_jammed
+      == (disturbance == :stick(unit)
+        or (before.group.mechanism(unit).is_jammed and disturbance != :free(unit)))
+  }
+
+  source = if disturbance is some(:source(kv)) { kv } else { before.source }
+  demand = if disturbance is some(:load(to)) { to } else { before.demand }
+  jams_agree and after.source == source and after.demand == demand
 }

@@ -22,8 +22,6 @@ pub type State {
 }
   // There's no way around select-before-operate, and no other way to gain a selection.
   claim every pub method except [operate, tick] { has_same_orders(old @station, @station) }
-  claim every pub method except [tick] { has_same_positions(old @station, @station) }
-  claim every pub method except [tick] { identical(@station.watch, old @station.watch) }
   claim every pub method except [select] {
     every who: Caller, what: Device, time: MonotonicTime {
       if @selections.holds(who, what, time) { (old @selections).holds(who, what, time) }
@@ -35,6 +33,11 @@ pub type State {
     @selections == old @selections
   }
 
+  // Only time moves a mechanism or ends a collapse, and only a disturbance changes a jam.
+  claim every pub method except [tick] { has_same_positions(old @station, @station) }
+  claim every pub method except [tick] { identical(@station.watch, old @station.watch) }
+  claim every pub method except [disturb] { rules.has_conditions(none, old @station, @station) }
+
   // **Rule 5.** A poll from before any change, with the reports since, gives the poll after it.
   claim every pub method { @reports.continues(old @reports) }
   claim every pub method {
@@ -45,6 +48,7 @@ pub type State {
     )
   }
 
+  // No number that has been given out is forgotten, or is still to come.
   claim every caller in @callers { Int(caller) <= @callers_so_far }
   claim every pub method except [connect] { @callers == old @callers }
 
@@ -136,6 +140,8 @@ pub fn State.operate(edit self, caller: Caller, command: Command, now: Monotonic
 }
 
 pub fn State.disturb(edit self, caller: Caller, disturbance: Disturbance) {
+  claim rules.has_conditions(disturbance, old @station, @station)
+
   @change_station(:caller(caller), station => station.disturb(disturbance))
 }
 
