@@ -1,0 +1,209 @@
+// Compares the replies to three callers with a plain model of README.md's protocol. It covers what
+// the proofs stop short of: the words of each request, the code of each refusal and each point's
+// value. The model uses none of the server's own code or types.
+import tasks
+
+with Shared = state.new()
+
+type Person = ann | bob | cy
+type Name = t1 | t2 | t3 | group | c1 | c2 | c3 | controller
+type Transformer = t1 | t2 | t3
+type Seconds = Int where 1 <= it <= 10
+
+type Event =
+  | select(Person, Name)
+  | cancel(Person, Name)
+  | operate(Person, Name, is_up: Bool)
+  | select_and_operate(Person, Name, is_up: Bool)
+  | hang_up(Person)
+  | jam(Transformer, Bool)
+  | sleep(Seconds)
+  | tick(Seconds)
+
+// The transformers that a device moves.
+fn Name.transformers(self) -> List<Int> {
+  match self {
+    :t1 => [0]
+    :t2 => [1]
+    :t3 => [2]
+    :group => [0, 1, 2]
+    else => []
+  }
+}
+
+table action(name: Name, is_up: Bool) -> Str {
+  :controller       | true  => "manual"
+  :controller       | false => "automatic"
+  :c1 or :c2 or :c3 | true  => "close"
+  :c1 or :c2 or :c3 | false => "open"
+  _                 | true  => "raise"
+  _                 | false => "lower"
+}
+
+// Places are in quarter taps, since a mechanism covers one of those a second.
+data Motor { at: Int = 0, target: Int = 0, is_jammed: Bool = false }
+
+fn Motor.is_stuck(self) -> Bool { @is_jammed and 1 <= (@target - @at).abs() <= 2 }
+
+// The last whole or half tap that it passed.
+fn Motor.tap(self) -> F64 { F64(@at - (@target - @at).sign() * (@at % 2).abs()) / 4.0 }
+
+fn Motor.drive(self) -> Str {
+  if @is_stuck() { return "stuck" }
+  if @target > @at { "raising" } else if @target < @at { "lowering" } else { "idle" }
+}
+
+fn amps(taps: [F64]) -> List<F64> {
+  taps.map(tap => 24.0 * (3.0 * tap - (taps[0] + taps[1] + taps[2])))
+}
+
+data Hold { person: Person, name: Name, until: Int }
+
+data Model {
+  now: Int = 0,
+  holds: List<Hold> = [],
+  motors: List<Motor> = List.filled(3, Motor {}),
+  switched_on: Set<Name> = Set(),  // The closed capacitors, and the controller if it's in manual.
+}
+
+fn Model.select(edit self, person: Person, name: Name) -> Text {
+  for hold in @holds {
+    shares_equipment =
+      hold.name == name or name.transformers().any(at => hold.name.transformers().has(at))
+    if hold.person != person and shares_equipment { return "selected_by_other" }
+  }
+
+  _ = @cancel(person, name)
+  @holds.push(Hold { person, name, until: @now + 10 })
+  "ok"
+}
+
+fn Model.cancel(edit self, person: Person, name: Name) -> Text {
+  at = @holds.find_where(hold => hold.person == person and hold.name == name)
+    else return "not_selected"
+  @holds.remove(at)
+  "ok"
+}
+
+fn Model.operate(edit self, person: Person, name: Name, is_up: Bool) -> Text {
+  if @cancel(person, name) != "ok" { return "not_selected" }
+  if name is not :controller and not @switched_on.has(:controller) { return "automatic_mode" }
+  if not name.transformers().is_empty() { return @step(name.transformers(), is_up) }
+  if @switched_on.has(name) == is_up { return "already_so" }
+  if is_up { @switched_on.add(name) } else { @switched_on.swap_remove(name) }
+  "ok"
+}
+
+fn Model.step(edit self, transformers: [Int], is_up: Bool) -> Text {
+  var started = copy @motors
+  for at in transformers {
+    edit motor = started[at]
+    if motor.is_stuck() { return "stuck" }
+    if motor.at != motor.target { return "moving" }
+    motor.target += if is_up { 4 } else { -4 }
+    if motor.target.abs() > 8 * 4 { return "end_of_range" }
+  }
+
+  ends = started.map(motor => [motor.tap(), F64(motor.target) / 4.0])
+  for mix in 0..8 {
+    taps = [ends[0][mix % 2], ends[1][mix / 2 % 2], ends[2][mix / 4]]
+    if amps(taps).any(each => each.abs() > 100.0) { return "circulating_limit" }
+  }
+
+  @motors = started
+  "ok"
+}
+
+fn Model.poll_lines(self) -> List<Text> {
+  mode = if @switched_on.has(:controller) { "manual" } else { "automatic" }
+  var lines: List<Text> = ["controller.mode {mode}"]
+  currents = amps(@motors.map(motor => motor.tap()))
+  for at, motor in @motors {
+    lines.push("t{at + 1}.tap {motor.tap()}")
+    lines.push("t{at + 1}.drive {motor.drive()}")
+    lines.push("t{at + 1}.circulating_amps {currents[at]}")
+  }
+
+  for name in [Name.c1, :c2, :c3] {
+    lines.push("{name.name}.breaker {if @switched_on.has(name) { "closed" } else { "open" }}")
+  }
+
+  lines
+}
+
+fn connect() -> Caller { shared_state.change(Shared, (state, _) => state.connect()) }
+
+// Returns "ok" or the code of the error.
+fn outcome(caller: Caller, line: Str) -> Text {
+  _ = answer(caller, protocol.parse(line)) catch refusal { return refusal.name }
+  "ok"
+}
+
+fn expect_agreement(events: [Event]) {
+  var model = Model {}, callers = [connect(), connect(), connect()]
+  for event in events {
+    if event is :select(person, name) | :select_and_operate(person, name, _) {
+      expect outcome(callers[Int(person)], "select {name.name}") == model.select(person, name)
+    }
+
+    match event {
+      :select(_, _) => {}
+      :cancel(person, name) =>
+        expect outcome(callers[Int(person)], "cancel {name.name}") == model.cancel(person, name)
+      :operate(person, name, is_up) | :select_and_operate(person, name, is_up) => {
+        line = "operate {name.name} {action(name, is_up)}"
+        expect outcome(callers[Int(person)], line) == model.operate(person, name, is_up)
+      }
+      :hang_up(person) => {
+        disconnect(callers[Int(person)])
+        callers[Int(person)] = connect()
+        model.holds.retain(hold => hold.person != person)
+      }
+      :jam(transformer, is_jammed) => {
+        verb = if is_jammed { "stick" } else { "free" }
+        expect outcome(callers[0], "{verb} {transformer.name}") == "ok"
+        model.motors[Int(transformer)].is_jammed = is_jammed
+      }
+      :sleep(seconds) => {
+        _ = tasks.sleep(1s * seconds)
+        model.now += seconds
+        now = model.now
+        model.holds.retain(hold => hold.until > now)
+      }
+      // The model has no controller, so its station only runs in manual mode.
+      :tick(seconds) => if model.switched_on.has(:controller) {
+        for _ in 0..seconds {
+          shared_state.change(Shared, (state, _) => state.tick())
+          for edit motor in model.motors {
+            if not motor.is_stuck() { motor.at += (motor.target - motor.at).sign() }
+          }
+        }
+      }
+    }
+
+    expect answer(callers[0], :poll).lines()[8..].join("\n") == model.poll_lines().join("\n")
+  }
+}
+
+const take_control: List<Event> = [:select_and_operate(:ann, :controller, true)]
+
+test "three callers get the replies that a plain model gives" (events: List<Event>) {
+  expect_agreement(take_control + events)
+}
+
+// Few random runs get this far.
+test "each device agrees with the model all the way to its limit" {
+  name = each(Name.all)
+  is_up = each(true, false)
+  var events = take_control
+  for _ in 0..9 {
+    events.extend([
+      :select_and_operate(:bob, name, is_up),
+      :tick(3),
+      :select_and_operate(:cy, name, is_up),
+      :tick(1),
+    ])
+  }
+
+  expect_agreement(events)
+}
