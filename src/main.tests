@@ -62,6 +62,45 @@ test "one caller's disturbance shows in another's poll" with scenarios {
   })
 }
 
+test "a poll shows every point" with scenarios {
+  with_server(() => {
+    expect send("a", "source 132\nload 0 0\npoll").lines() == [
+      "ok",
+      "ok",
+      "ok lines=20 time=0 latest=8",
+      "source.kv 132.00",
+      "load.mode fixed",
+      "load.mw 0",
+      "load.mvar 0",
+      "incoming.kv 132.00",
+      "incoming.state healthy",
+      "bus.kv 33.00",
+      "controller.mode automatic",
+      "t1.tap 0",
+      "t1.drive idle",
+      "t1.circulating_amps 0",
+      "t2.tap 0",
+      "t2.drive idle",
+      "t2.circulating_amps 0",
+      "t3.tap 0",
+      "t3.drive idle",
+      "t3.circulating_amps 0",
+      "c1.breaker open",
+      "c2.breaker open",
+      "c3.breaker open",
+    ]
+    expect outcome("a", "load daily") == "ok"
+    expect poll("load.mode load.mw load.mvar") == "daily 40 10"
+  })
+}
+
+test "a line can have 256 bytes, and no more" with scenarios {
+  with_server(() => {
+    expect outcome("a", "poll{" ".repeat(252)}") == "ok"
+    expect outcome("a", "poll{" ".repeat(253)}") == "line_too_long"
+  })
+}
+
 test "a mistake in a command leaves the connection open" with scenarios {
   with_server(() => {
     expect send("a", "source 201\nsource 200")
@@ -125,6 +164,18 @@ test "only its holder can end a selection, by canceling or by hanging up" with s
     expect outcome("c", "select t3") == "ok"
     close("c")
     expect outcome("a", "select group") == "ok"
+  })
+}
+
+test "a caller who's cut off loses its own selections, and nobody else's" with scenarios {
+  last_line: Text = each("hello", "x".repeat(300))
+  with_server(() => {
+    expect outcome("a", "select t1") == "ok" and outcome("a", "select c1") == "ok"
+    expect outcome("b", "select t2") == "ok"
+    expect write_bytes("a", "{last_line}\n", 1s).is_closed()
+    close("a")
+    expect outcome("c", "select t1") == "ok" and outcome("c", "select c1") == "ok"
+    expect outcome("c", "select t2") == "selected_by_other"
   })
 }
 
@@ -287,5 +338,52 @@ test "every caller can collect the same numbered reports" with scenarios {
     wait(4s)
     expect send("a", "reports 2").lines().filter(line => line.contains("t1.tap"))
       == ["5 2 plant t1.tap 0.5", "11 4 plant t1.tap 1"]
+  })
+}
+
+// The number of the latest report, and each point's value.
+data Picture { latest: Int, values: Map<Text, Text> }
+
+fn poll_picture(connection: Str) -> Picture {
+  reply = send(connection, "poll")
+  lines = reply.lines()
+  latest = lines[0].cut_text("latest=").1?.to_int() else panic("that isn't a poll")
+  var values = Map<Text, Text>()
+  for line in lines[1..] {
+    [name, value] = line.words().list() else panic("that isn't a point")
+    values[name] = value
+  }
+
+  Picture { latest, values }
+}
+
+test "a poll that's taken while others make changes leads on to every later one" with scenarios {
+  in_manual_mode(() => {
+    requests = [
+      "select t1\noperate t1 raise\noperate t1 raise",
+      "select c1\noperate c1 close\nsource 110",
+      "stick t1\nload 70 25",
+    ]
+    pictures = simulate(only: [], () => {
+      tasks.map_index(3, i => {
+        expect send("caller-{i}", requests[i]).starts_with("ok")
+        poll_picture("caller-{i}")
+      })
+    })
+
+    wait(5s)
+    last = poll_picture("a")
+    expect poll("t1.tap t1.drive c1.breaker incoming.state") == "0.5 stuck closed collapsing"
+    for picture in pictures {
+      var followed = copy picture
+      for line in send("a", "reports {picture.latest}").lines()[1..] {
+        [number, _, _, name, value] = line.words().list() else panic("that isn't a report")
+        followed.latest += 1
+        expect number.to_int() == followed.latest
+        followed.values[name] = value
+      }
+
+      expect followed == last
+    }
   })
 }

@@ -21,3 +21,5 @@ expect parse("stick group") fails :unknown_device
 
 expect parse("reports 0") == :reports(0)
 expect parse("reports -1") fails :bad_number
+
+expect reports_reply(Page { reports: [], lost: 3, latest: 7 }) == "ok lines=0 lost=3 latest=7\n"
