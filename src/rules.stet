@@ -97,3 +97,22 @@ pub spec fn has_conditions(disturbance: Disturbance?, before: Station, after: St
   demand = if disturbance is some(:load(to)) { to } else { before.demand }
   jams_agree and after.source == source and after.demand == demand
 }
+
+// **Rule 6.** Nothing was ordered that works against the band. Inside it, with the taps matched,
+// nothing was ordered at all.
+pub spec fn is_toward_band(before: Station, after: Station) -> Bool {
+  bus = before.voltages().bus
+  if bus < 32.50 { return has_no_cut(before, after) }
+  if bus > 33.50 { return has_no_cut(after, before) }
+
+  are_matched = every unit: Unit { tap_ordered(before, unit) == tap_ordered(before, :t1) }
+  not are_matched or has_same_orders(before, after)
+}
+
+// From one to the other, no tap is sent lower and no capacitor opens.
+spec fn has_no_cut(from: Station, to: Station) -> Bool {
+  (every unit: Unit { tap_ordered(to, unit) >= tap_ordered(from, unit) })
+    and every each: Capacitor {
+      if from.capacitors.breaker(each) is :closed { to.capacitors.breaker(each) is :closed }
+    }
+}

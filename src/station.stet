@@ -82,6 +82,8 @@ pub fn Station.regulate(edit self) {
     }
   }
 
+  claim rules.is_toward_band(old self, self)
+
   // The panic below, which would end the server, can't happen.
   claim Station.carry_out never failed
 
