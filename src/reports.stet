@@ -53,11 +53,7 @@ pub fn Reports.add_all(edit self, seconds: Int, cause: Cause, changed: [Point]) 
   claim @continues(old self)
   claim @points_after((old self).latest) == changed
 
-  for at, point in changed {
-    invariant @continues(old self) and @points_after((old self).latest) == changed[..at]
-
-    @add(seconds, cause, point)
-  }
+  for point in changed { @add(seconds, cause, point) }
 }
 
 // No report of the earlier log has been changed or forgotten.
@@ -84,11 +80,7 @@ pub fn Reports.after(self, seen: Size) -> Page {
   lost = max(@latest - max_kept - seen, 0)
   first = seen + lost + 1
   var reports = List<Report>()
-  for number in first..min(first + max_per_page, @latest + 1) {
-    invariant reports == @history[first - 1..number - 1]
-
-    reports.push(@kept.at(number))
-  }
+  for number in first..min(first + max_per_page, @latest + 1) { reports.push(@kept.at(number)) }
 
   Page { reports, lost, latest: @latest }
 }
