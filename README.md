@@ -63,21 +63,43 @@ Each change of a point is a report, whose cause is `plant`, `controller` or `cal
 - **The incoming voltage is collapsing** if it's under 118.8 kV or has fallen by over 6.6 kV in 10 seconds, and for 30 seconds afterward. The controller then starts no raise and opens no capacitor. Try `source 110`, or `load 145 10` to see the controller's own steps pull the line down.
 
 ## What's proved, and what's tested
-These are proved of the state that the connections share:
-- An operate gets through just when that caller holds an unexpired selection of that device, and it ends the selection. If it's accepted, that device is given that command, and no other device is given any. If it's refused, the station doesn't change.
+These are proved of the state that the connections share, for each of its public methods. The numbers are those of the rules in NOTES.md.
+
+**Selecting and operating (1 and 2)**
+- A select succeeds just when nobody else holds that equipment, and gives that caller that device for 10 seconds. Nothing else gives a selection, and nothing ends one early but its holder's operate, cancel or hanging up.
+- Two callers never hold the same device, or the group and one of its transformers. No caller's operate commands what another holds.
+- An operate is accepted just when that caller holds an unexpired selection of that device and the station allows the command. That device is then given that command, and no other is given any. If it's refused, the station doesn't change. Either way, the selection is over.
+- The station allows a change to the other mode. In manual mode, it also allows switching a capacitor to its other state, and a step whose mechanisms are at rest, have a tap to go to and can't pass the current limit.
 - No other request commands a device, and nor does the controller in manual mode.
-- Only a select gives a selection. Two callers never hold the same device, or the group and one of its transformers.
-- Circulating current never passes 100 A, and no two transformers are ever three taps apart, whatever is moving or stuck.
-- The controller starts no raise while `incoming.state` is `collapsing`.
+- No two connections get the same number. Each select, cancel and operate reaches these rules with its own connection's number and a fresh reading of the clock, and is refused just if they refuse it.
 
-These are only tested:
-- The circuit's voltages, that the current agrees with Ohm's law, and that safe steps are allowed.
-- That the controller makes the right choices, holds the voltage and comes to rest.
-- That a selection lasts 10 seconds, and that a collapse is noticed as described above. Each rule is proved by itself, but not that it's given the right times and readings.
-- That reports are complete and in order.
-- Reading requests and writing replies, that each request is made with its own connection's number and the current time, and that a free device can be selected.
+**Mechanisms and circulating current (3)**
+- Circulating current is 72 A for each tap from the mean, and never passes 100 A. No two transformers are ever three taps apart, whatever is moving or stuck.
+- A mechanism moves only as time passes, only toward its destination, and by at most half a tap a second. Unless it's stuck, each second brings it a second nearer to arriving. A stuck one stays put, and only `free` ends a jam.
 
-The program's own code is proved not to overflow or index out of range, apart from counts such as the seconds and reports so far. Those are checked as it runs. So are a few stated assumptions, such as that voltages stay under 250 kV and that the controller only chooses commands that can be carried out.
+**Collapse (4)**
+- The incoming voltage is read once each simulated second. The line is marked collapsing just when one of the last 30 readings was under 118.8 kV, or over 6.6 kV below one of the ten before it.
+- The controller starts no raise while it's so marked, and so none while the line is under 118.8 kV.
+
+**Reports (5)**
+- Reports are numbered from 1 with no gaps, and never change. A page holds the first 500 above AFTER that are among the last 100,000, or all of those if there are fewer, and `lost` is exactly how many it skipped.
+- The points from before any change, with the reports since then applied in order, are the points after it.
+
+**The controller (6)**
+- While the bus is under its band, the controller lowers no tap and opens no capacitor, and the reverse while it's over. Inside the band, with the taps matched, it does nothing.
+- Whatever it chooses can be carried out. With the bus out of its band and every mechanism at rest, it chooses a move whenever one is left that a collapse doesn't rule out.
+
+The proofs begin at a parsed request and end at the values that a reply is written from. They take the circuit's voltages as given, and wouldn't see new code that replaced the whole state. These are only tested:
+- Reading requests and writing replies, including which code a refusal has, how a point's value is written, and that a poll's points and its `latest` are from one moment. Three callers' replies are compared with a plain model.
+- The circuit's voltages, the daily load, and that 72 A a tap agrees with Ohm's law.
+- That the station's seconds pass at the rate of `--tick`, and that a step takes 4 of them.
+- That the controller acts on its choice after 10 seconds, picks the better of a tap and a capacitor, matches the taps, and opens no capacitor in a collapse.
+- That it comes to rest and never hunts. That depends on no one move crossing the whole band, which is tested on a spread of loads.
+- Each report's time and cause, and that none repeats a point's value.
+
+A connection that's stopped by a panic or a resource limit relies on Stet's cleanups to release its selections, which no proof or test here covers. They would expire within 10 seconds anyway.
+
+The program's own code is proved not to overflow or index out of range, apart from counts such as the seconds and reports so far. Those are checked as it runs, and so is the assumption that voltages stay under 250 kV.
 
 ## The code
-In src/, **talk** and **protocol** handle a connection. **state** is what connections share: the **selections**, the **reports** of changed **points**, and the **station**. That has a circuit (**grid**, **demand**), equipment (**group**, **mechanism**, **capacitors**) and automation (**collapse**, **policy**, **controller**).
+In src/, **talk** and **protocol** handle a connection. **state** is what connections share: the **selections**, the **reports** of changed **points**, and the **station**. That has a circuit (**grid**, **demand**), equipment (**group**, **mechanism**, **capacitors**) and automation (**collapse**, **policy**, **controller**). **rules** has the terms that the claims about the station use.
