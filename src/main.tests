@@ -280,6 +280,15 @@ test "a dip in the source shows as a collapse until thirty seconds after it" wit
   })
 }
 
+test "a fall as soon as the server has started is a collapse, and holds off raising"
+    with scenarios {
+  with_server(() => {
+    expect outcome("a", "source 128") == "ok"
+    wait(35s)
+    expect poll("incoming.state t1.tap t1.drive") == "collapsing 0 idle"
+  })
+}
+
 test "taps and capacitors obey either the controller or the operators" with scenarios {
   with_server(() => {
     expect select_and_operate("t1", "raise") == "automatic_mode"
