@@ -38,6 +38,10 @@ pub type State {
   claim every pub method except [tick] { identical(@station.watch, old @station.watch) }
   claim every pub method except [disturb] { rules.has_conditions(none, old @station, @station) }
 
+  // **Rule 4.** No second goes unread, counting from second 0, so every fall has a reading before
+  // it.
+  claim @station.watch.readings.size == @station.seconds + 1
+
   // **Rule 5.** A poll from before any change, with the reports since, gives the poll after it.
   claim every pub method { @reports.continues(old @reports) }
   claim every pub method {

@@ -23,7 +23,12 @@ pub type Station {
   pub readonly controller: Controller = Controller(),
 }
 
-pub fn Station.new() -> Station { Station {} }
+pub fn Station.new() -> Station {
+  // The watch knows the voltage that a caller first sees.
+  claim result.seconds == 0 and result.watch.readings == [result.voltages().incoming]
+
+  Station {}
+}
 
 pub fn Station.load(self) -> Load { @demand.load_at(@seconds) }
 
