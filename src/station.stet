@@ -27,7 +27,9 @@ pub fn Station.new() -> Station {
   // The watch knows the voltage that a caller first sees.
   claim result.seconds == 0 and result.watch.readings == [result.voltages().incoming]
 
-  Station {}
+  var station = Station {}
+  station.watch.sample(station.voltages().incoming)
+  station
 }
 
 pub fn Station.load(self) -> Load { @demand.load_at(@seconds) }
