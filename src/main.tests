@@ -316,6 +316,16 @@ test "automatic raising stops for a collapse, and resumes after it" with scenari
   })
 }
 
+test "a heavy load with few Mvar gets the capacitors before the taps" with scenarios {
+  in_manual_mode(() => {
+    expect send("a", "source 132\nload 111 3") == "ok\nok\n"
+    wait(45s)  // The sudden fall counts as a collapse, which would leave the controller no choice.
+    expect select_and_operate("controller", "automatic") == "ok"
+    wait(5m)
+    expect poll("incoming.state c1.breaker c2.breaker c3.breaker") == "healthy closed closed closed"
+  })
+}
+
 test "an operator can raise taps in a collapse" with scenarios {
   in_manual_mode(() => {
     expect outcome("a", "source 100") == "ok"
