@@ -87,6 +87,48 @@ test "under a steady load, the controller never undoes its own move" {
   }
 }
 
+// The Mvar that reach the line's near end, either way. This comes from the measured voltages and
+// the power flow equation for a reactance of 0.3 per unit, so it shares nothing with the policy.
+fn Station.mvar_on_line(self, capacitor_mvar: Int) -> F64 {
+  voltages = grid.solve(@source, @load(), capacitor_mvar, @group.mean_tap())
+  far = F64(@source.units) / 13_200.0
+  near = F64(voltages.incoming.units) / 13_200.0
+  active = F64(@load().mw) / 100.0 * (F64(voltages.bus.units) / 3300.0).powi(2)
+  reactive = (((far * near).powi(2) - (0.3 * active).powi(2)).sqrt() - near * near) / 0.3
+  100.0 * reactive.abs()
+}
+
+// Lets the controller make one move, if it has a choice of two.
+fn Station.expect_the_better_move(edit self) {
+  Voltages { incoming, bus } = @voltages()
+  mvar = @capacitors.mvar()
+  switched = if bus < 32.50 { mvar + 5 } else { mvar - 5 }
+  if incoming < 118.80 or 32.50 <= bus <= 33.50 or not (0 <= switched <= 15) { return }
+
+  // Anything closer is a tie, since the voltages are rounded and a capacitor changes them too.
+  relief = @mvar_on_line(mvar) - @mvar_on_line(switched)
+  if relief.abs() < 0.25 { return }
+
+  @run(10)
+  expect @capacitors.mvar() == if relief > 0.0 { switched } else { mvar }
+  expect (@taps() == [0, 0, 0]) == (relief > 0.0)
+}
+
+test "the controller switches a capacitor just when the circuit shows that it relieves the line" {
+  source: SourceKilovolts = each(125, 132, 139, 150, 160)
+  closed = each(0..=3)
+  for mw in 0..=160 by 10 {
+    for mvar in 0..=25 {
+      var station = Station { source, demand: :fixed(Load { mw, mvar }) }
+      for capacitor in capacitors.Capacitor.all[..closed] {
+        station.capacitors.switch(capacitor, :closed)
+      }
+
+      station.expect_the_better_move()
+    }
+  }
+}
+
 type Seconds = Int where 0 <= it <= 120
 type Event = by_hand(Command) | disturb(Disturbance) | wait(Seconds)
 
