@@ -26,5 +26,6 @@ SPEC.md leaves these open. Each has the answer that the program gives today.
 - Switching a capacitor or the controller to the state that it's already in is refused. Sticking or freeing a mechanism twice isn't.
 - A jam doesn't show in any point until the mechanism sticks, and it lasts until it's freed.
 - Circulating current is worked out at rated voltage, so it depends on the taps alone.
+- The line's reactive power, which decides between a tap and a capacitor, is worked out at rated voltage too. It includes what the transformers absorb, which is 10 Mvar at 100 MW.
 - The incoming voltage is sampled at the start, and then once a simulated second, just before the controller's turn, so `incoming.state` can lag by that long and misses a shorter dip.
 - The controller matches taps in the direction that the bus needs, or toward the majority if it needs neither. If that would take a raise, it waits until any collapse is over.

@@ -40,6 +40,14 @@ pub fn solve(source: SourceKilovolts, load: Load, capacitor_mvar: Int, mean_tap:
   Voltages { incoming: measure(incoming * rated_incoming_kv), bus: measure(bus * rated_bus_kv) }
 }
 
+// The reactive power that the line delivers when the bus is at its rated voltage. The transformers
+// absorb some of it, more as their current grows.
+pub fn line_mvar(load: Load, capacitor_mvar: Int) -> F64 {
+  mw = F64(load.mw)
+  mvar = F64(load.mvar) - F64(capacitor_mvar)
+  mvar + transformers_reactance * (mw * mw + mvar * mvar) / base_mva
+}
+
 // The voltage before a reactance, as a multiple of the voltage at the load behind it.
 fn drop_across(reactance: F64, active: F64, reactive: F64) -> F64 {
   (1.0 + reactance * reactive).hypot(reactance * active)

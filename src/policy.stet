@@ -1,7 +1,7 @@
 // Chooses between moving taps and switching capacitors, to hold the bus voltage in its band.
 import ./capacitors { Breaker, Capacitor, Capacitors }
 import ./device { Command }
-import ./grid { Power, Reading }
+import ./grid { Load, Reading }
 import ./group { Group, Movers, Unit }
 import ./mechanism { Direction, Tap }
 
@@ -13,7 +13,7 @@ const highest_bus: Reading = 33.50
 pub data Situation {
   bus: Reading,
   is_collapsing: Bool,
-  load_mvar: Power,
+  load: Load,
   group: Group,
   capacitors: Capacitors,
 }
@@ -64,28 +64,28 @@ pub fn Situation.best_command(self) -> Command? {
 
   if Unit.all.any(unit => @group.mechanism(unit).drive() is :raising | :lowering) { return none }
 
-  // A capacitor goes first if that brings the reactive power on the line closer to nothing.
-  imported_mvar = @load_mvar - @capacitors.mvar()
   if @bus < lowest_bus {
-    @correction(:raise, :closed, capacitor_first: 2 * imported_mvar > capacitors.mvar_each)
+    @correction(:raise, :closed)
   } else if @bus > highest_bus {
-    @correction(:lower, :open, capacitor_first: 2 * imported_mvar < -capacitors.mvar_each)
+    @correction(:lower, :open)
   } else {
     @matching_step()
   }
 }
 
-fn Situation.correction(
-  self,
-  direction: Direction,
-  to: Breaker,
-  capacitor_first: Bool,
-) -> Command? {
-  if capacitor_first {
+fn Situation.correction(self, direction: Direction, to: Breaker) -> Command? {
+  if @would_relieve_line(to) {
     @switch(to) else @step(direction)
   } else {
     @step(direction) else @switch(to)
   }
+}
+
+// Whether switching a capacitor would bring the reactive power on the line closer to nothing.
+fn Situation.would_relieve_line(self, to: Breaker) -> Bool {
+  mvar = @capacitors.mvar()
+  switched = if to is :closed { mvar + capacitors.mvar_each } else { mvar - capacitors.mvar_each }
+  grid.line_mvar(@load, switched).abs() < grid.line_mvar(@load, mvar).abs()
 }
 
 fn Situation.switch(self, to: Breaker) -> Command? {

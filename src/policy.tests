@@ -16,13 +16,14 @@ fn group_at(taps: [Int; 3]) -> Group {
 
 fn situation(
   bus: Reading,
-  load_mvar: Power = 0,
+  load_mvar: grid.Power = 0,
   closed: Size = 0,
   taps: [Int; 3] = [0; 3],
 ) -> Situation {
   var capacitors = Capacitors()
   for capacitor in Capacitor.all[..closed] { capacitors.switch(capacitor, :closed) }
-  Situation { bus, is_collapsing: false, load_mvar, group: group_at(taps), capacitors }
+  load = Load { mw: 0, mvar: load_mvar }
+  Situation { bus, is_collapsing: false, load, group: group_at(taps), capacitors }
 }
 
 fn Situation.collapsing(self) -> Situation { Situation { ..self, is_collapsing: true } }
@@ -74,8 +75,8 @@ test "a moving mechanism is waited for, and a stuck one leaves just the capacito
 // proportional to the source, so comparing ratios at one source covers them all.
 test "no one step or capacitor can carry the bus across its whole band" {
   band = F64(highest_bus.units) / F64(lowest_bus.units)
-  powers: List<Power> = [0, 1, 5, 15, 40, 100, 250, 500]
-  load = grid.Load { mw: each(powers), mvar: each(powers) }
+  powers: List<grid.Power> = [0, 1, 5, 15, 40, 100, 250, 500]
+  load = Load { mw: each(powers), mvar: each(powers) }
   for tap in -8..=8 {
     for mvar in 0..=15 by 5 {
       bus = F64(grid.solve(200, load, mvar, F64(tap)).bus.units)

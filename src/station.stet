@@ -97,7 +97,7 @@ pub fn Station.regulate(edit self) {
   situation = Situation {
     bus: @voltages().bus,
     is_collapsing: @watch.is_collapsing(),
-    load_mvar: @load().mvar,
+    load: @load(),
     group: @group,
     capacitors: @capacitors,
   }
