@@ -1,5 +1,6 @@
 // These tests run the real main on a simulated network and clock, so a wait takes no time and a
 // race can be repeated.
+import sim
 import tasks
 import server/scenarios { checkpoint, close, move_clock, send_sigterm, wait, write_bytes }
 
@@ -137,6 +138,29 @@ test "a shutdown doesn't wait for an idle caller" with scenarios {
     expect since.exit_codes() == [0]
     elapsed_ms = checkpoint().at - since.at
     expect elapsed_ms < 1000
+  })
+}
+
+// ## Time
+
+fn polled_time() -> Int {
+  reply = send("a", "poll")
+  word = reply.words().first_where(word => word.starts_with("time="))
+  word?.trim_prefix("time=").to_int() else panic("that isn't a poll")
+}
+
+test "the station's seconds keep to --tick, though each sleep ends late" with scenarios {
+  tick = each(20ms, 100ms)
+  scenarios.run(main, settings: ["--listen", "127.0.0.1:8090", "--tick", "{tick}"], () => {
+    start = Clock.monotonic()
+    first = polled_time()
+    simulate(only: [], () => {
+      sim.set_max_delay(5ms)
+      wait(tick * 100)
+    })
+
+    due = first + (Clock.monotonic() - start).micros() / tick.micros()
+    expect due - 1 <= polled_time() <= due + 1
   })
 }
 
