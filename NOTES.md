@@ -29,3 +29,4 @@ SPEC.md leaves these open. Each has the answer that the program gives today.
 - The line's reactive power, which decides between a tap and a capacitor, is worked out at rated voltage too. It includes what the transformers absorb, which is 10 Mvar at 100 MW.
 - The incoming voltage is sampled at the start, and then once a simulated second, just before the controller's turn, so `incoming.state` can lag by that long and misses a shorter dip.
 - The controller matches taps in the direction that the bus needs, or toward the majority if it needs neither. If that would take a raise, it waits until any collapse is over.
+- If the server is held up, the station runs as fast as it can until it has made up the seconds that it missed.

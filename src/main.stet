@@ -27,8 +27,13 @@ data Options is cli.Cli {
   tick: Tick = 1s,      // the real time that one simulated second takes
 }
 
+// Each second has a deadline, so that a sleep that ends late doesn't delay all the later ones.
 fn run_station(tick: Tick) {
-  while tasks.sleep(tick) is :woke { shared_state.change(Shared, (state, _) => state.tick()) }
+  var due = Clock.monotonic() + tick
+  while tasks.sleep(max(due - Clock.monotonic(), 0s)) is :woke {
+    shared_state.change(Shared, (state, _) => state.tick())
+    due += tick
+  }
 }
 
 // The exit code is 2 for a bad option, and 1 for any other failure.
