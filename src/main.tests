@@ -232,6 +232,15 @@ test "an operate works once, and only for the holder of that device" with scenar
   })
 }
 
+test "a misspelling that isn't UTF-8 leaves the connection and the selection" with scenarios {
+  in_manual_mode(() => {
+    expect outcome("a", "select t1") == "ok"
+    typo = write_bytes("a", concat(["operate t1 rais", [0xe9], "\n"]), 1s)
+    expect typo.bytes().starts_with("error unknown_action") and not typo.is_closed()
+    expect outcome("a", "operate t1 raise") == "ok"
+  })
+}
+
 test "an operate that comes too late does nothing" with scenarios {
   in_manual_mode(() => {
     expect outcome("a", "select t1") == "ok"
