@@ -21,7 +21,7 @@ pub type Request =
 const verbs = ["poll", "reports", "select", "cancel", "operate", "stick", "free", "source", "load"]
 
 pub fn parse(line: [u8]) -> Request {
-  text = (line.utf8() else fail Refusal.unknown_command).lower_ascii()
+  text = line.utf8_lossy().lower_ascii()
   match text.words().list() {
     ["poll"] => :poll
     ["reports", after] => :reports(parse_report_number(after) else fail Refusal.bad_number)
