@@ -16,6 +16,7 @@ import ./talk
 claim never uses State.select except [talk.answer]
 claim never uses State.cancel except [talk.answer]
 claim never uses State.operate except [talk.answer]
+claim never uses State.disturb except [talk.answer]
 claim never uses State.disconnect except [talk.disconnect]
 claim never uses talk.answer except [talk.handle_connection]
 claim never uses State.tick except [run_station]

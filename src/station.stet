@@ -91,6 +91,14 @@ pub fn Station.regulate(edit self) {
 
   claim rules.is_toward_band(old self, self)
 
+  // The policy chooses from the station as it is, so it isn't held back by a false collapse.
+  claim before Situation.best_command(seen) {
+    seen.is_collapsing == (old @watch).is_collapsing()
+      and seen.group == old @group
+      and seen.capacitors == old @capacitors
+      and seen.bus == (old self).voltages().bus
+  }
+
   // The panic below, which would end the server, can't happen.
   claim Station.carry_out never failed
 

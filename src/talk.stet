@@ -4,6 +4,7 @@ import shared_state
 import tasks
 import server/listener
 import ./protocol { Request }
+import ./reports
 import ./selections { Caller }
 import ./state { Shared, State }
 
@@ -66,10 +67,17 @@ fn answer(caller: Caller, request: Request) -> Text {
     who == caller and request == :operate(command) and last Clock.monotonic returned now
   }
 
+  claim before State.disturb(_, who, disturbance) {
+    who == caller and request == :disturb(disturbance)
+  }
+
+  claim before reports.Reports.after(_, seen) { request == :reports(seen) }
+
   // The caller hears `ok` just if the rules agreed.
   claim if request is :select(_) { succeeds == (last State.select returned _) }
   claim if request is :cancel(_) { succeeds == (last State.cancel returned _) }
   claim if request is :operate(_) { succeeds == (last State.operate returned none) }
+  claim if request is :disturb(_) { State.disturb called }
 
   match request {
     :poll =>
