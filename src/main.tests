@@ -164,6 +164,17 @@ test "the station's seconds keep to --tick, though each sleep ends late" with sc
   })
 }
 
+test "the time in polls and reports runs on past the end of the daily curve" with scenarios {
+  with_server(() => {
+    for _ in 0..5 { wait(5m) }
+    expect polled_time() == 1500
+
+    latest = poll_picture("a").latest
+    expect outcome("a", "source 140") == "ok"
+    expect send("a", "reports {latest}").lines()[1].starts_with("{latest + 1} 1500 caller-")
+  })
+}
+
 // ## Selections
 
 test "a selection lasts ten seconds, whatever happens to the date" with scenarios {

@@ -1,6 +1,7 @@
 // Compares the replies to three callers with a plain model of README.md's protocol. It covers what
 // the proofs stop short of: the words of each request, the code of each refusal and each point's
 // value. The model uses none of the server's own code or types.
+import sim
 import tasks
 
 with Shared = state.new()
@@ -206,4 +207,20 @@ test "each device agrees with the model all the way to its limit" {
   }
 
   expect_agreement(events)
+}
+
+test "a session that's stopped by a panic or a limit releases its selections" {
+  why: tasks.StopReason = each(:panic, :memory)
+  sim.allow_panics(1)
+  tasks.isolated(limits: options.limits, () => {
+    session = Session { caller: connect() }
+    expect outcome(session.caller, "select t1") == "ok"
+    if why is :panic { panic("a bug") }
+    _ = outcome(session.caller, "x".repeat(2 << 20))
+    panic("the limit wasn't reached")
+  }) catch report {
+    expect report.reason == why
+  }
+
+  expect outcome(connect(), "select t1") == "ok"
 }
