@@ -3,30 +3,33 @@
 ## Open questions
 SPEC.md leaves these open. Each has the answer that the program gives today.
 
-- **When is the incoming voltage "collapsing"?** When it's under 90% of its rating, or has fallen by more than 5% of its rating within 10 seconds, and until neither has been so for 30 seconds.
-- **What stops in a collapse?** The controller starts no raise of any tap. A step that has begun still finishes, since stopping would leave it between taps. The controller may still close capacitors, which relieve the line, and an operator may still raise taps by hand.
-- **Who is a caller?** One TCP connection. There's no sign-in, so anyone who can reach the port can select and operate.
+- **When is the incoming voltage "collapsing"?** When it's under 90% of its rating, or has fallen by more than 5% of its rating within 10 seconds, and until neither has been so for 30 seconds. That's judged from one reading a second, so it misses a shorter dip, and a fall from a peak that lasted less than a second.
+- **Should it also count as a collapse when raising a tap would lower the bus?** It doesn't. That takes a source over about 185 kV and a load near 300 MW. The controller then goes on raising, and can rest just under a band that a lower tap would reach. After it has settled at `source 122` and `load 40 0`, `source 200` and `load 305 1` leave 32.47 kV at tap 8, where tap 6 gives 32.50.
+- **Should the controller close a spare capacitor to end a collapse while the bus is in its band?** It doesn't, since it acts only for the bus. With `source 121` and `load 43 0`, it can rest at tap 8 with the line collapsing and every capacitor open.
+- **What stops in a collapse?** The controller starts no raise of any tap. A step that has begun still finishes, since stopping would leave it between taps, and so does a stuck one that's freed. The controller may still close capacitors, which relieve the line, and an operator may still raise taps by hand.
+- **Who is a caller?** One TCP connection. There's no sign-in, so anyone who can reach the port can select and operate, and can keep a device for good by selecting it again.
 - **Does an operate that the plant refuses use up the selection?** Yes, so that a repeated command can't take effect later by surprise.
-- **Does making a mechanism stick need a selection?** No. Like the load and the source voltage, it's something that happens to the plant, and not a command to it.
+- **Does making a mechanism stick need a selection?** No. Like the load and the source voltage, it's something that happens to the plant, and not a command to it. So anyone can also free a mechanism that another caller holds, which lets it move.
+- **Should a selection hold off the controller?** It doesn't. Manual mode does, but another caller can end that while I hold a transformer, unless I hold `controller` too.
+- **Should circulating current follow the voltage?** It's worked out at rated voltage, so it depends on the taps alone. Two taps apart reads 96 A on a dead bus, and also at `source 200`, where a real current would be about 145 A.
+- **Should a restart show in the report numbers?** It doesn't. A caller who reconnects and asks for the reports after its old number, without polling first, can miss changes and still be told `lost=0`. Naming the run in each request would prevent that.
 
 ## Rules that must always hold
 1. My operate command works only while I hold an unexpired selection of that device, and it works once.
 2. While I hold a device, no other caller can select or operate it, even through the group.
 3. The current circulating between the transformers never passes its limit, even if a mechanism sticks halfway.
 4. The controller never starts to raise a tap while the incoming voltage is collapsing.
-5. I never miss a change without being told: reports are numbered in order with no gaps, and following them gives me what a poll would.
-6. Under a steady load the controller comes to rest, with the voltage in its band if it has the means. It never hunts.
+5. While the server runs, I never miss a change without being told: reports are numbered in order with no gaps, and following them gives me what a poll would.
+6. Under a steady load the controller comes to rest, with the voltage in its band if it has the means, apart from the overloaded line in the open questions. It never hunts.
 
 ## Other rules that a user would notice
 - Selecting a device that you already hold starts its 10 seconds again, and still allows just one operate.
 - A caller may hold several devices, and loses them all when its connection ends.
 - An operate with a misspelled device or action isn't a command to the plant, and leaves the selection in place.
-- A selection doesn't hold off the controller. Manual mode does.
 - A group step starts all three mechanisms or none.
 - Switching a capacitor or the controller to the state that it's already in is refused. Sticking or freeing a mechanism twice isn't.
 - A jam doesn't show in any point until the mechanism sticks, and it lasts until it's freed.
-- Circulating current is worked out at rated voltage, so it depends on the taps alone.
-- The line's reactive power, which decides between a tap and a capacitor, is worked out at rated voltage too. It includes what the transformers absorb, which is 10 Mvar at 100 MW.
-- The incoming voltage is sampled at the start, and then once a simulated second, just before the controller's turn, so `incoming.state` can lag by that long and misses a shorter dip.
+- The line's reactive power, which decides between a tap and a capacitor, is worked out at rated voltage. It includes what the transformers absorb, which is 10 Mvar at 100 MW.
+- The incoming voltage is sampled at the start, and then once a simulated second, just before the controller's turn, so `incoming.state` can lag by that long.
 - The controller matches taps in the direction that the bus needs, or toward the majority if it needs neither. If that would take a raise, it waits until any collapse is over.
 - If the server is held up, the station runs as fast as it can until it has made up the seconds that it missed.

@@ -24,7 +24,7 @@ If the server has just started, the poll includes:
     t2.circulating_amps -24
 
 ## The protocol
-A request is one line of up to 256 bytes, in either case. The reply is `ok`, perhaps with `name=value` fields, or `error CODE explanation`. If it has `lines=N`, then N more lines follow. src/refusal.stet lists the codes. The connection closes after a line that doesn't begin with a command, or a minute of silence.
+A request is one line of up to 256 bytes, in either case. The reply is `ok`, perhaps with `name=value` fields, or `error CODE explanation`. If it has `lines=N`, then N more lines follow. src/refusal.stet lists the codes. The connection closes after a line that's too long or doesn't begin with a command, or after a minute of silence.
 
 | Request | What it does |
 |-|-|
@@ -75,10 +75,10 @@ These are proved of the state that the connections share, for each of its public
 
 **Mechanisms and circulating current (3)**
 - Circulating current is 72 A for each tap from the mean, and never passes 100 A. No two transformers are ever three taps apart, whatever is moving or stuck.
-- A mechanism moves only as time passes, only toward its destination, and by at most half a tap a second. Unless it's stuck, each second brings it a second nearer to arriving. A stuck one stays put, and only `free` ends a jam.
+- A mechanism moves only as time passes, only toward its destination, and by at most half a tap a second. Unless it's stuck, each second brings it a second nearer to arriving. A stuck one stays put, and only a `free` request ends a jam.
 
 **Collapse (4)**
-- The incoming voltage is read once each simulated second. The line is marked collapsing just when one of the last 30 readings was under 118.8 kV, or over 6.6 kV below one of the ten before it.
+- The incoming voltage is read at the start, and then once each simulated second. The line is marked collapsing just when one of the last 30 readings was under 118.8 kV, or over 6.6 kV below one of the ten before it.
 - The controller starts no raise while it's so marked, and so none while the line is under 118.8 kV.
 
 **Reports (5)**
@@ -92,12 +92,11 @@ These are proved of the state that the connections share, for each of its public
 The proofs begin at a parsed request and end at the values that a reply is written from. They take the circuit's voltages as given, and wouldn't see new code that replaced the whole state. These are only tested:
 - Reading requests and writing replies, including which code a refusal has, how a point's value is written, and that a poll's points and its `latest` are from one moment. Three callers' replies are compared with a plain model.
 - The circuit's voltages, the daily load, and that 72 A a tap agrees with Ohm's law.
-- That the station's seconds pass at the rate of `--tick`, and that a step takes 4 of them.
-- That the controller acts on its choice after 10 seconds, picks the better of a tap and a capacitor, matches the taps, and opens no capacitor in a collapse.
-- That it comes to rest and never hunts. That depends on no one move crossing the whole band, which is tested on a spread of loads.
+- That the station's seconds keep to `--tick` without drifting, and that a step takes 4 of them.
+- That the controller acts on its choice after 10 seconds, picks a capacitor just when the circuit shows that it relieves the line, matches the taps, and opens no capacitor in a collapse.
+- That it comes to rest and never hunts. That depends on no one move crossing the whole band, which is tested on a spread of loads. That a raise lifts the bus isn't proved, and is false on a badly overloaded line (see NOTES.md).
 - Each report's time and cause, and that none repeats a point's value.
-
-A connection that's stopped by a panic or a resource limit relies on Stet's cleanups to release its selections, which no proof or test here covers. They would expire within 10 seconds anyway.
+- That a connection that's stopped by a panic or a memory limit releases its selections.
 
 The program's own code is proved not to overflow or index out of range, apart from counts such as the seconds and reports so far. Those are checked as it runs, and so is the assumption that voltages stay under 250 kV.
 
