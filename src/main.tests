@@ -450,3 +450,24 @@ test "a poll that's taken while others make changes leads on to every later one"
     }
   })
 }
+
+// ## Restarts
+
+// Ends the server and the named connections to it, and starts it again at once.
+fn restart(connections: [Str]) {
+  scenarios.kill()
+  for connection in connections { close(connection) }
+  scenarios.start([])
+}
+
+test "a report number from before a restart is refused" with scenarios {
+  with_server(() => {
+    expect outcome("a", "source 130") == "ok"
+    expect poll_picture("a").latest == 3
+
+    restart(["a"])
+    expect select_and_operate("controller", "manual") == "ok"
+    expect select_and_operate("c1", "close") == "ok"
+    expect outcome("a", "reports 3") == "run_needed"
+  })
+}
