@@ -8,6 +8,11 @@ fn with_server(scenario: fn()) {
   scenarios.run(main, settings: ["--listen", "127.0.0.1:8090"], scenario)
 }
 
+// No simulated second passes, so only callers change the station.
+fn with_stopped_clock(scenario: fn()) {
+  scenarios.run(main, settings: ["--listen", "127.0.0.1:8090", "--tick", "1h"], scenario)
+}
+
 // Sends lines on the named connection, which stays open, and returns the replies. It takes 100 ms.
 fn send(connection: Str, lines: Str) -> Text {
   write_bytes(connection, "{lines}\n", 1s).bytes().utf8_lossy()
@@ -21,6 +26,12 @@ fn outcome(connection: Str, request: Str) -> Text {
     ["error", code, ..] => code
     else => panic("that isn't a reply")
   }
+}
+
+// The value of a `name=value` field in a reply's first line.
+fn field(reply: Str, name: Str) -> Text? {
+  word = try reply.cut('\n').0.words().first_where(word => word.starts_with("{name}="))
+  word.trim_prefix("{name}=")
 }
 
 // Returns the caller's number. The first isn't 1, since a scene connects to see if the server is
@@ -144,9 +155,7 @@ test "a shutdown doesn't wait for an idle caller" with scenarios {
 // ## Time
 
 fn polled_time() -> Int {
-  reply = send("a", "poll")
-  word = reply.words().first_where(word => word.starts_with("time="))
-  word?.trim_prefix("time=").to_int() else panic("that isn't a poll")
+  field(send("a", "poll"), "time")?.to_int() else panic("that isn't a poll")
 }
 
 test "the station's seconds keep to --tick, though each sleep ends late" with scenarios {
@@ -407,17 +416,27 @@ test "every caller can collect the same numbered reports" with scenarios {
 // The number of the latest report, and each point's value.
 data Picture { latest: Int, values: Map<Text, Text> }
 
-fn poll_picture(connection: Str) -> Picture {
-  reply = send(connection, "poll")
-  lines = reply.lines()
-  latest = lines[0].cut_text("latest=").1?.to_int() else panic("that isn't a poll")
+fn poll_picture(connection: Str) -> Picture { read_picture(send(connection, "poll")) }
+
+fn read_picture(reply: Str) -> Picture {
+  latest = field(reply, "latest")?.to_int() else panic("that isn't a poll")
   var values = Map<Text, Text>()
-  for line in lines[1..] {
+  for line in reply.lines()[1..] {
     [name, value] = line.words().list() else panic("that isn't a point")
     values[name] = value
   }
 
   Picture { latest, values }
+}
+
+// Applies a reply's reports, which have to be the next in order.
+fn Picture.follow(edit self, reply: Str) {
+  for line in reply.lines()[1..] {
+    [number, _, _, name, value] = line.words().list() else panic("that isn't a report")
+    @latest += 1
+    expect number.to_int() == @latest
+    @values[name] = value
+  }
 }
 
 test "a poll that's taken while others make changes leads on to every later one" with scenarios {
@@ -439,13 +458,7 @@ test "a poll that's taken while others make changes leads on to every later one"
     expect poll("t1.tap t1.drive c1.breaker incoming.state") == "0.5 stuck closed collapsing"
     for picture in pictures {
       var followed = copy picture
-      for line in send("a", "reports {picture.latest}").lines()[1..] {
-        [number, _, _, name, value] = line.words().list() else panic("that isn't a report")
-        followed.latest += 1
-        expect number.to_int() == followed.latest
-        followed.values[name] = value
-      }
-
+      followed.follow(send("a", "reports {picture.latest}"))
       expect followed == last
     }
   })
@@ -469,5 +482,52 @@ test "a report number from before a restart is refused" with scenarios {
     expect select_and_operate("controller", "manual") == "ok"
     expect select_and_operate("c1", "close") == "ok"
     expect outcome("a", "reports 3") == "run_needed"
+  })
+}
+
+// A control room's screen, which follows the reports and polls only when it's refused.
+data Display { picture: Picture, run: Text? }
+
+fn Display.new() -> Display {
+  reply = send("display", "poll")
+  Display { picture: read_picture(reply), run: field(reply, "run") }
+}
+
+fn Display.refresh(edit self, names_run: Bool) {
+  var request = "reports {@picture.latest}"
+  if names_run and @run is some(run) { request += " {run}" }
+  reply = send("display", request)
+  if reply.starts_with("ok") { @picture.follow(reply) } else { self = Display() }
+}
+
+type Outage = nothing | reconnect | restart
+type Change = source(u8) | load(u8)
+type Changes = List<Change> where it.size <= 4
+
+// What happens between one refresh and the next.
+data Gap { outage: Outage, changes: Changes, names_run: Bool }
+type Gaps = List<Gap> where it.size <= 6
+
+test "a display is never silently out of date, whatever it missed" (gaps: Gaps) with scenarios {
+  with_stopped_clock(() => {
+    expect outcome("operator", "source 130") == "ok"
+    var display = Display()
+    for gap in gaps {
+      match gap.outage {
+        :nothing => {}
+        :reconnect => close("display")
+        :restart => restart(["display", "operator"])
+      }
+
+      for change in gap.changes {
+        match change {
+          :source(kv) => _ = send("operator", "source {kv}")
+          :load(mw) => _ = send("operator", "load {mw} 0")
+        }
+      }
+
+      display.refresh(gap.names_run)
+      expect display.picture == poll_picture("operator")
+    }
   })
 }
