@@ -12,20 +12,20 @@ SPEC.md leaves these open. Each has the answer that the program gives today.
 - **Does making a mechanism stick need a selection?** No. Like the load and the source voltage, it's something that happens to the plant, and not a command to it. So anyone can also free a mechanism that another caller holds, which lets it move.
 - **Should a selection hold off the controller?** It doesn't. Manual mode does, but another caller can end that while I hold a transformer, unless I hold `controller` too.
 - **Should circulating current follow the voltage?** It's worked out at rated voltage, so it depends on the taps alone. Two taps apart reads 96 A on a dead bus, and also at `source 200`, where a real current would be about 145 A.
-- **Should a restart show in the report numbers?** It doesn't. A caller who reconnects and asks for the reports after its old number, without polling first, can miss changes and still be told `lost=0`. Naming the run in each request would prevent that.
 
 ## Rules that must always hold
 1. My operate command works only while I hold an unexpired selection of that device, and it works once.
 2. While I hold a device, no other caller can select or operate it, even through the group.
 3. The current circulating between the transformers never passes its limit, even if a mechanism sticks halfway.
 4. The controller never starts to raise a tap while the incoming voltage is collapsing.
-5. While the server runs, I never miss a change without being told: reports are numbered in order with no gaps, and following them gives me what a poll would.
+5. I never miss a change without being told, even across a restart: reports are numbered in order with no gaps, and following them gives me what a poll would. A request that names another run gets no reports, and nor does a bare old number on a connection that hasn't been told the run.
 6. Under a steady load the controller comes to rest, with the voltage in its band if it has the means, apart from the overloaded line in the open questions. It never hunts.
 
 ## Other rules that a user would notice
 - Selecting a device that you already hold starts its 10 seconds again, and still allows just one operate.
 - A caller may hold several devices, and loses them all when its connection ends.
 - An operate with a misspelled device or action isn't a command to the plant, and leaves the selection in place.
+- `other_run` and `run_needed` come after `bad_arguments` and `bad_number`, and before `no_such_report`. Both keep the connection and its selections.
 - A group step starts all three mechanisms or none.
 - Switching a capacitor or the controller to the state that it's already in is refused. Sticking or freeing a mechanism twice isn't.
 - A jam doesn't show in any point until the mechanism sticks, and it lasts until it's freed.

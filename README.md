@@ -28,8 +28,8 @@ A request is one line of up to 256 bytes, in either case. The reply is `ok`, per
 
 | Request | What it does |
 |-|-|
-| `poll` | Replies `ok lines=N time=SECONDS latest=REPORT`, and then `POINT VALUE` for each point |
-| `reports AFTER` | Replies `ok lines=N lost=COUNT latest=REPORT`, and then up to 500 reports numbered above AFTER, as `NUMBER SECONDS CAUSE POINT VALUE` |
+| `poll` | Replies `ok lines=N time=SECONDS latest=REPORT run=NAME`, and then `POINT VALUE` for each point |
+| `reports AFTER NAME`, `reports AFTER` | Replies `ok lines=N lost=COUNT latest=REPORT run=NAME`, and then up to 500 reports numbered above AFTER, as `NUMBER SECONDS CAUSE POINT VALUE` |
 | `select DEVICE` | Holds the device for this connection, and replies `ok expires_ms=10000 caller=NUMBER` |
 | `operate DEVICE ACTION` | Uses up the selection, and starts the action if the station allows it |
 | `cancel DEVICE` | Gives up the selection |
@@ -54,7 +54,9 @@ A request is one line of up to 256 bytes, in either case. The reply is `ok`, per
 | `t1.circulating_amps` | Positive for a transformer that's above the group's mean |
 | `c1.breaker` | `open`, `closed` |
 
-Each change of a point is a report, whose cause is `plant`, `controller` or `caller-NUMBER`. To follow the station, poll once, ask for the reports after its `latest`, and from then on for those after the last that you got. The last 100,000 are kept, and `lost` counts any that you asked for too late. Numbers start again when the server does, so poll after reconnecting.
+Each change of a point is a report, whose cause is `plant`, `controller` or `caller-NUMBER`. To follow the station, poll once, ask for the reports after its `latest`, and from then on for those after the last that you got. The last 100,000 are kept, and `lost` counts any that you asked for too late.
+
+Numbers start again when the server does, so each start has a new run name, of up to 32 lowercase letters and digits. Send it with your number. Any other NAME is refused with `other_run`. Without a NAME, an AFTER above 0 is refused with `run_needed` until that connection has had an `ok` to a `poll` or a `reports`. After either refusal, poll and start again.
 
 ## The station
 - **Taps** are 1.25% each, and a step takes 4 seconds. A capacitor is 5 Mvar, and switches at once.
@@ -84,6 +86,7 @@ These are proved of the state that the connections share, for each of its public
 **Reports (5)**
 - Reports are numbered from 1 with no gaps, and never change. A page holds the first 500 above AFTER that are among the last 100,000, or all of those if there are fewer, and `lost` is exactly how many it skipped.
 - The points from before any change, with the reports since then applied in order, are the points after it.
+- A request that names another run gets no reports, and nor does a bare number above 0 on a connection where no `poll` or `reports` has yet succeeded. Any other gets its page, unless AFTER is past the latest report.
 
 **The controller (6)**
 - While the bus is under its band, the controller lowers no tap and opens no capacitor, and the reverse while it's over. Inside the band, with the taps matched, it does nothing.
@@ -95,10 +98,11 @@ The proofs begin at a parsed request and end at the values that a reply is writt
 - That the station's seconds keep to `--tick` without drifting, and that a step takes 4 of them.
 - That the controller acts on its choice after 10 seconds, picks a capacitor just when the circuit shows that it relieves the line, matches the taps, and opens no capacitor in a collapse.
 - That it comes to rest and never hunts. That depends on no one move crossing the whole band, which is tested on a spread of loads. That a raise lifts the bus isn't proved, and is false on a badly overloaded line (see NOTES.md).
+- That each start has a new run name, and that replies carry it. It's 128 random bits, so a repeat is only vanishingly unlikely. A display is followed through drawn restarts and reconnections.
 - Each report's time and cause, and that none repeats a point's value.
 - That a connection that's stopped by a panic or a memory limit releases its selections.
 
 The program's own code is proved not to overflow or index out of range, apart from counts such as the seconds and reports so far. Those are checked as it runs, and so is the assumption that voltages stay under 250 kV.
 
 ## The code
-In src/, **talk** and **protocol** handle a connection. **state** is what connections share: the **selections**, the **reports** of changed **points**, and the **station**. That has a circuit (**grid**, **demand**), equipment (**group**, **mechanism**, **capacitors**) and automation (**collapse**, **policy**, **controller**). **rules** has the terms that the claims about the station use.
+In src/, **talk** and **protocol** handle a connection, and **run** names this start of the server. **state** is what connections share: the **selections**, the **reports** of changed **points**, and the **station**. That has a circuit (**grid**, **demand**), equipment (**group**, **mechanism**, **capacitors**) and automation (**collapse**, **policy**, **controller**). **rules** has the terms that the claims about the station use.

@@ -9,6 +9,8 @@ import net
 import shared_state
 import tasks
 import server/listener
+import ./reports { Reports }
+import ./run { Run }
 import ./state { Shared, State }
 import ./talk
 
@@ -20,6 +22,9 @@ claim never uses State.disturb except [talk.answer]
 claim never uses State.disconnect except [talk.disconnect]
 claim never uses talk.answer except [talk.handle_connection]
 claim never uses State.tick except [run_station]
+
+// There's no way to the reports that skips the check of the run.
+claim never uses Reports.after except [talk.answer]
 
 type Tick = Duration where it > 0s, "has to be more than 0s"
 
@@ -40,13 +45,14 @@ fn run_station(tick: Tick) {
 // The exit code is 2 for a bad option, and 1 for any other failure.
 fn main() {
   Options { listen: address, tick } = cli.read<Options>("tap-changers")
+  run = Run()
   with Shared = state.new() {
     has_listened = listener.serve(
       address.host,
       address.port,
       talk.options,
       port => Console.line("listening on {address.line_with_port(port)}"),
-      connection => talk.handle_connection(edit connection),
+      connection => talk.handle_connection(edit connection, run),
       talk.send_goodbye,
       background: () => run_station(tick),
     )

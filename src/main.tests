@@ -34,6 +34,13 @@ fn field(reply: Str, name: Str) -> Text? {
   word.trim_prefix("{name}=")
 }
 
+// Asks on a connection of its own, so that no other is told.
+fn run_name() -> Text {
+  reply = send("poller", "poll")
+  close("poller")
+  field(reply, "run") else panic("that isn't a poll")
+}
+
 // Returns the caller's number. The first isn't 1, since a scene connects to see if the server is
 // up.
 fn select(connection: Str, device: Str) -> Int {
@@ -79,7 +86,7 @@ test "a poll shows every point" with scenarios {
     expect send("a", "source 132\nload 0 0\npoll").lines() == [
       "ok",
       "ok",
-      "ok lines=20 time=0 latest=8",
+      "ok lines=20 time=0 latest=8 run={run_name()}",
       "source.kv 132.00",
       "load.mode fixed",
       "load.mw 0",
@@ -392,20 +399,21 @@ test "an operator can raise taps in a collapse" with scenarios {
 
 test "every caller can collect the same numbered reports" with scenarios {
   with_server(() => {
-    expect send("operator", "reports 0") == "ok lines=0 lost=0 latest=0\n"
+    run = run_name()
+    expect send("operator", "reports 0") == "ok lines=0 lost=0 latest=0 run={run}\n"
     expect select_and_operate("controller", "manual") == "ok"
     caller = select("operator", "t1")
     expect outcome("operator", "operate t1 raise") == "ok"
     for reader in ["a", "b", "a"] {
       expect send(reader, "reports 0").lines() == [
-        "ok lines=2 lost=0 latest=2",
+        "ok lines=2 lost=0 latest=2 run={run}",
         "1 0 caller-{caller} controller.mode manual",
         "2 0 caller-{caller} t1.drive raising",
       ]
     }
 
     expect outcome("a", "reports 3") == "no_such_report"
-    expect send("a", "poll").lines()[0].ends_with(" time=1 latest=2")
+    expect send("a", "poll").lines()[0].ends_with(" time=1 latest=2 run={run}")
 
     wait(4s)
     expect send("a", "reports 2").lines().filter(line => line.contains("t1.tap"))
@@ -473,29 +481,87 @@ fn restart(connections: [Str]) {
   scenarios.start([])
 }
 
-test "a report number from before a restart is refused" with scenarios {
-  with_server(() => {
-    expect outcome("a", "source 130") == "ok"
-    expect poll_picture("a").latest == 3
+// Follows the reports up to number 3 on connection "a", and returns the run's name.
+fn follow_three_reports() -> Text {
+  expect outcome("a", "source 130") == "ok"
+  reply = send("a", "poll")
+  run = field(reply, "run") else panic("that isn't a poll")
+  expect reply.lines()[0] == "ok lines=20 time=0 latest=3 run={run}"
+  expect send("a", "reports 3") == "ok lines=0 lost=0 latest=3 run={run}\n"
+  run
+}
 
+test "each start has a new name of up to 32 lowercase letters and digits" with scenarios {
+  with_server(() => {
+    var names = Set<Text>()
+    for _ in 0..10 {
+      name = run_name()
+      expect 1 <= name.size <= 32 and name.bytes.all(byte => byte is 'a'..='z' | '0'..='9')
+      expect names.add(name)
+      restart([])
+    }
+  })
+}
+
+test "a bare report number is refused until that connection has been told the run" with scenarios {
+  with_stopped_clock(() => {
+    run = follow_three_reports()
+    expect outcome("b", "select c1") == "ok"
+    expect outcome("b", "reports 1") == "run_needed" and outcome("b", "reports 99") == "run_needed"
+    expect outcome("b", "reports 4 {run}") == "no_such_report"
+    expect outcome("b", "reports 1") == "run_needed"
+
+    reply = send("b", "reports 1 {run.upper_ascii()}")
+    expect reply.lines()[0] == "ok lines=2 lost=0 latest=3 run={run}"
+    expect reply.lines()[1..].map(line => line.cut(' ').0) == ["2", "3"]
+    expect send("b", "reports 1") == reply
+    expect outcome("b", "cancel c1") == "ok"
+  })
+}
+
+test "a request for reports is read before its run is checked" with scenarios {
+  with_stopped_clock(() => {
+    run = run_name()
+    expect outcome("a", "select c1") == "ok"
+    expect outcome("a", "reports x y") == "bad_number"
+    expect outcome("a", "reports 1 a b") == "bad_arguments"
+    names: List<Text> = ["?", run.first_bytes(run.size - 1), "{run}0"]
+    for name in names { expect outcome("a", "reports 0 {name}") == "other_run" }
+    for request in ["reports 1", "reports 1 ?"] { expect send("a", request).contains(" poll ") }
+    expect outcome("a", "cancel c1") == "ok"
+  })
+}
+
+test "a report number from before a restart is refused" with scenarios {
+  with_stopped_clock(() => {
+    old_run = follow_three_reports()
     restart(["a"])
     expect select_and_operate("controller", "manual") == "ok"
     expect select_and_operate("c1", "close") == "ok"
+    for after in [0, 3, 99] {
+      expect outcome("a", "reports {after} {old_run}") == "other_run"
+    }
+
     expect outcome("a", "reports 3") == "run_needed"
+
+    run = run_name()
+    reply = send("a", "reports 0")
+    expect run != old_run and reply.lines()[0] == "ok lines=4 lost=0 latest=4 run={run}"
+    expect reply.lines()[1].ends_with(" controller.mode manual")
   })
 }
 
 // A control room's screen, which follows the reports and polls only when it's refused.
-data Display { picture: Picture, run: Text? }
+data Display { picture: Picture, run: Text }
 
 fn Display.new() -> Display {
   reply = send("display", "poll")
-  Display { picture: read_picture(reply), run: field(reply, "run") }
+  Display { picture: read_picture(reply), run: field(reply, "run") else panic("that isn't a poll") }
 }
 
 fn Display.refresh(edit self, names_run: Bool) {
   var request = "reports {@picture.latest}"
-  if names_run and @run is some(run) { request += " {run}" }
+  if names_run { request += " {@run}" }
   reply = send("display", request)
   if reply.starts_with("ok") { @picture.follow(reply) } else { self = Display() }
 }

@@ -5,6 +5,7 @@ import ./group { Unit }
 import ./points
 import ./refusal { Refusal }
 import ./reports { Page, Report }
+import ./run { Run }
 import ./selections { Caller }
 import ./station { Disturbance, Station }
 
@@ -12,7 +13,7 @@ import ./station { Disturbance, Station }
 
 pub type Request =
   | poll
-  | reports(after: Size)
+  | reports(after: Size, run_name: Text?)
   | select(Device)
   | cancel(Device)
   | operate(Command)
@@ -24,7 +25,8 @@ pub fn parse(line: [u8]) -> Request {
   text = line.utf8_lossy().lower_ascii()
   match text.words().list() {
     ["poll"] => :poll
-    ["reports", after] => :reports(parse_report_number(after) else fail Refusal.bad_number)
+    ["reports", after] => :reports(parse_report_number(after), none)
+    ["reports", after, run_name] => :reports(parse_report_number(after), run_name)
     ["select", name] => :select(parse_device(name))
     ["cancel", name] => :cancel(parse_device(name))
     ["operate", name, action] => :operate(parse_command(name, action))
@@ -46,7 +48,9 @@ fn parse_command(name: Str, action: Str) -> Command {
   parse_device(name).command(action) else fail Refusal.unknown_action
 }
 
-fn parse_report_number(number: Str) -> Size? { Size.of(try number.to_int()) }
+fn parse_report_number(number: Str) -> Size {
+  Size.of(number.to_int() else fail Refusal.bad_number) else fail Refusal.bad_number
+}
 
 fn parse_source(kv: Str) -> SourceKilovolts? { SourceKilovolts.of(try Kilovolts.read(kv)) }
 
@@ -62,14 +66,15 @@ pub fn select_reply(caller: Caller) -> Text {
   "ok expires_ms={selections.lifetime.ms()} caller={Int(caller)}\n"
 }
 
-pub fn poll_reply(station: Station, latest_report: Int) -> Text {
+pub fn poll_reply(station: Station, latest_report: Int, run: Run) -> Text {
   lines = points.scan(station).map(point => "{point.name} {point.value}\n")
-  "ok lines={lines.size} time={station.seconds} latest={latest_report}\n" + lines.join("")
+  "ok lines={lines.size} time={station.seconds} latest={latest_report} run={run.name}\n"
+    + lines.join("")
 }
 
-pub fn reports_reply(page: Page) -> Text {
+pub fn reports_reply(page: Page, run: Run) -> Text {
   lines = page.reports.map(report_line)
-  "ok lines={lines.size} lost={page.lost} latest={page.latest}\n" + lines.join("")
+  "ok lines={lines.size} lost={page.lost} latest={page.latest} run={run.name}\n" + lines.join("")
 }
 
 fn report_line(report: Report) -> Text {

@@ -19,7 +19,12 @@ expect parse("operate t2 close") fails :unknown_action
 expect parse("operate c1 raise") fails :unknown_action
 expect parse("stick group") fails :unknown_device
 
-expect parse("reports 0") == :reports(0)
+expect parse("reports 0") == :reports(0, none)
+expect parse("reports 3 Ab1") == :reports(3, "ab1")
 expect parse("reports -1") fails :bad_number
 
-expect reports_reply(Page { reports: [], lost: 3, latest: 7 }) == "ok lines=0 lost=3 latest=7\n"
+test "a page says how many reports were lost" {
+  run = Run()
+  expect reports_reply(Page { reports: [], lost: 3, latest: 7 }, run)
+    == "ok lines=0 lost=3 latest=7 run={run.name}\n"
+}

@@ -14,6 +14,8 @@ pub table Refusal   | explanation: Str {
   selected_by_other | "another caller has selected that equipment"
   not_selected      | "you hold no unexpired selection of that device"
   unknown_action    | "that device has no such action"
+  other_run         | "that isn't the name of this run, so poll to start again"
+  run_needed        | "that number may be from another run, so poll to start again"
   no_such_report    | "no report has that number yet"
   already_so        | "the device is already in that state"
   automatic_mode    | "put the controller in manual mode first"

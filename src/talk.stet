@@ -4,7 +4,9 @@ import shared_state
 import tasks
 import server/listener
 import ./protocol { Request }
+import ./refusal { Refusal }
 import ./reports
+import ./run { Run }
 import ./selections { Caller }
 import ./state { Shared, State }
 
@@ -17,7 +19,7 @@ pub const options: listener.Options = listener.Options {
 }
 
 // However a connection ends, its selections end with it.
-unique type Session { caller: Caller } cleanup disconnect(caller)
+unique type Session { caller: Caller, was_told_run: Bool = false } cleanup disconnect(caller)
 
 fn disconnect(caller: Caller) {
   claim before State.disconnect(_, who) { who == caller }
@@ -26,10 +28,18 @@ fn disconnect(caller: Caller) {
   shared_state.change(Shared, (state, _) => state.disconnect(caller))
 }
 
-pub fn handle_connection(edit connection: listener.Connection) {
+pub fn handle_connection(edit connection: listener.Connection, run: Run) {
   // Each request is made with the number that this connection was given.
-  claim before answer(caller, request) {
-    last State.connect returned caller and last protocol.parse returned request
+  claim before answer(asker, request, given_run) {
+    last State.connect returned caller
+      and asker.caller == caller
+      and last protocol.parse returned request
+      and given_run == run
+  }
+
+  // It has been told the run just if one of its own polls or requests for reports has succeeded.
+  claim before answer(asker, _, _) {
+    asker.was_told_run == any answer(_, earlier, _) returned _ { earlier is :poll | :reports(_, _) }
   }
 
   // Hanging up releases this caller's selections, and nobody else's.
@@ -37,11 +47,11 @@ pub fn handle_connection(edit connection: listener.Connection) {
     disconnect.calls.size == 1 and last State.connect returned caller and disconnect(caller) called
   }
 
-  session = Session { caller: shared_state.change(Shared, (state, _) => state.connect()) }
+  var session = Session { caller: shared_state.change(Shared, (state, _) => state.connect()) }
   loop {
     connection.mark_idle()  // A shutdown doesn't wait for a connection that is between requests.
     line = connection.read_line(max_line_size)
-    reply = answer(session.caller, protocol.parse(line)) catch refusal {
+    reply = answer(edit session, protocol.parse(line), run) catch refusal {
       connection.send(protocol.refusal_reply(refusal))
 
       // The client may be speaking some other protocol, whose later lines mustn't be obeyed.
@@ -53,37 +63,60 @@ pub fn handle_connection(edit connection: listener.Connection) {
   }
 }
 
-fn answer(caller: Caller, request: Request) -> Text {
+fn answer(edit session: Session, request: Request, run: Run) -> Text {
   // The rules are given this caller, what it asked for, and the time now.
   claim before State.select(_, who, device, now) {
-    who == caller and request == :select(device) and last Clock.monotonic returned now
+    who == old session.caller and request == :select(device) and last Clock.monotonic returned now
   }
 
   claim before State.cancel(_, who, device, now) {
-    who == caller and request == :cancel(device) and last Clock.monotonic returned now
+    who == old session.caller and request == :cancel(device) and last Clock.monotonic returned now
   }
 
   claim before State.operate(_, who, command, now) {
-    who == caller and request == :operate(command) and last Clock.monotonic returned now
+    who == old session.caller and request == :operate(command) and last Clock.monotonic returned now
   }
 
   claim before State.disturb(_, who, disturbance) {
-    who == caller and request == :disturb(disturbance)
+    who == old session.caller and request == :disturb(disturbance)
   }
 
-  claim before reports.Reports.after(_, seen) { request == :reports(seen) }
+  claim before reports.Reports.after(_, seen) { request is :reports(after, _) and after == seen }
+
+  // **Rule 5.** Reports are given just for a number that's known to be this run's.
+  claim if request is :reports(after, run_name) {
+    is_of_this_run = if run_name is some(name) {
+      name == run.name
+    } else {
+      after == 0 or old session.was_told_run
+    }
+
+    (reports.Reports.after called) == is_of_this_run
+  }
 
   // The caller hears `ok` just if the rules agreed.
+  claim if request is :reports(_, _) { succeeds == (last reports.Reports.after returned _) }
   claim if request is :select(_) { succeeds == (last State.select returned _) }
   claim if request is :cancel(_) { succeeds == (last State.cancel returned _) }
   claim if request is :operate(_) { succeeds == (last State.operate returned none) }
   claim if request is :disturb(_) { State.disturb called }
 
+  caller = session.caller
   match request {
-    :poll =>
-      shared_state.read(Shared, state => protocol.poll_reply(state.station, state.reports.latest))
-    :reports(after) =>
-      shared_state.read(Shared, state => protocol.reports_reply(state.reports.after(after)))
+    :poll => {
+      session.was_told_run = true
+      shared_state.read(Shared, state => {
+        protocol.poll_reply(state.station, state.reports.latest, run)
+      })
+    }
+    :reports(after, run_name) => {
+      if run_name is some(name) and name != run.name { fail Refusal.other_run }
+      if run_name is none and after > 0 and not session.was_told_run { fail Refusal.run_needed }
+
+      page = shared_state.read(Shared, state => state.reports.after(after))
+      session.was_told_run = true
+      protocol.reports_reply(page, run)
+    }
     :select(device) => {
       shared_state.change(Shared, (state, _) => state.select(caller, device, Clock.monotonic()))
       protocol.select_reply(caller)

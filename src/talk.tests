@@ -10,12 +10,16 @@ type Person = ann | bob | cy
 type Name = t1 | t2 | t3 | group | c1 | c2 | c3 | controller
 type Transformer = t1 | t2 | t3
 type Seconds = Int where 1 <= it <= 10
+type After = zero | one | too_high
+type Naming = no_run | this_run | another_run
 
 type Event =
   | select(Person, Name)
   | cancel(Person, Name)
   | operate(Person, Name, is_up: Bool)
   | select_and_operate(Person, Name, is_up: Bool)
+  | poll(Person)
+  | reports(Person, After, Naming)
   | hang_up(Person)
   | jam(Transformer, Bool)
   | sleep(Seconds)
@@ -65,6 +69,15 @@ data Model {
   holds: List<Hold> = [],
   motors: List<Motor> = List.filled(3, Motor {}),
   switched_on: Set<Name> = Set(),  // The closed capacitors, and the controller if it's in manual.
+  told_run: Set<Person> = Set(),
+}
+
+fn Model.reports(edit self, person: Person, after: After, naming: Naming) -> Text {
+  if naming is :another_run { return "other_run" }
+  if naming is :no_run and after is not :zero and not @told_run.has(person) { return "run_needed" }
+  if after is :too_high { return "no_such_report" }  // Taking control made report 1.
+  @told_run.add(person)
+  "ok"
 }
 
 fn Model.select(edit self, person: Person, name: Name) -> Text {
@@ -132,37 +145,62 @@ fn Model.poll_lines(self) -> List<Text> {
   lines
 }
 
-fn connect() -> Caller { shared_state.change(Shared, (state, _) => state.connect()) }
+fn connect() -> Session {
+  Session { caller: shared_state.change(Shared, (state, _) => state.connect()) }
+}
+
+fn reports_line(after: After, naming: Naming, run: Run) -> Text {
+  number = match after {
+    :zero => 0
+    :one => 1
+    :too_high => 1_000_000
+  }
+
+  match naming {
+    :no_run => "reports {number}"
+    :this_run => "reports {number} {run.name}"
+    :another_run => "reports {number} {Run().name}"
+  }
+}
 
 // Returns "ok" or the code of the error.
-fn outcome(caller: Caller, line: Str) -> Text {
-  _ = answer(caller, protocol.parse(line)) catch refusal { return refusal.name }
+fn Session.outcome(edit self, line: Str, run: Run) -> Text {
+  _ = answer(edit self, protocol.parse(line), run) catch refusal { return refusal.name }
   "ok"
 }
 
 fn expect_agreement(events: [Event]) {
-  var model = Model {}, callers = [connect(), connect(), connect()]
+  run = Run()
+  var model = Model {}, callers = [connect(), connect(), connect()], onlooker = connect()
   for event in events {
     if event is :select(person, name) | :select_and_operate(person, name, _) {
-      expect outcome(callers[Int(person)], "select {name.name}") == model.select(person, name)
+      expect callers[Int(person)].outcome("select {name.name}", run) == model.select(person, name)
     }
 
     match event {
       :select(_, _) => {}
       :cancel(person, name) =>
-        expect outcome(callers[Int(person)], "cancel {name.name}") == model.cancel(person, name)
+        expect callers[Int(person)].outcome("cancel {name.name}", run) == model.cancel(person, name)
       :operate(person, name, is_up) | :select_and_operate(person, name, is_up) => {
         line = "operate {name.name} {action(name, is_up)}"
-        expect outcome(callers[Int(person)], line) == model.operate(person, name, is_up)
+        expect callers[Int(person)].outcome(line, run) == model.operate(person, name, is_up)
+      }
+      :poll(person) => {
+        expect callers[Int(person)].outcome("poll", run) == "ok"
+        model.told_run.add(person)
+      }
+      :reports(person, after, naming) => {
+        line = reports_line(after, naming, run)
+        expect callers[Int(person)].outcome(line, run) == model.reports(person, after, naming)
       }
       :hang_up(person) => {
-        disconnect(callers[Int(person)])
-        callers[Int(person)] = connect()
+        callers[Int(person)] = connect()  // This ends the old session.
+        model.told_run.swap_remove(person)
         model.holds.retain(hold => hold.person != person)
       }
       :jam(transformer, is_jammed) => {
         verb = if is_jammed { "stick" } else { "free" }
-        expect outcome(callers[0], "{verb} {transformer.name}") == "ok"
+        expect callers[0].outcome("{verb} {transformer.name}", run) == "ok"
         model.motors[Int(transformer)].is_jammed = is_jammed
       }
       :sleep(seconds) => {
@@ -182,7 +220,8 @@ fn expect_agreement(events: [Event]) {
       }
     }
 
-    expect answer(callers[0], :poll).lines()[8..].join("\n") == model.poll_lines().join("\n")
+    expect answer(edit onlooker, :poll, run).lines()[8..].join("\n")
+      == model.poll_lines().join("\n")
   }
 }
 
@@ -211,16 +250,18 @@ test "each device agrees with the model all the way to its limit" {
 
 test "a session that's stopped by a panic or a limit releases its selections" {
   why: tasks.StopReason = each(:panic, :memory)
+  run = Run()
   sim.allow_panics(1)
   tasks.isolated(limits: options.limits, () => {
-    session = Session { caller: connect() }
-    expect outcome(session.caller, "select t1") == "ok"
+    var session = connect()
+    expect session.outcome("select t1", run) == "ok"
     if why is :panic { panic("a bug") }
-    _ = outcome(session.caller, "x".repeat(2 << 20))
+    _ = session.outcome("x".repeat(2 << 20), run)
     panic("the limit wasn't reached")
   }) catch report {
     expect report.reason == why
   }
 
-  expect outcome(connect(), "select t1") == "ok"
+  var other = connect()
+  expect other.outcome("select t1", run) == "ok"
 }

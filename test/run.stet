@@ -9,11 +9,13 @@ fn next_line(edit connection: listener.Connection) -> Text {
   connection.read_line(256).utf8_lossy()
 }
 
-// The number in a reply's `name=number`.
-fn field(header: Str, name: Str) -> Int? {
+// The value in a reply's `name=value`.
+fn text_field(header: Str, name: Str) -> Text? {
   word = try header.words().first_where(word => word.starts_with("{name}="))
-  word.trim_prefix("{name}=").to_int()
+  word.trim_prefix("{name}=")
 }
+
+fn field(header: Str, name: Str) -> Int? { text_field(header, name)?.to_int() }
 
 data Reply { header: Text, lines: List<Text> }
 
@@ -80,18 +82,40 @@ fn check_a_crowd(port: net.Port) {
   if operated != selected { panic("it wasn't just the holder who could operate") }
 }
 
-fn main() {
+fn with_server<E>(port: net.Port, check: fn(net.Conn) fails E) {
   program = Env.get("PROGRAM") else panic("PROGRAM isn't set")
-  port = settings.port("PORT") else panic("PORT isn't set")
   command = exec.any_program(program, ["--listen", "127.0.0.1:{port}", "--tick", "2ms"])
   :started(server) = exec.start(command, exec.Start { output: :pipe, error: :inherit })
     else panic("the server didn't start")
   if Exec.stream(server, :output)?.next() is none { panic("the server didn't start") }
 
-  socket = net.connect("127.0.0.1", port)
-  check_the_controller_runs(socket)
-  check_a_full_log(socket)
-  check_a_crowd(port)
+  check(net.connect("127.0.0.1", port))
 
   if exec.stop(server, :term, 10s) is not :exited(0) { panic("the server didn't stop cleanly") }
+}
+
+fn check_quick_restarts(port: net.Port) {
+  var runs = List<Text>()
+  for _ in 0..5 {
+    with_server(port, socket => {
+      for run in runs {
+        if not ask(socket, "reports 0 {run}").header.starts_with("error other_run") {
+          panic("an earlier run's name was accepted")
+        }
+      }
+
+      runs.push(text_field(ask(socket, "poll").header, "run") else panic("the poll named no run"))
+    })
+  }
+}
+
+fn main() {
+  port = settings.port("PORT") else panic("PORT isn't set")
+  with_server(port, socket => {
+    check_the_controller_runs(socket)
+    check_a_full_log(socket)
+    check_a_crowd(port)
+  })
+
+  check_quick_restarts(port)
 }
