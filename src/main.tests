@@ -386,6 +386,27 @@ test "a heavy load with few Mvar gets the capacitors before the taps" with scena
   })
 }
 
+// Sends the requests, and gives the controller 300 seconds to come to rest.
+fn settle_after(requests: Str) {
+  expect send("a", requests).lines().all(line => line == "ok")
+  close("a")
+  wait(5m)
+}
+
+test "a spare capacitor ends a collapse while the bus is in its band" with scenarios {
+  with_server(() => {
+    for request in ["load 43 0", "source 133", "source 127"] { settle_after(request) }
+    seen = poll_picture("a").latest
+    settle_after("source 121")
+    expect poll("t1.tap c1.breaker c2.breaker c3.breaker") == "8 closed open open"
+    expect poll("incoming.kv bus.kv incoming.state") == "120.88 33.38 healthy"
+
+    reports = send("a", "reports {seen} {run_name()}")
+    since_collapse = reports.cut_text(" incoming.state collapsing\n").1
+    expect since_collapse?.contains(" controller c1.breaker closed\n") == true
+  })
+}
+
 test "an operator can raise taps in a collapse" with scenarios {
   in_manual_mode(() => {
     expect outcome("a", "source 100") == "ok"
