@@ -116,3 +116,23 @@ spec fn has_no_cut(from: Station, to: Station) -> Bool {
       if from.capacitors.breaker(each) is :closed { to.capacitors.breaker(each) is :closed }
     }
 }
+
+// The line is collapsing, nothing is moving, and the band has room for this capacitor, which is the
+// first that's open.
+pub spec fn should_support_line(station: Station, capacitor: Capacitor) -> Bool {
+  is_first_open = station.capacitors.breaker(capacitor) is :open and every other: Capacitor {
+    if Int(other) < Int(capacitor) { station.capacitors.breaker(other) is :closed }
+  }
+
+  is_still = every unit: Unit { station.group.mechanism(unit).drive() is :idle | :stuck }
+  station.watch.is_collapsing()
+    and is_still
+    and is_first_open
+    and 32.50 <= station.voltages().bus <= 33.50
+    and 32.50 <= bus_with(station, station.capacitors.mvar() + 5, station.group.mean_tap()) <= 33.50
+}
+
+// What the bus would read with other settings, at the present source and load.
+spec fn bus_with(station: Station, capacitor_mvar: Int, mean_tap: F64) -> Reading {
+  grid.solve(station.source, station.load(), capacitor_mvar, mean_tap).bus
+}

@@ -1,5 +1,5 @@
 // The simulated substation. It knows nothing of callers.
-import ./capacitors { Capacitors }
+import ./capacitors { Capacitor, Capacitors }
 import ./collapse { Watch }
 import ./controller { Controller }
 import ./demand { Demand }
@@ -97,6 +97,13 @@ pub fn Station.regulate(edit self) {
       and seen.group == old @group
       and seen.capacitors == old @capacitors
       and seen.bus == (old self).voltages().bus
+  }
+
+  // A collapsing line isn't left without a capacitor that the band has room for.
+  claim before Controller.consider(_, wanted) {
+    every capacitor: Capacitor {
+      if rules.should_support_line(old self, capacitor) { wanted == :switch(capacitor, :closed) }
+    }
   }
 
   // The panic below, which would end the server, can't happen.

@@ -10,7 +10,16 @@ fn Station.taps(self) -> List<Int> {
 }
 
 fn Station.expect_to_come_to_rest(edit self) {
-  @run(600)
+  var settings = List<(List<Int>, Int)>()
+  for _ in 0..600 {
+    settings.push((@taps(), @capacitors.mvar()))
+    @run(1)
+  }
+
+  // It never goes back to a setting that it has left.
+  settings.dedup()
+  expect Set.of(settings).size == settings.size
+
   equipment = (@group, @capacitors)
   for _ in 0..60 {
     @run(1)
@@ -25,6 +34,10 @@ fn Station.expect_to_come_to_rest(edit self) {
 
   if @voltages().bus > 33.50 {
     expect @capacitors.mvar() == 0 and (is_stuck or @taps() == [-8, -8, -8])
+  }
+
+  if @watch.is_collapsing() and @capacitors.mvar() < 15 {
+    expect grid.solve(@source, @load(), @capacitors.mvar() + 5, @group.mean_tap()).bus > 33.50
   }
 
   expect is_blocked or @taps().min() == @taps().max()
@@ -69,6 +82,32 @@ test "the controller comes to rest across the ordinary range of sources and load
   station.disturb(:source(each(120, 126, 132, 139, 150)))
   station.disturb(:load(:fixed(Load { mw: each(0, 40, 100), mvar: each(0, 8, 15, 40) })))
   station.expect_to_come_to_rest()
+}
+
+// A station whose taps have been raised, and whose first capacitors have been closed, by hand.
+fn station_at(taps: [Int; 3], closed: Size) -> Station {
+  var station = Station()
+  for capacitor in Capacitor.all[..closed] { station.carry_out(:switch(capacitor, :closed)) }
+  for tap in 0..8 {
+    for unit in Unit.all {
+      if tap < taps[Int(unit)] { station.carry_out(:step(:one(unit), :raise)) }
+    }
+
+    for _ in 0..4 { station.advance() }
+  }
+
+  station
+}
+
+// Few random runs have the line at the edge of a collapse and the bus near its band.
+test "the controller comes to rest on a weak line, wherever it starts" {
+  start = station_at(each([5; 3], [8; 3], [7, 7, 6], [8, 7, 7], [6, 7, 8]), closed: each(0..=3))
+  for source in 116..=124 by 2 {
+    for load in [Load { mw: 10, mvar: 0 }, Load { mw: 43, mvar: 0 }, Load { mw: 30, mvar: 8 }] {
+      var station = Station { ..start, source: grid.Kilovolts(source), demand: :fixed(load) }
+      station.expect_to_come_to_rest()
+    }
+  }
 }
 
 // Steps of 0.25 kV are 0.06 kV at the bus, so some of these stop at each edge of the band.
