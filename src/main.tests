@@ -388,8 +388,8 @@ test "a heavy load with few Mvar gets the capacitors before the taps" with scena
 
 // Sends the requests, and gives the controller 300 seconds to come to rest.
 fn settle_after(requests: Str) {
-  expect send("a", requests).lines().all(line => line == "ok")
-  close("a")
+  expect send("disturber", requests).lines().all(line => line == "ok")
+  close("disturber")
   wait(5m)
 }
 
@@ -401,9 +401,27 @@ test "a spare capacitor ends a collapse while the bus is in its band" with scena
     expect poll("t1.tap c1.breaker c2.breaker c3.breaker") == "8 closed open open"
     expect poll("incoming.kv bus.kv incoming.state") == "120.88 33.38 healthy"
 
-    reports = send("a", "reports {seen} {run_name()}")
+    reports = send("b", "reports {seen} {run_name()}")
     since_collapse = reports.cut_text(" incoming.state collapsing\n").1
     expect since_collapse?.contains(" controller c1.breaker closed\n") == true
+  })
+}
+
+test "a spare capacitor stays open until the band has room for it" with scenarios {
+  in_manual_mode(() => {
+    for _ in 0..8 {
+      expect select_and_operate("group", "raise") == "ok"
+      wait(4s)
+    }
+
+    for name in ["c1", "c2"] { expect select_and_operate(name, "close") == "ok" }
+    expect send("a", "source 118\nload 29 6") == "ok\nok\n"
+    expect select_and_operate("controller", "automatic") == "ok"
+    wait(5m)
+    expect poll("c3.breaker bus.kv incoming.state incoming.kv") == "open 32.76 collapsing 118.69"
+
+    settle_after("load 37 5")
+    expect poll("c3.breaker bus.kv incoming.state incoming.kv") == "closed 33.49 healthy 120.65"
   })
 }
 

@@ -1,7 +1,7 @@
 // Chooses between moving taps and switching capacitors, to hold the bus voltage in its band.
 import ./capacitors { Breaker, Capacitor, Capacitors }
 import ./device { Command }
-import ./grid { Load, Reading }
+import ./grid { Load, Reading, SourceKilovolts }
 import ./group { Group, Movers, Unit }
 import ./mechanism { Direction, Tap }
 
@@ -13,6 +13,7 @@ const highest_bus: Reading = 33.50
 pub data Situation {
   bus: Reading,
   is_collapsing: Bool,
+  source: SourceKilovolts,
   load: Load,
   group: Group,
   capacitors: Capacitors,
@@ -42,12 +43,15 @@ pub fn Situation.best_command(self) -> Command? {
     command is :step(_, :lower) | :switch(_, :closed)
   }
 
-  // **Rule 6.** It only pushes the bus toward its band, and rests there once the taps match.
+  // **Rule 6.** It only pushes the bus toward its band. There it only matches the taps, or closes
+  // a capacitor in a collapse.
   claim if result is some(command) {
     if @bus < 32.50 {
       command is :step(_, :raise) | :switch(_, :closed)
     } else if @bus > 33.50 {
       command is :step(_, :lower) | :switch(_, :open)
+    } else if command is :switch(_, :closed) {
+      @is_collapsing
     } else {
       command is :step(:one(_), _) and any a: Unit, b: Unit { @tap(a) != @tap(b) }
     }
@@ -69,7 +73,7 @@ pub fn Situation.best_command(self) -> Command? {
   } else if @bus > highest_bus {
     @correction(:lower, :open)
   } else {
-    @matching_step()
+    @line_support() else @matching_step()
   }
 }
 
@@ -100,6 +104,16 @@ fn Situation.step(self, direction: Direction) -> Command? {
 
   movers: Movers = if @are_taps_matched() { :together } else { :one(@furthest_behind(direction)) }
   if @group.can_start(movers, direction) { :step(movers, direction) } else { none }
+}
+
+// A capacitor relieves a collapsing line. One that took the bus out of its band could be opened
+// again as soon as the line recovered, and the controller would hunt.
+fn Situation.line_support(self) -> Command? {
+  if not @is_collapsing { return none }
+
+  command = try @switch(:closed)
+  bus = grid.solve(@source, @load, @capacitors.mvar() + capacitors.mvar_each, @group.mean_tap()).bus
+  if lowest_bus <= bus <= highest_bus { command } else { none }
 }
 
 // Brings the odd transformer toward the other two, to end the current that circulates.

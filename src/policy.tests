@@ -23,7 +23,13 @@ fn situation(
   var capacitors = Capacitors()
   for capacitor in Capacitor.all[..closed] { capacitors.switch(capacitor, :closed) }
   load = Load { mw: 0, mvar: load_mvar }
-  Situation { bus, is_collapsing: false, load, group: group_at(taps), capacitors }
+  group = group_at(taps)
+
+  // The lowest source that gives this bus voltage.
+  var source: SourceKilovolts = 100
+  while grid.solve(source, load, capacitors.mvar(), group.mean_tap()).bus < bus { source += 0.01 }
+
+  Situation { bus, is_collapsing: false, source, load, group, capacitors }
 }
 
 fn Situation.collapsing(self) -> Situation { Situation { ..self, is_collapsing: true } }
@@ -62,8 +68,28 @@ test "in a collapse, taps only go down and capacitors only close" {
   expect situation(34, closed: 3).collapsing().best_command() == :step(:together, :lower)
 }
 
+test "in a collapse, the first open capacitor closes if the band has room, up to its very edge" {
+  (fits, too_high) = (Situation { ..situation(32.83), source: 131.32 }, situation(32.84))
+  expect grid.solve(fits.source, fits.load, 5, 0.0).bus == 33.50
+  expect grid.solve(too_high.source, too_high.load, 5, 0.0).bus == 33.51
+  expect fits.collapsing().best_command() == :switch(:c1, :closed)
+  expect too_high.collapsing().best_command() is none
+  expect fits.best_command() is none
+
+  var gapped = situation(32.50, closed: 1).collapsing()
+  expect gapped.best_command() == :switch(:c2, :closed)
+  gapped.capacitors.switch(:c1, :open)
+  gapped.capacitors.switch(:c2, :closed)
+  expect gapped.best_command() == :switch(:c1, :closed)
+}
+
+test "in a collapse, a capacitor that has room comes before matching the taps" {
+  expect situation(32.60, taps: [0, 1, 0]).collapsing().best_command() == :switch(:c1, :closed)
+  expect situation(33, taps: [0, 1, 0]).collapsing().best_command() == :step(:one(:t2), :lower)
+}
+
 test "a moving mechanism is waited for, and a stuck one leaves just the capacitors" {
-  var low = situation(32)
+  var low = each(situation(32), situation(32.60).collapsing())
   low.group.set_jammed(:t1, true)
   low.group.start(:one(:t1), :raise)
   expect low.best_command() is none

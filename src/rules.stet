@@ -98,12 +98,18 @@ pub spec fn has_conditions(disturbance: Disturbance?, before: Station, after: St
   jams_agree and after.source == source and after.demand == demand
 }
 
-// **Rule 6.** Nothing was ordered that works against the band. Inside it, with the taps matched,
-// nothing was ordered at all.
+// **Rule 6.** Nothing was ordered that works against the band. Inside it, a capacitor was closed
+// only in a collapse, and left the bus there. With the taps matched, nothing else was ordered.
 pub spec fn is_toward_band(before: Station, after: Station) -> Bool {
   bus = before.voltages().bus
   if bus < 32.50 { return has_no_cut(before, after) }
   if bus > 33.50 { return has_no_cut(after, before) }
+
+  if after.capacitors != before.capacitors {
+    return before.watch.is_collapsing()
+      and 32.50 <= after.voltages().bus <= 33.50
+      and any each: Capacitor { was_obeyed(:switch(each, :closed), before, after) }
+  }
 
   are_matched = every unit: Unit { tap_ordered(before, unit) == tap_ordered(before, :t1) }
   not are_matched or has_same_orders(before, after)

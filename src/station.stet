@@ -94,6 +94,8 @@ pub fn Station.regulate(edit self) {
   // The policy chooses from the station as it is, so it isn't held back by a false collapse.
   claim before Situation.best_command(seen) {
     seen.is_collapsing == (old @watch).is_collapsing()
+      and seen.source == old @source
+      and seen.load == (old self).load()
       and seen.group == old @group
       and seen.capacitors == old @capacitors
       and seen.bus == (old self).voltages().bus
@@ -112,6 +114,7 @@ pub fn Station.regulate(edit self) {
   situation = Situation {
     bus: @voltages().bus,
     is_collapsing: @watch.is_collapsing(),
+    source: @source,
     load: @load(),
     group: @group,
     capacitors: @capacitors,

@@ -99,6 +99,16 @@ fn station_at(taps: [Int; 3], closed: Size) -> Station {
   station
 }
 
+test "a capacitor for a collapsing line has the usual delay" {
+  var station = station_at([8; 3], closed: 0)
+  station.disturb(:source(121))
+  station.disturb(:load(:fixed(Load { mw: 43, mvar: 0 })))
+  station.run(9)
+  expect station.watch.is_collapsing() and station.capacitors.mvar() == 0
+  station.run(1)
+  expect station.capacitors.breaker(:c1) is :closed
+}
+
 // Few random runs have the line at the edge of a collapse and the bus near its band.
 test "the controller comes to rest on a weak line, wherever it starts" {
   start = station_at(each([5; 3], [8; 3], [7, 7, 6], [8, 7, 7], [6, 7, 8]), closed: each(0..=3))
