@@ -425,6 +425,20 @@ test "a spare capacitor stays open until the band has room for it" with scenario
   })
 }
 
+test "on an overloaded line, the controller stops raising where the bus peaks" with scenarios {
+  with_server(() => {
+    settle_after("source 200\nload 319 7")
+    expect poll("c1.breaker c2.breaker c3.breaker") == "closed closed closed"
+    expect poll("t1.tap t2.tap t3.tap") == "4 4 4"
+    expect poll("bus.kv incoming.kv incoming.state") == "31.26 124.10 healthy"
+
+    expect select_and_operate("controller", "manual") == "ok"
+    expect select_and_operate("group", "raise") == "ok"
+    wait(4s)
+    expect poll("t1.tap bus.kv") == "5 31.25"
+  })
+}
+
 test "an operator can raise taps in a collapse" with scenarios {
   in_manual_mode(() => {
     expect outcome("a", "source 100") == "ok"
