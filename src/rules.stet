@@ -138,6 +138,22 @@ pub spec fn should_support_line(station: Station, capacitor: Capacitor) -> Bool 
     and 32.50 <= bus_with(station, station.capacitors.mvar() + 5, station.group.mean_tap()) <= 33.50
 }
 
+// **Rule 7.** If the whole group was sent higher, the bus will read no lower once it gets there.
+pub spec fn has_no_harmful_raise(before: Station, after: Station) -> Bool {
+  was_raised = every unit: Unit { tap_ordered(after, unit) > tap_ordered(before, unit) }
+  not was_raised or bus_once_finished(after) >= after.voltages().bus
+}
+
+spec fn bus_once_finished(station: Station) -> Reading {
+  // With nothing left to finish, this is what a poll shows.
+  claim if every unit: Unit { station.group.mechanism(unit).drive() is :idle } {
+    result == station.voltages().bus
+  }
+
+  half_taps = Unit.all.sum(unit => 2 * tap_ordered(station, unit))
+  bus_with(station, station.capacitors.mvar(), F64(half_taps) / 2.0 / 3.0)
+}
+
 // What the bus would read with other settings, at the present source and load.
 spec fn bus_with(station: Station, capacitor_mvar: Int, mean_tap: F64) -> Reading {
   grid.solve(station.source, station.load(), capacitor_mvar, mean_tap).bus

@@ -172,6 +172,7 @@ pub fn State.tick(edit self) {
     }
   }
 
+  claim rules.has_no_harmful_raise(old @station, @station)
   claim if (old @station).controller.mode is :manual { has_same_orders(old @station, @station) }
 
   // Each mechanism runs for a second, and then the controller may start one that's at rest.

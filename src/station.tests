@@ -9,6 +9,14 @@ fn Station.taps(self) -> List<Int> {
   Unit.all.map(unit => Int(@group.mechanism(unit).destination()))
 }
 
+// Tries it on a copy, so that it shares no forecast with the policy.
+fn Station.bus_after_a_raise(self) -> grid.Reading {
+  var trial = copy self
+  trial.carry_out(:step(:together, :raise))
+  for _ in 0..4 { trial.advance() }
+  trial.voltages().bus
+}
+
 fn Station.expect_to_come_to_rest(edit self) {
   var settings = List<(List<Int>, Int)>()
   for _ in 0..600 {
@@ -29,7 +37,8 @@ fn Station.expect_to_come_to_rest(edit self) {
   is_stuck = Unit.all.any(unit => @group.mechanism(unit).drive() is :stuck)
   is_blocked = is_stuck or @voltages().incoming < 118.80
   if @voltages().bus < 32.50 {
-    expect @capacitors.mvar() == 15 and (is_blocked or @taps() == [8, 8, 8])
+    expect @capacitors.mvar() == 15
+    expect is_blocked or @taps() == [8, 8, 8] or @bus_after_a_raise() < @voltages().bus
   }
 
   if @voltages().bus > 33.50 {
@@ -117,6 +126,23 @@ test "the controller comes to rest on a weak line, wherever it starts" {
       var station = Station { ..start, source: grid.Kilovolts(source), demand: :fixed(load) }
       station.expect_to_come_to_rest()
     }
+  }
+}
+
+test "on an overloaded line, no move of the controller's lowers a bus that's too low" {
+  source: SourceKilovolts = each(190, 200)
+  mvar: grid.Power = each(0, 7, 30)
+  for mw in 280..=350 by 5 {
+    var station = Station { source, demand: :fixed(Load { mw, mvar }) }
+    var bus = station.voltages().bus
+    for _ in 0..200 {
+      station.run(1)
+      if station.group.mechanism(:t1).drive() is not :idle { continue }
+      expect station.voltages().bus >= bus
+      bus = station.voltages().bus
+    }
+
+    station.expect_to_come_to_rest()
   }
 }
 
