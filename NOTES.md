@@ -4,7 +4,6 @@
 SPEC.md leaves these open. Each has the answer that the program gives today.
 
 - **When is the incoming voltage "collapsing"?** When it's under 90% of its rating, or has fallen by more than 5% of its rating within 10 seconds, and until neither has been so for 30 seconds. That's judged from one reading a second, so it misses a shorter dip, and a fall from a peak that lasted less than a second.
-- **Should it also count as a collapse when raising a tap would lower the bus?** It doesn't. That takes a source over about 185 kV and a load near 300 MW. The controller then goes on raising, and can rest just under a band that a lower tap would reach. After it has settled at `source 122` and `load 40 0`, `source 200` and `load 305 1` leave 32.47 kV at tap 8, where tap 6 gives 32.50.
 - **What stops in a collapse?** The controller starts no raise of any tap. A step that has begun still finishes, since stopping would leave it between taps, and so does a stuck one that's freed. The controller may still close capacitors, which relieve the line, and an operator may still raise taps by hand.
 - **Who is a caller?** One TCP connection. There's no sign-in, so anyone who can reach the port can select and operate, and can keep a device for good by selecting it again.
 - **Does an operate that the plant refuses use up the selection?** Yes, so that a repeated command can't take effect later by surprise.
@@ -18,7 +17,8 @@ SPEC.md leaves these open. Each has the answer that the program gives today.
 3. The current circulating between the transformers never passes its limit, even if a mechanism sticks halfway.
 4. The controller never starts to raise a tap while the incoming voltage is collapsing.
 5. I never miss a change without being told, even across a restart: reports are numbered in order with no gaps, and following them gives me what a poll would. A request that names another run gets no reports, and nor does a bare old number on a connection that hasn't been told the run.
-6. Under a steady load the controller comes to rest, with the voltage in its band if it has the means, apart from the overloaded line in the open questions. It never hunts. A capacitor that it closes with the bus in its band leaves the bus in its band.
+6. Under a steady load the controller comes to rest, with the voltage in its band if it has the means. A raise that would lower the bus isn't a means, and nor is lowering a tap to lift it. It never hunts. A capacitor that it closes with the bus in its band leaves the bus in its band.
+7. The controller never starts a raise of the group that would lower the bus.
 
 ## Other rules that a user would notice
 - Selecting a device that you already hold starts its 10 seconds again, and still allows just one operate.
@@ -32,4 +32,5 @@ SPEC.md leaves these open. Each has the answer that the program gives today.
 - The incoming voltage is sampled at the start, and then once a simulated second, just before the controller's turn, so `incoming.state` can lag by that long.
 - The controller matches taps in the direction that the bus needs, or toward the majority if it needs neither. If that would take a raise, it waits until any collapse is over.
 - The controller waits for a moving mechanism before it switches a capacitor, even in a collapse, but not for a stuck one.
+- The controller may raise the group if `bus.kv` would read the same. Holding back a raise doesn't mark the line as collapsing. One transformer catching up with the others, and an operator's raise, may lower the bus.
 - If the server is held up, the station runs as fast as it can until it has made up the seconds that it missed.

@@ -62,6 +62,7 @@ Numbers start again when the server does, so each start has a new run name, of u
 - **Taps** are 1.25% each, and a step takes 4 seconds. A capacitor is 5 Mvar, and switches at once.
 - **Circulating current** is 72 A for each tap that a transformer is from the group's mean, and its limit is 100 A. A step is refused if the limit could be passed, in whatever order the moving mechanisms finish or stick.
 - **The controller** holds the bus between 32.5 and 33.5 kV, and acts once it has wanted the same thing for 10 seconds. It switches a capacitor if that leaves the line less reactive power to carry, and otherwise steps the taps together. If one means has run out, it uses the other. It also brings mismatched taps back together, and leaves the taps alone while one is stuck.
+- **On an overloaded line, a raise can lower the bus.** The controller starts no raise of the group that would leave `bus.kv` reading lower, and closes a capacitor instead, or rests. Try `source 200` and `load 319 7`. It never lowers a tap to lift the bus, so if the taps are already past the peak, it can rest under a band that a lower tap would reach.
 - **The incoming voltage is collapsing** if it's under 118.8 kV or has fallen by over 6.6 kV in 10 seconds, and for 30 seconds afterward. The controller then starts no raise and opens no capacitor. With the bus in its band, it closes the first open capacitor if the bus would still be in the band, and does that before matching taps. Try `source 110`, or `load 145 10` to see the controller's own steps pull the line down.
 
 ## What's proved, and what's tested
@@ -88,17 +89,18 @@ These are proved of the state that the connections share, for each of its public
 - The points from before any change, with the reports since then applied in order, are the points after it.
 - A request that names another run gets no reports, and nor does a bare number above 0 on a connection where no `poll` or `reports` has yet succeeded. Any other gets its page, unless AFTER is past the latest report.
 
-**The controller (6)**
+**The controller (6 and 7)**
 - While the bus is under its band, the controller lowers no tap and opens no capacitor, and the reverse while it's over. Inside the band, it closes a capacitor only in a collapse, and that leaves the bus in the band. With the taps matched, it does nothing else there.
 - In a collapse, with the bus in its band and each mechanism at rest or stuck, it chooses the first open capacitor whenever the band has room for it.
-- Whatever it chooses can be carried out. With the bus out of its band and every mechanism at rest, it chooses a move whenever one is left that a collapse doesn't rule out.
+- It starts no raise of the group that would, once finished, leave the bus reading lower, at that second's load, source and capacitors.
+- Whatever it chooses can be carried out. With the bus out of its band and every mechanism at rest, it chooses a move whenever one is left that a collapse doesn't rule out, other than such a raise.
 
 The proofs begin at a parsed request and end at the values that a reply is written from. They take the circuit's voltages as given, and wouldn't see new code that replaced the whole state. These are only tested:
 - Reading requests and writing replies, including which code a refusal has, how a point's value is written, and that a poll's points and its `latest` are from one moment. Three callers' replies are compared with a plain model.
 - The circuit's voltages, the daily load, and that 72 A a tap agrees with Ohm's law.
 - That the station's seconds keep to `--tick` without drifting, and that a step takes 4 of them.
 - That the controller acts on its choice after 10 seconds, picks a capacitor just when the circuit shows that it relieves the line, matches the taps, and opens no capacitor in a collapse.
-- That it comes to rest and never hunts. That depends on no one move crossing the whole band, which is tested on a spread of loads. That a raise lifts the bus isn't proved, and is false on a badly overloaded line (see NOTES.md).
+- That it comes to rest and never hunts. That depends on no one move crossing the whole band, which is tested on a spread of loads.
 - That each start has a new run name, and that replies carry it. It's 128 random bits, so a repeat is only vanishingly unlikely. A display is followed through drawn restarts and reconnections.
 - Each report's time and cause, and that none repeats a point's value.
 - That a connection that's stopped by a panic or a memory limit releases its selections.

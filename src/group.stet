@@ -1,5 +1,5 @@
 // The three transformers in parallel, and the interlock on the current that circulates among them.
-import ./mechanism { Direction, HalfTaps, Mechanism }
+import ./mechanism { Direction, HalfTaps, Mechanism, Tap }
 import ./refusal { Refusal }
 
 const limit_amps = 100
@@ -25,7 +25,24 @@ pub fn Group.new() -> Group { Group { mechanisms: [Mechanism(); 3] } }
 
 pub fn Group.mechanism(self, unit: Unit) -> Mechanism { @mechanisms[Int(unit)] }
 
-pub fn Group.mean_tap(self) -> F64 { F64(@mechanisms.sum(each => each.position())) / 2.0 / 3.0 }
+pub fn Group.mean_tap(self) -> F64 { mean_tap_of(@mechanisms.sum(each => each.position())) }
+
+// What `mean_tap` would be with each transformer a tap higher.
+pub fn Group.mean_tap_if_raised(self) -> F64 {
+  claim if every unit: Unit { @mechanism(unit).drive() is :idle } {
+    identical(result, @mean_destination(plus: 1))
+  }
+
+  mean_tap_of(@mechanisms.sum(each => each.position() + 2))
+}
+
+// The mean tap once every step has finished, and each transformer has gone `plus` taps further.
+pub spec fn Group.mean_destination(self, plus: Tap) -> F64 {
+  [a, b, c] = @mechanisms
+  F64(2 * (a.destination() + b.destination() + c.destination() + 3 * plus)) / 2.0 / 3.0
+}
+
+fn mean_tap_of(total_half_taps: Int) -> F64 { F64(total_half_taps) / 2.0 / 3.0 }
 
 // ## Circulating current
 

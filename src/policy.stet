@@ -21,7 +21,16 @@ pub data Situation {
 
 spec fn Situation.has_means_to_raise(self) -> Bool {
   (any each: Capacitor { @capacitors.breaker(each) is :open })
-    or (not @is_collapsing and any unit: Unit { @tap(unit) < 8 })
+    or (not @is_collapsing and @has_useful_raise())
+}
+
+// One transformer can catch up, or the group has a next tap where the bus reads no lower.
+spec fn Situation.has_useful_raise(self) -> Bool {
+  (any a: Unit, b: Unit { @tap(a) != @tap(b) }) or (@tap(:t1) < 8 and @bus_at_next_tap() >= @bus)
+}
+
+pub spec fn Situation.bus_at_next_tap(self) -> Reading {
+  grid.solve(@source, @load, @capacitors.mvar(), @group.mean_destination(plus: 1)).bus
 }
 
 spec fn Situation.has_means_to_lower(self) -> Bool {
@@ -56,6 +65,9 @@ pub fn Situation.best_command(self) -> Command? {
       command is :step(:one(_), _) and any a: Unit, b: Unit { @tap(a) != @tap(b) }
     }
   }
+
+  // **Rule 7.** The group is never raised to a tap where the bus would read lower.
+  claim if result == :step(:together, :raise) { @bus_at_next_tap() >= @bus }
 
   // It doesn't give up while it has the means.
   claim if every unit: Unit { @group.mechanism(unit).drive() is :idle } {
@@ -103,7 +115,14 @@ fn Situation.step(self, direction: Direction) -> Command? {
   if Unit.all.any(unit => @group.mechanism(unit).drive() is :stuck) { return none }
 
   movers: Movers = if @are_taps_matched() { :together } else { :one(@furthest_behind(direction)) }
-  if @group.can_start(movers, direction) { :step(movers, direction) } else { none }
+  if not @group.can_start(movers, direction) { return none }
+  if movers is :together and direction is :raise and @would_raise_backfire() { return none }
+  :step(movers, direction)
+}
+
+// On an overloaded line, the current that a raise draws can cost more voltage than the tap gives.
+fn Situation.would_raise_backfire(self) -> Bool {
+  grid.solve(@source, @load, @capacitors.mvar(), @group.mean_tap_if_raised()).bus < @bus
 }
 
 // A capacitor relieves a collapsing line. One that took the bus out of its band could be opened

@@ -97,6 +97,30 @@ test "a moving mechanism is waited for, and a stuck one leaves just the capacito
   expect low.best_command() == :switch(:c1, :closed)
 }
 
+fn overloaded(mw: grid.Power, closed: Size, taps: [Int; 3]) -> Situation {
+  Situation { group, capacitors, .. } = situation(33, closed: closed, taps: taps)
+  load = Load { mw, mvar: 7 }
+  bus = grid.solve(200, load, capacitors.mvar(), group.mean_tap()).bus
+  Situation { bus, is_collapsing: false, source: 200, load, group, capacitors }
+}
+
+test "a raise that would lower the bus gives way to a capacitor, or to nothing" {
+  expect overloaded(319, closed: 2, taps: [4; 3]).best_command() == :switch(:c3, :closed)
+  expect overloaded(319, closed: 3, taps: [each(4..=8); 3]).best_command() is none
+}
+
+test "a raise that leaves the same reading is allowed" {
+  level = overloaded(319, closed: 3, taps: [3; 3])
+  expect level.bus == overloaded(319, closed: 3, taps: [4; 3]).bus
+  expect level.best_command() == :step(:together, :raise)
+}
+
+test "one transformer catches up, even if that lowers the bus" {
+  behind = overloaded(319, closed: 3, taps: [8, 8, 7])
+  expect behind.bus > overloaded(319, closed: 3, taps: [8; 3]).bus
+  expect behind.best_command() == :step(:one(:t3), :raise)
+}
+
 // The policy only pushes the bus toward its band, so it could only hunt by overshooting. The bus is
 // proportional to the source, so comparing ratios at one source covers them all.
 test "no one step or capacitor can carry the bus across its whole band" {

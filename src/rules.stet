@@ -150,8 +150,7 @@ spec fn bus_once_finished(station: Station) -> Reading {
     result == station.voltages().bus
   }
 
-  half_taps = Unit.all.sum(unit => 2 * tap_ordered(station, unit))
-  bus_with(station, station.capacitors.mvar(), F64(half_taps) / 2.0 / 3.0)
+  bus_with(station, station.capacitors.mvar(), station.group.mean_destination(plus: 0))
 }
 
 // What the bus would read with other settings, at the present source and load.

@@ -172,7 +172,9 @@ pub fn State.tick(edit self) {
     }
   }
 
+  // **Rule 7.** No raise of the group begins that would lower the bus.
   claim rules.has_no_harmful_raise(old @station, @station)
+
   claim if (old @station).controller.mode is :manual { has_same_orders(old @station, @station) }
 
   // Each mechanism runs for a second, and then the controller may start one that's at rest.
