@@ -129,6 +129,19 @@ test "the controller comes to rest on a weak line, wherever it starts" {
   }
 }
 
+// This is NOTES.md's open question.
+test "the controller rests, even if matching the taps costs the line its spare capacitor" {
+  var station = station_at([8, 8, 7], closed: 2)
+  station.disturb(:source(115))
+  station.disturb(:load(:fixed(Load { mw: 30, mvar: 0 })))
+  station.run(45)
+  expect station.capacitors.mvar() == 15 and not station.watch.is_collapsing()
+
+  station.expect_to_come_to_rest()
+  expect station.taps() == [8, 8, 8] and station.capacitors.mvar() == 10
+  expect station.voltages() == Voltages { incoming: 118.19, bus: 32.81 }
+}
+
 test "on an overloaded line, no move of the controller's lowers a bus that's too low" {
   source: SourceKilovolts = each(190, 200)
   mvar: grid.Power = each(0, 7, 30)
