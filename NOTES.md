@@ -1,15 +1,16 @@
 # Notes
 
 ## Open questions
-SPEC.md leaves these open. Each has the answer that the program gives today.
+- **Should the controller keep a capacitor that ended a collapse, if matching the taps then takes the bus over its band?** It chooses as usual, so it may open one, and rest with the line collapsing again. From taps 8, 8 and 7 with c1 and c2 closed, `source 115` and `load 30 0` make it close c3, raise t3 and open c1, which leaves the line at 118.19 kV.
 
-- **When is the incoming voltage "collapsing"?** When it's under 90% of its rating, or has fallen by more than 5% of its rating within 10 seconds, and until neither has been so for 30 seconds. That's judged from one reading a second, so it misses a shorter dip, and a fall from a peak that lasted less than a second.
-- **What stops in a collapse?** The controller starts no raise of any tap. A step that has begun still finishes, since stopping would leave it between taps, and so does a stuck one that's freed. The controller may still close capacitors, which relieve the line, and an operator may still raise taps by hand.
-- **Who is a caller?** One TCP connection. There's no sign-in, so anyone who can reach the port can select and operate, and can keep a device for good by selecting it again.
-- **Does an operate that the plant refuses use up the selection?** Yes, so that a repeated command can't take effect later by surprise.
-- **Does making a mechanism stick need a selection?** No. Like the load and the source voltage, it's something that happens to the plant, and not a command to it. So anyone can also free a mechanism that another caller holds, which lets it move.
-- **Should a selection hold off the controller?** It doesn't. Manual mode does, but another caller can end that while I hold a transformer, unless I hold `controller` too.
-- **Should circulating current follow the voltage?** It's worked out at rated voltage, so it depends on the taps alone. Two taps apart reads 96 A on a dead bus, and also at `source 200`, where a real current would be about 145 A.
+## Settled rules
+- **The incoming voltage is "collapsing"** when it's under 90% of its rating, or has fallen by more than 5% of its rating within 10 seconds, and until neither has been so for 30 seconds. That's judged from one reading a second, so it misses a shorter dip, and a fall from a peak that lasted less than a second.
+- **In a collapse, the controller starts no raise of any tap.** A step that has begun still finishes, since stopping would leave it between taps, and so does a stuck one that's freed. The controller may still close capacitors, which relieve the line, and an operator may still raise taps by hand.
+- **A caller is one TCP connection.** There's no sign-in, so anyone who can reach the port can select and operate, and can keep a device for good by selecting it again.
+- **An operate that the plant refuses uses up the selection,** so that a repeated command can't take effect later by surprise.
+- **Making a mechanism stick needs no selection.** Like the load and the source voltage, it's something that happens to the plant, and not a command to it. So anyone can also free a mechanism that another caller holds, which lets it move.
+- **A selection doesn't hold off the controller.** Manual mode does, but another caller can end that while I hold a transformer, unless I hold `controller` too.
+- **Circulating current is worked out at rated voltage,** so it depends on the taps alone. Two taps apart reads 96 A on a dead bus, and also at `source 200`, where a real current would be about 145 A.
 
 ## Rules that must always hold
 1. My operate command works only while I hold an unexpired selection of that device, and it works once.

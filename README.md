@@ -100,7 +100,7 @@ The proofs begin at a parsed request and end at the values that a reply is writt
 - The circuit's voltages, the daily load, and that 72 A a tap agrees with Ohm's law.
 - That the station's seconds keep to `--tick` without drifting, and that a step takes 4 of them.
 - That the controller acts on its choice after 10 seconds, picks a capacitor just when the circuit shows that it relieves the line, matches the taps, and opens no capacitor in a collapse.
-- That it comes to rest and never hunts. That depends on no one move crossing the whole band, which is tested on a spread of loads.
+- That it comes to rest and never hunts. That depends on no one move crossing the whole band, which is tested on a spread of loads. From drawn histories, and on weak and overloaded lines, it never returns to a setting that it has left.
 - That each start has a new run name, and that replies carry it. It's 128 random bits, so a repeat is only vanishingly unlikely. A display is followed through drawn restarts and reconnections.
 - Each report's time and cause, and that none repeats a point's value.
 - That a connection that's stopped by a panic or a memory limit releases its selections.
