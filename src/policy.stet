@@ -29,7 +29,7 @@ spec fn Situation.has_useful_raise(self) -> Bool {
   (any a: Unit, b: Unit { @tap(a) != @tap(b) }) or (@tap(:t1) < 8 and @bus_at_next_tap() >= @bus)
 }
 
-pub spec fn Situation.bus_at_next_tap(self) -> Reading {
+spec fn Situation.bus_at_next_tap(self) -> Reading {
   grid.solve(@source, @load, @capacitors.mvar(), @group.mean_destination(plus: 1)).bus
 }
 

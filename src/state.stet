@@ -187,6 +187,7 @@ pub fn State.tick(edit self) {
   spec middle = self
   @change_station(:controller, station => station.regulate())
 
+  // Each half's reports lead to the points after it, so together they cover the whole second.
   spec early = middle.reports.points_after(start.reports.latest)
   spec late = @reports.points_after(middle.reports.latest)
   prove @reports.points_after(start.reports.latest) == early + late
