@@ -1,37 +1,44 @@
 # Notes
 
 ## Open questions
-- **Should the controller keep a capacitor that ended a collapse, if matching the taps then takes the bus over its band?** It chooses as usual, so it may open one, and rest with the line collapsing again. From taps 8, 8 and 7 with c1 and c2 closed, `source 115` and `load 30 0` make it close c3, raise t3 and open c1, which leaves the line at 118.19 kV.
+None.
 
 ## Settled rules
 - **The incoming voltage is "collapsing"** when it's under 90% of its rating, or has fallen by more than 5% of its rating within 10 seconds, and until neither has been so for 30 seconds. That's judged from one reading a second, so it misses a shorter dip, and a fall from a peak that lasted less than a second.
 - **In a collapse, the controller starts no raise of any tap.** A step that has begun still finishes, since stopping would leave it between taps, and so does a stuck one that's freed. The controller may still close capacitors, which relieve the line, and an operator may still raise taps by hand.
+- **The controller may open a capacitor after matching the taps,** even one that ended a collapse, and rest with the line collapsing again. From taps 8, 8 and 7 with c1 and c2 closed, `source 115` and `load 30 0` make it close c3, raise t3 and open c1, which leaves the line at 118.19 kV.
 - **A caller is one TCP connection.** There's no sign-in, so anyone who can reach the port can select and operate, and can keep a device for good by selecting it again.
 - **An operate that the plant refuses uses up the selection,** so that a repeated command can't take effect later by surprise.
-- **Making a mechanism stick needs no selection.** Like the load and the source voltage, it's something that happens to the plant, and not a command to it. So anyone can also free a mechanism that another caller holds, which lets it move.
+- **Making a mechanism stick or tripping a breaker needs no selection.** Like the load and the source voltage, it's something that happens to the plant, and not a command to it. So anyone can also free a mechanism that another caller holds, which lets it move.
 - **A selection doesn't hold off the controller.** Manual mode does, but another caller can end that while I hold a transformer, unless I hold `controller` too.
-- **Circulating current is worked out at rated voltage,** so it depends on the taps alone. Two taps apart reads 96 A on a dead bus, and also at `source 200`, where a real current would be about 145 A.
+- **Circulating current is worked out at rated voltage,** so it depends only on the taps of those in service. Two taps from the other two reads 96 A at `source 0`, and also at `source 200`, where a real current would be about 145 A.
 
 ## Rules that must always hold
 1. My operate command works only while I hold an unexpired selection of that device, and it works once.
 2. While I hold a device, no other caller can select or operate it, even through the group.
-3. The current circulating between the transformers never passes its limit, even if a mechanism sticks halfway.
+3. The current circulating between the transformers never passes its limit, whatever is opened, closed, tripped or stuck.
 4. The controller never starts to raise a tap while the incoming voltage is collapsing.
 5. I never miss a change without being told, even across a restart: reports are numbered in order with no gaps, and following them gives me what a poll would. A request that names another run gets no reports, and nor does a bare old number on a connection that hasn't been told the run.
-6. Under a steady load the controller comes to rest, with the voltage in its band if it has the means. A raise that would lower the bus isn't a means, and nor is lowering a tap to lift it. It never hunts. A capacitor that it closes with the bus in its band leaves the bus in its band.
-7. The controller never starts a raise of the group that would lower the bus.
+6. With any transformers in service, under a steady load the controller comes to rest, with the voltage in its band if it has the means. A raise that would lower the bus isn't a means, and nor is lowering a tap to lift it. Nor is a capacitor that would take the bus from under its band to over it, or the reverse, and it never switches one. It never hunts. A capacitor that it closes with the bus in its band leaves the bus in its band.
+7. The controller never starts a raise of the group that would lower the bus. Raising all that are in service, even just one, is a raise of the group.
+8. A transformer's breaker changes only by its holder's operate or by a trip, and no operate ever takes the last transformer out of service.
+9. The controller never steps a transformer that's out of service, and does nothing with none in service.
 
 ## Other rules that a user would notice
 - Selecting a device that you already hold starts its 10 seconds again, and still allows just one operate.
 - A caller may hold several devices, and loses them all when its connection ends.
 - An operate with a misspelled device or action isn't a command to the plant, and leaves the selection in place.
 - `other_run` and `run_needed` come after `bad_arguments` and `bad_number`, and before `no_such_report`. Both keep the connection and its selections.
-- A group step starts all three mechanisms or none.
+- A group step starts all the mechanisms in service or none. A transformer that's closed during the step doesn't join it.
+- Holding `group` keeps others from a transformer's breaker, but to work it I have to select that transformer too.
+- A stuck transformer whose breaker is closed counts as in service, so the other two may both be opened.
+- A close that's refused with `circulating_limit` has the same explanation as a step.
+- With none in service, the capacitors stay as they were, and `load.mw` and `load.mvar` still show what would be drawn. Picking the load up again can count as a collapse, and so can losing a transformer.
 - Switching a capacitor or the controller to the state that it's already in is refused. Sticking or freeing a mechanism twice isn't.
-- A jam doesn't show in any point until the mechanism sticks, and it lasts until it's freed.
+- A jam doesn't show in any point until the mechanism sticks, and doesn't stop a close before then. It lasts until it's freed.
 - The line's reactive power, which decides between a tap and a capacitor, is worked out at rated voltage. It includes what the transformers absorb, which is 10 Mvar at 100 MW.
 - The incoming voltage is sampled at the start, and then once a simulated second, just before the controller's turn, so `incoming.state` can lag by that long.
-- The controller matches taps in the direction that the bus needs, or toward the majority if it needs neither. If that would take a raise, it waits until any collapse is over.
-- The controller waits for a moving mechanism before it switches a capacitor, even in a collapse, but not for a stuck one.
+- The controller matches taps in the direction that the bus needs, or if it needs neither, toward the majority of three or the lower of two. If that would take a raise, it waits until any collapse is over.
+- The controller waits for a moving mechanism before it switches a capacitor, even in a collapse, but not for one that's stuck or out of service.
 - The controller may raise the group if `bus.kv` would read the same. Holding back a raise doesn't mark the line as collapsing. One transformer catching up with the others, and an operator's raise, may lower the bus.
 - If the server is held up, the station runs as fast as it can until it has made up the seconds that it missed.

@@ -129,7 +129,7 @@ test "the controller comes to rest on a weak line, wherever it starts" {
   }
 }
 
-// This is NOTES.md's open question.
+// NOTES.md has this as a settled rule.
 test "the controller rests, even if matching the taps costs the line its spare capacitor" {
   var station = station_at([8, 8, 7], closed: 2)
   station.disturb(:source(115))
