@@ -17,6 +17,11 @@ pub type Reading = Kilovolts where 0 <= it <= 250
 
 pub data Voltages { incoming: Reading, bus: Reading }
 
+pub type BankSize = Int where 0 <= it <= 3
+
+// The transformers that feed the bus: how many there are, and the total of their positions.
+pub data Bank { size: BankSize, half_taps: Int }
+
 const rated_incoming_kv = 132.0
 const rated_bus_kv = 33.0
 const ratio_per_tap = 0.0125
@@ -24,9 +29,19 @@ const ratio_per_tap = 0.0125
 // Reactances are per unit, on a base of `base_mva`.
 const base_mva = 100.0
 const line_reactance = 0.3
-const transformers_reactance = 0.1  // All of them in parallel.
 
-pub fn solve(source: SourceKilovolts, load: Load, capacitor_mvar: Int, mean_tap: F64) -> Voltages {
+table parallel_reactance(transformers: BankSize) -> F64? {
+  0 => none
+  1 => 0.3
+  2 => 0.15
+  3 => 0.1
+}
+
+pub fn solve(source: SourceKilovolts, load: Load, capacitor_mvar: Int, bank: Bank) -> Voltages {
+  transformers_reactance = parallel_reactance(bank.size)
+    else return Voltages { incoming: source, bus: 0 }
+
+  mean_tap = F64(bank.half_taps) / 2.0 / F64(bank.size)
   ratio = 1.0 + ratio_per_tap * mean_tap
   active = F64(load.mw) / base_mva
   reactive = (F64(load.mvar) - F64(capacitor_mvar)) / base_mva
@@ -42,7 +57,8 @@ pub fn solve(source: SourceKilovolts, load: Load, capacitor_mvar: Int, mean_tap:
 
 // The reactive power that the line delivers when the bus is at its rated voltage. The transformers
 // absorb some of it, more as their current grows.
-pub fn line_mvar(load: Load, capacitor_mvar: Int) -> F64 {
+pub fn line_mvar(load: Load, capacitor_mvar: Int, bank: Bank) -> F64 {
+  transformers_reactance = parallel_reactance(bank.size) else return 0.0
   mw = F64(load.mw)
   mvar = F64(load.mvar) - F64(capacitor_mvar)
   mvar + transformers_reactance * (mw * mw + mvar * mvar) / base_mva

@@ -1,4 +1,5 @@
 // The three transformers in parallel, and the interlock on the current that circulates among them.
+import ./grid { Bank }
 import ./mechanism { Direction, HalfTaps, Mechanism, Tap }
 import ./refusal { Refusal }
 
@@ -25,24 +26,26 @@ pub fn Group.new() -> Group { Group { mechanisms: [Mechanism(); 3] } }
 
 pub fn Group.mechanism(self, unit: Unit) -> Mechanism { @mechanisms[Int(unit)] }
 
-pub fn Group.mean_tap(self) -> F64 { mean_tap_of(@mechanisms.sum(each => each.position())) }
+pub fn Group.bank(self) -> Bank { @bank_moved_by(0) }
 
-// What `mean_tap` would be with each transformer a tap higher.
-pub fn Group.mean_tap_if_raised(self) -> F64 {
+// What `bank` would be with each of its transformers a tap higher.
+pub fn Group.bank_if_raised(self) -> Bank {
   claim if every unit: Unit { @mechanism(unit).drive() is :idle } {
-    identical(result, @mean_destination(plus: 1))
+    result == @bank_at_destination(plus: 1)
   }
 
-  mean_tap_of(@mechanisms.sum(each => each.position() + 2))
+  @bank_moved_by(1)
 }
 
-// The mean tap once every step has finished, and each transformer has gone `plus` taps further.
-pub spec fn Group.mean_destination(self, plus: Tap) -> F64 {
+// The bank once every step has finished, and each of its transformers has gone `plus` taps further.
+pub spec fn Group.bank_at_destination(self, plus: Tap) -> Bank {
   [a, b, c] = @mechanisms
-  F64(2 * (a.destination() + b.destination() + c.destination() + 3 * plus)) / 2.0 / 3.0
+  Bank { size: 3, half_taps: 2 * (a.destination() + b.destination() + c.destination() + 3 * plus) }
 }
 
-fn mean_tap_of(total_half_taps: Int) -> F64 { F64(total_half_taps) / 2.0 / 3.0 }
+fn Group.bank_moved_by(self, taps: Tap) -> Bank {
+  Bank { size: 3, half_taps: @mechanisms.sum(each => each.position() + 2 * taps) }
+}
 
 // ## Circulating current
 

@@ -30,7 +30,7 @@ spec fn Situation.has_useful_raise(self) -> Bool {
 }
 
 spec fn Situation.bus_at_next_tap(self) -> Reading {
-  grid.solve(@source, @load, @capacitors.mvar(), @group.mean_destination(plus: 1)).bus
+  grid.solve(@source, @load, @capacitors.mvar(), @group.bank_at_destination(plus: 1)).bus
 }
 
 spec fn Situation.has_means_to_lower(self) -> Bool {
@@ -101,7 +101,8 @@ fn Situation.correction(self, direction: Direction, to: Breaker) -> Command? {
 fn Situation.would_relieve_line(self, to: Breaker) -> Bool {
   mvar = @capacitors.mvar()
   switched = if to is :closed { mvar + capacitors.mvar_each } else { mvar - capacitors.mvar_each }
-  grid.line_mvar(@load, switched).abs() < grid.line_mvar(@load, mvar).abs()
+  bank = @group.bank()
+  grid.line_mvar(@load, switched, bank).abs() < grid.line_mvar(@load, mvar, bank).abs()
 }
 
 fn Situation.switch(self, to: Breaker) -> Command? {
@@ -122,7 +123,7 @@ fn Situation.step(self, direction: Direction) -> Command? {
 
 // On an overloaded line, the current that a raise draws can cost more voltage than the tap gives.
 fn Situation.would_raise_backfire(self) -> Bool {
-  grid.solve(@source, @load, @capacitors.mvar(), @group.mean_tap_if_raised()).bus < @bus
+  grid.solve(@source, @load, @capacitors.mvar(), @group.bank_if_raised()).bus < @bus
 }
 
 // A capacitor relieves a collapsing line. One that took the bus out of its band could be opened
@@ -131,7 +132,7 @@ fn Situation.line_support(self) -> Command? {
   if not @is_collapsing { return none }
 
   command = try @switch(:closed)
-  bus = grid.solve(@source, @load, @capacitors.mvar() + capacitors.mvar_each, @group.mean_tap()).bus
+  bus = grid.solve(@source, @load, @capacitors.mvar() + capacitors.mvar_each, @group.bank()).bus
   if lowest_bus <= bus <= highest_bus { command } else { none }
 }
 

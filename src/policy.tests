@@ -27,7 +27,7 @@ fn situation(
 
   // The lowest source that gives this bus voltage.
   var source: SourceKilovolts = 100
-  while grid.solve(source, load, capacitors.mvar(), group.mean_tap()).bus < bus { source += 0.01 }
+  while grid.solve(source, load, capacitors.mvar(), group.bank()).bus < bus { source += 0.01 }
 
   Situation { bus, is_collapsing: false, source, load, group, capacitors }
 }
@@ -70,8 +70,8 @@ test "in a collapse, taps only go down and capacitors only close" {
 
 test "in a collapse, the first open capacitor closes if the band has room, up to its very edge" {
   (fits, too_high) = (Situation { ..situation(32.83), source: 131.32 }, situation(32.84))
-  expect grid.solve(fits.source, fits.load, 5, 0.0).bus == 33.50
-  expect grid.solve(too_high.source, too_high.load, 5, 0.0).bus == 33.51
+  expect grid.solve(fits.source, fits.load, 5, fits.group.bank()).bus == 33.50
+  expect grid.solve(too_high.source, too_high.load, 5, too_high.group.bank()).bus == 33.51
   expect fits.collapsing().best_command() == :switch(:c1, :closed)
   expect too_high.collapsing().best_command() is none
   expect fits.best_command() is none
@@ -100,7 +100,7 @@ test "a moving mechanism is waited for, and a stuck one leaves just the capacito
 fn overloaded(mw: grid.Power, closed: Size, taps: [Int; 3]) -> Situation {
   Situation { group, capacitors, .. } = situation(33, closed: closed, taps: taps)
   load = Load { mw, mvar: 7 }
-  bus = grid.solve(200, load, capacitors.mvar(), group.mean_tap()).bus
+  bus = grid.solve(200, load, capacitors.mvar(), group.bank()).bus
   Situation { bus, is_collapsing: false, source: 200, load, group, capacitors }
 }
 
@@ -128,10 +128,11 @@ test "no one step or capacitor can carry the bus across its whole band" {
   powers: List<grid.Power> = [0, 1, 5, 15, 40, 100, 250, 500]
   load = Load { mw: each(powers), mvar: each(powers) }
   for tap in -8..=8 {
+    (bank, raised) = (group_at([tap; 3]).bank(), group_at([min(tap + 1, 8); 3]).bank())
     for mvar in 0..=15 by 5 {
-      bus = F64(grid.solve(200, load, mvar, F64(tap)).bus.units)
-      stepped = F64(grid.solve(200, load, mvar, F64(min(tap + 1, 8))).bus.units)
-      switched = F64(grid.solve(200, load, min(mvar + 5, 15), F64(tap)).bus.units)
+      bus = F64(grid.solve(200, load, mvar, bank).bus.units)
+      stepped = F64(grid.solve(200, load, mvar, raised).bus.units)
+      switched = F64(grid.solve(200, load, min(mvar + 5, 15), bank).bus.units)
       expect 1.0 / band < stepped / bus < band and 1.0 <= switched / bus < band
     }
   }

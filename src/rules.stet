@@ -2,7 +2,7 @@
 // server.
 import ./capacitors { Capacitor }
 import ./device { Command, Device }
-import ./grid { Reading }
+import ./grid { Bank, Reading }
 import ./group { Unit }
 import ./mechanism { Mechanism }
 import ./station { Disturbance, Station }
@@ -82,7 +82,7 @@ pub spec fn moved_in_a_tick(before: Mechanism, after: Mechanism) -> Bool {
 
 // The incoming voltage at the end of a tick, but for any capacitor that the controller switched.
 pub spec fn incoming_before_switching(before: Station, after: Station) -> Reading {
-  grid.solve(after.source, after.load(), before.capacitors.mvar(), after.group.mean_tap()).incoming
+  grid.solve(after.source, after.load(), before.capacitors.mvar(), after.group.bank()).incoming
 }
 
 // A disturbance sets the one thing that it names, and each lasts until another replaces it.
@@ -135,7 +135,7 @@ pub spec fn should_support_line(station: Station, capacitor: Capacitor) -> Bool 
     and is_still
     and is_first_open
     and 32.50 <= station.voltages().bus <= 33.50
-    and 32.50 <= bus_with(station, station.capacitors.mvar() + 5, station.group.mean_tap()) <= 33.50
+    and 32.50 <= bus_with(station, station.capacitors.mvar() + 5, station.group.bank()) <= 33.50
 }
 
 // **Rule 7.** If the whole group was sent higher, the bus will read no lower once it gets there.
@@ -150,10 +150,10 @@ spec fn bus_once_finished(station: Station) -> Reading {
     result == station.voltages().bus
   }
 
-  bus_with(station, station.capacitors.mvar(), station.group.mean_destination(plus: 0))
+  bus_with(station, station.capacitors.mvar(), station.group.bank_at_destination(plus: 0))
 }
 
 // What the bus would read with other settings, at the present source and load.
-spec fn bus_with(station: Station, capacitor_mvar: Int, mean_tap: F64) -> Reading {
-  grid.solve(station.source, station.load(), capacitor_mvar, mean_tap).bus
+spec fn bus_with(station: Station, capacitor_mvar: Int, bank: Bank) -> Reading {
+  grid.solve(station.source, station.load(), capacitor_mvar, bank).bus
 }

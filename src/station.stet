@@ -35,7 +35,7 @@ pub fn Station.new() -> Station {
 pub fn Station.load(self) -> Load { @demand.load_at(@seconds) }
 
 pub fn Station.voltages(self) -> Voltages {
-  grid.solve(@source, @load(), @capacitors.mvar(), @group.mean_tap())
+  grid.solve(@source, @load(), @capacitors.mvar(), @group.bank())
 }
 
 pub fn Station.disturb(edit self, disturbance: Disturbance) {
@@ -77,7 +77,7 @@ pub fn Station.advance(edit self) {
 // Gives the controller its turn, once a second.
 pub fn Station.regulate(edit self) {
   claim rules.has_same_positions(old self, self)
-  claim identical(@group.mean_tap(), (old @group).mean_tap())
+  claim @group.bank() == (old @group).bank()
   claim every unit: Unit {
     before = (old @group).mechanism(unit)
     if before.drive() is not :idle { @group.mechanism(unit) == before }

@@ -46,7 +46,7 @@ fn Station.expect_to_come_to_rest(edit self) {
   }
 
   if @watch.is_collapsing() and @capacitors.mvar() < 15 {
-    expect grid.solve(@source, @load(), @capacitors.mvar() + 5, @group.mean_tap()).bus > 33.50
+    expect grid.solve(@source, @load(), @capacitors.mvar() + 5, @group.bank()).bus > 33.50
   }
 
   expect is_blocked or @taps().min() == @taps().max()
@@ -178,7 +178,7 @@ test "under a steady load, the controller never undoes its own move" {
 // The Mvar that reach the line's near end, either way. This comes from the measured voltages and
 // the power flow equation for a reactance of 0.3 per unit, so it shares nothing with the policy.
 fn Station.mvar_on_line(self, capacitor_mvar: Int) -> F64 {
-  voltages = grid.solve(@source, @load(), capacitor_mvar, @group.mean_tap())
+  voltages = grid.solve(@source, @load(), capacitor_mvar, @group.bank())
   far = F64(@source.units) / 13_200.0
   near = F64(voltages.incoming.units) / 13_200.0
   active = F64(@load().mw) / 100.0 * (F64(voltages.bus.units) / 3300.0).powi(2)
