@@ -1,11 +1,11 @@
 // The capacitors on the bus. A closed one supplies reactive power that the line would have to
 // carry.
+import ./breaker { Breaker }
 import ./refusal { Refusal }
 
 pub const mvar_each = 5
 
 pub type Capacitor = c1 | c2 | c3
-pub type Breaker = open | closed
 
 pub type Capacitors { breakers: [Breaker; 3] = [:open; 3] }
 

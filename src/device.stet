@@ -1,5 +1,6 @@
 // What a caller can select, and the commands that each device takes.
-import ./capacitors { Breaker, Capacitor }
+import ./breaker { Breaker }
+import ./capacitors { Capacitor }
 import ./group { Movers }
 import ./mechanism { Direction }
 

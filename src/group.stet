@@ -1,4 +1,5 @@
 // The three transformers in parallel, and the interlock on the current that circulates among them.
+import ./breaker { Breaker }
 import ./grid { Bank }
 import ./mechanism { Direction, HalfTaps, Mechanism, Tap }
 import ./refusal { Refusal }
@@ -14,124 +15,185 @@ pub table Unit {
   t3
 }
 
-// The transformers that take a step.
+// The transformers that take a step. `together` is all that are in service.
 pub type Movers = one(Unit) | together
 
-pub fn Movers.has(self, unit: Unit) -> Bool { self is :together or self == :one(unit) }
+data Transformer { mechanism: Mechanism = Mechanism(), breaker: Breaker = :closed }
 
-pub type Group { mechanisms: [Mechanism; 3] }
-  claim is_safe(@mechanisms)
+pub type Group { transformers: [Transformer; 3] }
+  claim is_safe(@transformers)
 
-pub fn Group.new() -> Group { Group { mechanisms: [Mechanism(); 3] } }
+pub fn Group.new() -> Group { Group { transformers: [Transformer {}; 3] } }
 
-pub fn Group.mechanism(self, unit: Unit) -> Mechanism { @mechanisms[Int(unit)] }
+pub fn Group.mechanism(self, unit: Unit) -> Mechanism { @transformers[Int(unit)].mechanism }
+
+pub fn Group.breaker(self, unit: Unit) -> Breaker { @transformers[Int(unit)].breaker }
+
+pub fn Group.is_in_service(self, unit: Unit) -> Bool { @breaker(unit) is :closed }
 
 pub fn Group.bank(self) -> Bank { @bank_moved_by(0) }
 
 // What `bank` would be with each of its transformers a tap higher.
 pub fn Group.bank_if_raised(self) -> Bank {
-  claim if every unit: Unit { @mechanism(unit).drive() is :idle } {
-    result == @bank_at_destination(plus: 1)
-  }
+  claim if @is_idle() { result == @bank_at_destination(plus: 1) }
 
   @bank_moved_by(1)
 }
 
+// Every transformer that's in service is at rest on a tap.
+pub spec fn Group.is_idle(self) -> Bool {
+  every unit: Unit {
+    if @is_in_service(unit) { @mechanism(unit).drive() is :idle }
+  }
+}
+
 // The bank once every step has finished, and each of its transformers has gone `plus` taps further.
 pub spec fn Group.bank_at_destination(self, plus: Tap) -> Bank {
-  [a, b, c] = @mechanisms
-  Bank { size: 3, half_taps: 2 * (a.destination() + b.destination() + c.destination() + 3 * plus) }
+  taps = @total_in_service(
+    @mechanism(:t1).destination() + plus,
+    @mechanism(:t2).destination() + plus,
+    @mechanism(:t3).destination() + plus,
+  )
+
+  Bank { size: @total_in_service(1, 1, 1), half_taps: 2 * taps }
+}
+
+spec fn Group.total_in_service(self, t1: Int, t2: Int, t3: Int) -> Int {
+  (if @is_in_service(:t1) { t1 } else { 0 })
+    + (if @is_in_service(:t2) { t2 } else { 0 })
+    + (if @is_in_service(:t3) { t3 } else { 0 })
 }
 
 fn Group.bank_moved_by(self, taps: Tap) -> Bank {
-  Bank { size: 3, half_taps: @mechanisms.sum(each => each.position() + 2 * taps) }
+  Bank {
+    size: @transformers.count(each => each.breaker is :closed),
+    half_taps: @transformers.sum(each => {
+      if each.position() is some(position) { position + 2 * taps } else { 0 }
+    }),
+  }
+}
+
+// Where it is on its winding, or none if it's out of the circuit.
+fn Transformer.position(self) -> HalfTaps? {
+  if @breaker is :closed { @mechanism.position() } else { none }
 }
 
 // ## Circulating current
 
 pub fn Group.circulating_amps(self, unit: Unit) -> Int {
-  // **Rule 3.** This holds for every Group that can exist, whatever is moving or stuck.
-  claim -100 <= result <= 100
-  claim 6 * result
-    == 72 * (
-      3 * @mechanism(unit).position() - @mechanism(:t1).position() - @mechanism(:t2).position()
-        - @mechanism(:t3).position()
-    )
+  spec count = @total_in_service(1, 1, 1)
+  spec total = @total_in_service(
+    @mechanism(:t1).position(),
+    @mechanism(:t2).position(),
+    @mechanism(:t3).position(),
+  )
 
-  [a, b, c] = @mechanisms
-  amps_through(@mechanism(unit).position(), [a.position(), b.position(), c.position()])
+  // **Rule 3.** This holds for every Group that can exist, whatever is open, moving or stuck.
+  claim -100 <= result <= 100
+  claim if @is_in_service(unit) {
+    2 * count * result == 72 * (count * @mechanism(unit).position() - total)
+  } else {
+    result == 0
+  }
+
+  [a, b, c] = @transformers
+  match unit {
+    :t1 => amps_beside(a.position(), b.position(), c.position())
+    :t2 => amps_beside(b.position(), a.position(), c.position())
+    :t3 => amps_beside(c.position(), a.position(), b.position())
+  }
 }
 
 // What the limit means on the windings, which doesn't rest on how the current is worked out.
 pub proof fn never_three_taps_apart(group: Group, a: Unit, b: Unit) {
-  claim group.mechanism(a).position() - group.mechanism(b).position() < 2 * 3
+  claim if group.is_in_service(a) and group.is_in_service(b) {
+    group.mechanism(a).position() - group.mechanism(b).position() < 2 * 3
+  }
 }
 
-// A transformer drives current in proportion to how far it is above the group's mean.
-fn amps_through(position: HalfTaps, positions: [HalfTaps; 3]) -> Int {
-  sixths_of_a_tap = 3 * position - (positions[0] + positions[1] + positions[2])
-  sixths_of_a_tap * (amps_per_tap / 6)
+// A transformer drives current in proportion to how far it is above the mean of those in service.
+fn amps_beside(one: HalfTaps?, second: HalfTaps?, third: HalfTaps?) -> Int {
+  position = one else return 0
+  match (second, third) {
+    (some(b), some(c)) => (2 * position - b - c) * (amps_per_tap / 6)
+    (some(other), none) | (none, some(other)) => (position - other) * (amps_per_tap / 4)
+    (none, none) => 0
+  }
 }
 
 // Whether the current stays within its limit in whatever order the steps that have begun go on.
 // Any of them may stick, so one step can't be counted on to make up for another.
-fn is_safe(mechanisms: [Mechanism; 3]) -> Bool {
-  [a, b, c] = mechanisms
+fn is_safe(transformers: [Transformer; 3]) -> Bool {
+  [a, b, c] = transformers
   is_safe_beside(a, b, c) and is_safe_beside(b, a, c) and is_safe_beside(c, a, b)
 }
 
 // The worst cases have one transformer at one end of its travel, and the others at the opposite
 // end.
-fn is_safe_beside(one: Mechanism, second: Mechanism, third: Mechanism) -> Bool {
-  most = amps_through(highest(one), [highest(one), lowest(second), lowest(third)])
-  least = amps_through(lowest(one), [lowest(one), highest(second), highest(third)])
+fn is_safe_beside(one: Transformer, second: Transformer, third: Transformer) -> Bool {
+  most = amps_beside(one.highest(), second.lowest(), third.lowest())
+  least = amps_beside(one.lowest(), second.highest(), third.highest())
   -limit_amps <= least and most <= limit_amps
 }
 
-fn highest(mover: Mechanism) -> HalfTaps { max(mover.position(), 2 * mover.destination()) }
-fn lowest(mover: Mechanism) -> HalfTaps { min(mover.position(), 2 * mover.destination()) }
+fn Transformer.highest(self) -> HalfTaps? { max(try @position(), 2 * @mechanism.destination()) }
+fn Transformer.lowest(self) -> HalfTaps? { min(try @position(), 2 * @mechanism.destination()) }
+
+// Whether 72 A for each tap from the mean of those in service comes to 100 A or less for each of
+// them, at these places in half taps.
+spec fn Group.is_within_limit(self, t1: Int, t2: Int, t3: Int) -> Bool {
+  (count, total) = (@total_in_service(1, 1, 1), @total_in_service(t1, t2, t3))
+  (if @is_in_service(:t1) { is_near_mean(t1, count, total) })
+    and (if @is_in_service(:t2) { is_near_mean(t2, count, total) })
+    and (if @is_in_service(:t3) { is_near_mean(t3, count, total) })
+}
+
+spec fn is_near_mean(place: Int, count: Int, total: Int) -> Bool {
+  -200 * count <= 72 * (count * place - total) <= 200 * count
+}
+
+// ## Breakers
+
+// This needs no interlock, since the transformers that are left are always within the limit.
+pub fn Group.trip(edit self, unit: Unit) { @transformers[Int(unit)].breaker = :open }
 
 // ## Moving
 
-// How many taps a step asks of one transformer. It doesn't use `has` or `sign`, so that a slip in
-// those can't change the claims too.
-pub spec fn taps_asked(movers: Movers, direction: Direction, unit: Unit) -> Int {
+// How many taps a step asks of one transformer. It doesn't use `is_mover` or `sign`, so that a slip
+// in those can't change the claims too.
+pub spec fn Group.taps_asked(self, movers: Movers, direction: Direction, unit: Unit) -> Int {
   if movers is :one(mover) and mover != unit { return 0 }
+  if movers is :together and @breaker(unit) is :open { return 0 }
   if direction is :raise { 1 } else { -1 }
 }
 
-// Whether 72 A for each tap from the mean comes to 100 A or less, at these places in half taps.
-spec fn is_within_limit(a: Int, b: Int, c: Int) -> Bool {
-  -600 <= 72 * (2 * a - b - c) <= 600
-    and -600 <= 72 * (2 * b - a - c) <= 600
-    and -600 <= 72 * (2 * c - a - b) <= 600
-}
-
-// Every mover is free to step, and every mix of where the mechanisms are and where they would be
-// going is within the limit.
+// There's a mover, every mover is free to step, and every mix of where the mechanisms are and where
+// they would be going is within the limit.
 pub spec fn Group.allows(self, movers: Movers, direction: Direction) -> Bool {
+  has_mover = movers is :one(_) or @total_in_service(1, 1, 1) > 0
   are_free = every unit: Unit {
-    taps_asked(movers, direction, unit) == 0 or @mechanism(unit).can_step(direction)
+    @taps_asked(movers, direction, unit) == 0 or @mechanism(unit).can_step(direction)
   }
 
-  are_free and every a: Bool, b: Bool, c: Bool {
-    is_within_limit(
-      @end_of_travel(movers, direction, :t1, a),
-      @end_of_travel(movers, direction, :t2, b),
-      @end_of_travel(movers, direction, :t3, c),
+  has_mover and are_free and every a: Bool, b: Bool, c: Bool {
+    @is_within_limit(
+      @end_of_travel(:t1, a, plus: @taps_asked(movers, direction, :t1)),
+      @end_of_travel(:t2, b, plus: @taps_asked(movers, direction, :t2)),
+      @end_of_travel(:t3, c, plus: @taps_asked(movers, direction, :t3)),
     )
   }
 }
 
-spec fn Group.end_of_travel(
-  self,
-  movers: Movers,
-  direction: Direction,
-  unit: Unit,
-  has_arrived: Bool,
-) -> Int {
-  if not has_arrived { return @mechanism(unit).position() }
-  2 * (@mechanism(unit).destination() + taps_asked(movers, direction, unit))
+spec fn Group.end_of_travel(self, unit: Unit, has_arrived: Bool, plus: Int) -> Int {
+  if has_arrived {
+    2 * (@mechanism(unit).destination() + plus)
+  } else {
+    @mechanism(unit).position()
+  }
+}
+
+fn Group.is_mover(self, movers: Movers, unit: Unit) -> Bool {
+  if movers is :one(mover) { mover == unit } else { @is_in_service(unit) }
 }
 
 // Starts all of the movers, or none of them.
@@ -149,17 +211,19 @@ pub fn Group.start(edit self, movers: Movers, direction: Direction) {
   claim if succeeds {
     every unit: Unit {
       @mechanism(unit).destination() - (old self).mechanism(unit).destination()
-        == taps_asked(movers, direction, unit)
+        == (old self).taps_asked(movers, direction, unit)
     }
   }
 
-  var started = @mechanisms
+  if movers is :together and @bank().size == 0 { fail Refusal.none_in_service }
+
+  var started = @transformers
   for unit in Unit.all {
-    if movers.has(unit) { started[Int(unit)].start(direction) }
+    if @is_mover(movers, unit) { started[Int(unit)].mechanism.start(direction) }
   }
 
   if not is_safe(started) { fail Refusal.circulating_limit }
-  @mechanisms = started
+  @transformers = started
 }
 
 pub fn Group.can_start(self, movers: Movers, direction: Direction) -> Bool {
@@ -171,7 +235,7 @@ pub fn Group.can_start(self, movers: Movers, direction: Direction) -> Bool {
 }
 
 pub fn Group.set_jammed(edit self, unit: Unit, is_jammed: Bool) {
-  @mechanisms[Int(unit)].set_jammed(is_jammed)
+  @transformers[Int(unit)].mechanism.set_jammed(is_jammed)
 }
 
 // Lets one second pass.
@@ -180,5 +244,5 @@ pub fn Group.advance(edit self) {
     mechanism.ran_a_second((old self).mechanism(unit), @mechanism(unit))
   }
 
-  for edit each in @mechanisms { each.advance() }
+  for edit each in @transformers { each.mechanism.advance() }
 }

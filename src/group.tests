@@ -41,19 +41,51 @@ test "a stuck mechanism holds the group, and the others can't run far from it" {
   expect group.start(:one(:t1), :raise) fails :circulating_limit
 }
 
-// Ohm's law for three sources behind equal reactances.
-fn model_amps(taps: [F64]) -> List<F64> {
+test "two in service can get two taps apart, wherever the third is" {
+  var group = Group()
+  group.trip(:t3)
+  for _ in 0..8 { group.step(:one(:t3), :lower) }
+  for _ in 0..2 { group.step(:one(:t1), :raise) }
+  expect group.currents() == [72, -72, 0] and group.bank() == Bank { size: 2, half_taps: 4 }
+  expect group.start(each(:one(:t1), :together), :raise) fails :circulating_limit
+  expect group.start(:one(:t3), :lower) fails :end_of_range
+}
+
+test "a transformer that's out of service neither joins a group step nor refuses it" {
+  var group = Group()
+  group.trip(:t2)
+  for _ in 0..7 { group.step(:one(:t2), :raise) }
+
+  // This leaves it moving, stuck, or at the end of its range.
+  group.set_jammed(:t2, each(true, false))
+  group.start(:one(:t2), :raise)
+  if each(true, false) { group.settle() }
+
+  group.start(:together, :raise)
+  expect Unit.all.map(unit => Int(group.mechanism(unit).destination())) == [1, 8, 1]
+}
+
+test "with none in service, only a single transformer can step" {
+  var group = Group()
+  for unit in Unit.all { group.trip(unit) }
+  expect group.start(:together, each(Direction.all)) fails :none_in_service
+  expect group.start(:one(:t1), :raise) succeeds
+}
+
+// Ohm's law for the sources that are connected, behind equal reactances.
+fn model_amps(taps: [F64], connected: [Unit]) -> List<F64> {
   volts = taps.map(tap => 33_000.0 / 3.0.sqrt() * (1.0 + 0.0125 * tap))
-  bus = (volts[0] + volts[1] + volts[2]) / 3.0
-  volts.map(source => (source - bus) / 3.3)
+  var bus = 0.0
+  for unit in connected { bus += volts[Int(unit)] / F64(connected.size) }
+  Unit.all.map(unit => if connected.has(unit) { (volts[Int(unit)] - bus) / 3.3 } else { 0.0 })
 }
 
 // Tries every mix of where the mechanisms are and where they're going.
-fn model_allows(from: [F64], to: [F64]) -> Bool {
+fn model_allows(from: [F64], to: [F64], connected: [Unit]) -> Bool {
   for a in [from[0], to[0]] {
     for b in [from[1], to[1]] {
       for c in [from[2], to[2]] {
-        if model_amps([a, b, c]).any(amps => amps.abs() > 100.0) { return false }
+        if model_amps([a, b, c], connected).any(amps => amps.abs() > 100.0) { return false }
       }
     }
   }
@@ -61,31 +93,36 @@ fn model_allows(from: [F64], to: [F64]) -> Bool {
   true
 }
 
-type Event = start(Movers, Direction) | jam(Unit, Bool) | second | settle
+type Event = start(Movers, Direction) | jam(Unit, Bool) | trip(Unit) | second | settle
 
 test "the currents and the interlock agree with Ohm's law" (events: List<Event>) {
-  var group = Group()
+  var group = Group(), connected: List<Unit> = [:t1, :t2, :t3]
   for event in events {
     taps = Unit.all.map(unit => F64(group.mechanism(unit).position()) / 2.0)
-    for at, amps in model_amps(taps) { expect (amps - F64(group.currents()[at])).abs() < 0.5 }
+    for at, amps in model_amps(taps, connected) {
+      expect (amps - F64(group.currents()[at])).abs() < 0.5
+    }
 
     match event {
       :jam(unit, is_jammed) => group.set_jammed(unit, is_jammed)
+      :trip(unit) => {
+        group.trip(unit)
+        connected.retain(other => other != unit)
+      }
       :second => group.advance()
       :settle => group.settle()
       :start(movers, direction) => {
         targets = Unit.all.map(unit => {
-          F64(
-            group.mechanism(unit).destination() + if movers.has(unit) { direction.sign } else { 0 }
-          )
+          moves = movers == :one(unit) or (movers is :together and connected.has(unit))
+          F64(group.mechanism(unit).destination() + if moves { direction.sign } else { 0 })
         })
 
         group.start(movers, direction) catch refusal {
-          if refusal is :circulating_limit { expect not model_allows(taps, targets) }
+          if refusal is :circulating_limit { expect not model_allows(taps, targets, connected) }
           continue
         }
 
-        expect model_allows(taps, targets)
+        expect model_allows(taps, targets, connected)
       }
     }
   }

@@ -1,5 +1,6 @@
 // Chooses between moving taps and switching capacitors, to hold the bus voltage in its band.
-import ./capacitors { Breaker, Capacitor, Capacitors }
+import ./breaker { Breaker }
+import ./capacitors { Capacitor, Capacitors }
 import ./device { Command }
 import ./grid { Load, Reading, SourceKilovolts }
 import ./group { Group, Movers, Unit }

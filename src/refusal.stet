@@ -19,4 +19,5 @@ pub table Refusal   | explanation: Str {
   no_such_report    | "no report has that number yet"
   already_so        | "the device is already in that state"
   automatic_mode    | "put the controller in manual mode first"
+  none_in_service   | "no transformer is in service"
 }

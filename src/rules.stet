@@ -49,7 +49,7 @@ pub spec fn was_obeyed(command: Command, before: Station, after: Station) -> Boo
   taps_agree = every unit: Unit {
     tap_ordered(after, unit) - tap_ordered(before, unit)
       == if command is :step(movers, direction) {
-        group.taps_asked(movers, direction, unit)
+        before.group.taps_asked(movers, direction, unit)
       } else {
         0
       }

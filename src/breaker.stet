@@ -1,0 +1,3 @@
+// The switch that connects a capacitor or a transformer.
+
+pub type Breaker = open | closed
