@@ -38,6 +38,8 @@ table parallel_reactance(transformers: BankSize) -> F64? {
 }
 
 pub fn solve(source: SourceKilovolts, load: Load, capacitor_mvar: Int, bank: Bank) -> Voltages {
+  claim if bank.size == 0 { result.incoming == source and result.bus == 0 }
+
   transformers_reactance = parallel_reactance(bank.size)
     else return Voltages { incoming: source, bus: 0 }
 

@@ -31,6 +31,8 @@ pub fn Group.breaker(self, unit: Unit) -> Breaker { @transformers[Int(unit)].bre
 
 pub fn Group.is_in_service(self, unit: Unit) -> Bool { @breaker(unit) is :closed }
 
+pub fn Group.in_service(self) -> List<Unit> { Unit.all.filter(unit => @is_in_service(unit)) }
+
 pub fn Group.bank(self) -> Bank { @bank_moved_by(0) }
 
 // What `bank` would be with each of its transformers a tap higher.
@@ -38,6 +40,17 @@ pub fn Group.bank_if_raised(self) -> Bank {
   claim if @is_idle() { result == @bank_at_destination(plus: 1) }
 
   @bank_moved_by(1)
+}
+
+pub spec fn Group.has_any_in_service(self) -> Bool { @total_in_service(1, 1, 1) > 0 }
+
+// Two that are in service are bound for different taps.
+pub spec fn Group.is_mismatched(self) -> Bool {
+  any a: Unit, b: Unit {
+    @is_in_service(a)
+      and @is_in_service(b)
+      and @mechanism(a).destination() != @mechanism(b).destination()
+  }
 }
 
 // Every transformer that's in service is at rest on a tap.
@@ -170,7 +183,7 @@ pub spec fn Group.taps_asked(self, movers: Movers, direction: Direction, unit: U
 // There's a mover, every mover is free to step, and every mix of where the mechanisms are and where
 // they would be going is within the limit.
 pub spec fn Group.allows(self, movers: Movers, direction: Direction) -> Bool {
-  has_mover = movers is :one(_) or @total_in_service(1, 1, 1) > 0
+  has_mover = movers is :one(_) or @has_any_in_service()
   are_free = every unit: Unit {
     @taps_asked(movers, direction, unit) == 0 or @mechanism(unit).can_step(direction)
   }

@@ -4,7 +4,7 @@ import ./capacitors { Capacitor, Capacitors }
 import ./device { Command }
 import ./grid { Load, Reading, SourceKilovolts }
 import ./group { Group, Movers, Unit }
-import ./mechanism { Direction, Tap }
+import ./mechanism { Direction, Drive, Tap }
 
 // The band has to be wider than the effect of one tap or one capacitor, or the controller would
 // overshoot it and hunt.
@@ -27,7 +27,8 @@ spec fn Situation.has_means_to_raise(self) -> Bool {
 
 // One transformer can catch up, or the group has a next tap where the bus reads no lower.
 spec fn Situation.has_useful_raise(self) -> Bool {
-  (any a: Unit, b: Unit { @tap(a) != @tap(b) }) or (@tap(:t1) < 8 and @bus_at_next_tap() >= @bus)
+  has_next_tap = any unit: Unit { @group.is_in_service(unit) and @tap(unit) < 8 }
+  @group.is_mismatched() or (has_next_tap and @bus_at_next_tap() >= @bus)
 }
 
 spec fn Situation.bus_at_next_tap(self) -> Reading {
@@ -36,7 +37,7 @@ spec fn Situation.bus_at_next_tap(self) -> Reading {
 
 spec fn Situation.has_means_to_lower(self) -> Bool {
   (not @is_collapsing and any each: Capacitor { @capacitors.breaker(each) is :closed })
-    or any unit: Unit { @tap(unit) > -8 }
+    or any unit: Unit { @group.is_in_service(unit) and @tap(unit) > -8 }
 }
 
 pub spec fn Situation.can_carry_out(self, command: Command) -> Bool {
@@ -63,15 +64,19 @@ pub fn Situation.best_command(self) -> Command? {
     } else if command is :switch(_, :closed) {
       @is_collapsing
     } else {
-      command is :step(:one(_), _) and any a: Unit, b: Unit { @tap(a) != @tap(b) }
+      command is :step(:one(_), _) and @group.is_mismatched()
     }
   }
 
   // **Rule 7.** The group is never raised to a tap where the bus would read lower.
   claim if result == :step(:together, :raise) { @bus_at_next_tap() >= @bus }
 
-  // It doesn't give up while it has the means.
-  claim if every unit: Unit { @group.mechanism(unit).drive() is :idle } {
+  // **Rule 9.** It steps only those in service, and with none it does nothing.
+  claim if result is some(:step(:one(unit), _)) { @group.is_in_service(unit) }
+  claim if not @group.has_any_in_service() { result is none }
+
+  // It doesn't give up while it has the means, whatever those out of service are doing.
+  claim if @group.has_any_in_service() and @group.is_idle() {
     if @bus < 32.50 and @has_means_to_raise() or @bus > 33.50 and @has_means_to_lower() {
       result is not none
     }
@@ -79,7 +84,8 @@ pub fn Situation.best_command(self) -> Command? {
 
   claim if result is some(command) { @can_carry_out(command) }
 
-  if Unit.all.any(unit => @group.mechanism(unit).drive() is :raising | :lowering) { return none }
+  if @group.bank().size == 0 { return none }
+  if @has_drive(:raising) or @has_drive(:lowering) { return none }
 
   if @bus < lowest_bus {
     @correction(:raise, :closed)
@@ -114,7 +120,7 @@ fn Situation.switch(self, to: Breaker) -> Command? {
 // Matched taps move together. Otherwise the one that's furthest behind catches up.
 fn Situation.step(self, direction: Direction) -> Command? {
   if direction is :raise and @is_collapsing { return none }
-  if Unit.all.any(unit => @group.mechanism(unit).drive() is :stuck) { return none }
+  if @has_drive(:stuck) { return none }
 
   movers: Movers = if @are_taps_matched() { :together } else { :one(@furthest_behind(direction)) }
   if not @group.can_start(movers, direction) { return none }
@@ -137,19 +143,30 @@ fn Situation.line_support(self) -> Command? {
   if lowest_bus <= bus <= highest_bus { command } else { none }
 }
 
-// Brings the odd transformer toward the other two, to end the current that circulates.
+// Brings the odd transformer toward the other two, or the higher of a pair down, to end the current
+// that circulates.
 fn Situation.matching_step(self) -> Command? {
   if @are_taps_matched() { return none }
 
   highest = @tap(@furthest_behind(:lower))
-  is_odd_one_low = Unit.all.count(unit => @tap(unit) == highest) == 2
+  is_odd_one_low = @group.in_service().count(unit => @tap(unit) == highest) == 2
   @step(if is_odd_one_low { :raise } else { :lower })
 }
 
 fn Situation.tap(self, unit: Unit) -> Tap { @group.mechanism(unit).destination() }
 
-fn Situation.are_taps_matched(self) -> Bool { Unit.all.all(unit => @tap(unit) == @tap(:t1)) }
+// ## The transformers in service
+
+fn Situation.has_drive(self, drive: Drive) -> Bool {
+  @group.in_service().any(unit => @group.mechanism(unit).drive() == drive)
+}
+
+fn Situation.are_taps_matched(self) -> Bool {
+  units = @group.in_service()
+  units.all(unit => @tap(unit) == @tap(units[0]))
+}
 
 fn Situation.furthest_behind(self, direction: Direction) -> Unit {
-  Unit.all.min_by(unit => @tap(unit) * direction.sign) else panic("there are three transformers")
+  @group.in_service().min_by(unit => @tap(unit) * direction.sign)
+    else panic("the controller does nothing with none in service")
 }

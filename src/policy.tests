@@ -19,11 +19,13 @@ fn situation(
   load_mvar: grid.Power = 0,
   closed: Size = 0,
   taps: [Int; 3] = [0; 3],
+  out: [Unit] = [],
 ) -> Situation {
   var capacitors = Capacitors()
   for capacitor in Capacitor.all[..closed] { capacitors.switch(capacitor, :closed) }
   load = Load { mw: 0, mvar: load_mvar }
-  group = group_at(taps)
+  var group = group_at(taps)
+  for unit in out { group.trip(unit) }
 
   // The lowest source that gives this bus voltage.
   var source: SourceKilovolts = 100
@@ -136,4 +138,53 @@ test "no one step or capacitor can carry the bus across its whole band" {
       expect 1.0 / band < stepped / bus < band and 1.0 <= switched / bus < band
     }
   }
+}
+
+// ## With transformers out of service
+
+test "one that's out of service isn't matched or waited for, even if it's stuck" {
+  expect situation(33, taps: [2, 0, 0], out: [:t1]).best_command() is none
+
+  var low = situation(32, taps: [-2, 0, 0], out: [:t1])
+  low.group.set_jammed(:t1, true)
+  low.group.start(:one(:t1), :lower)
+  for _ in 0..4 {
+    expect low.best_command() == :step(:together, :raise)
+    low.group.advance()
+  }
+}
+
+test "a mismatched pair is matched by lowering the higher, unless the bus is too low" {
+  taps = [each(0, 1), 0, 1]
+  expect situation(each(33, 34), taps: taps, out: [:t1]).best_command() == :step(:one(:t3), :lower)
+  expect situation(32, taps: taps, out: [:t1]).best_command() == :step(:one(:t2), :raise)
+}
+
+test "with none in service, nothing is done about the dead bus" {
+  var dead = Situation { ..situation(33, load_mvar: 30), bus: 0, is_collapsing: each(true, false) }
+  for unit in Unit.all { dead.group.trip(unit) }
+  expect dead.best_command() is none
+}
+
+// On one transformer the fall is so slight that only some sources show it in the reading.
+test "raising all that are in service, even just one, is held back if it would lower the bus" {
+  var weak = overloaded(500, closed: 3, taps: [7; 3]), raised = group_at([8; 3])
+  for unit in Unit.all[..each(1, 2)] {
+    weak.group.trip(unit)
+    raised.trip(unit)
+  }
+
+  var held_back = 0
+  for kv in 100..=200 {
+    weak.source = grid.Kilovolts(kv)
+    weak.bus = grid.solve(weak.source, weak.load, 15, weak.group.bank()).bus
+    if grid.solve(weak.source, weak.load, 15, raised.bank()).bus < weak.bus {
+      expect weak.best_command() is none
+      held_back += 1
+    } else {
+      expect weak.best_command() == :step(:together, :raise)
+    }
+  }
+
+  expect held_back > 0
 }

@@ -111,8 +111,7 @@ pub spec fn is_toward_band(before: Station, after: Station) -> Bool {
       and any each: Capacitor { was_obeyed(:switch(each, :closed), before, after) }
   }
 
-  are_matched = every unit: Unit { tap_ordered(before, unit) == tap_ordered(before, :t1) }
-  not are_matched or has_same_orders(before, after)
+  before.group.is_mismatched() or has_same_orders(before, after)
 }
 
 // From one to the other, no tap is sent lower and no capacitor opens.
@@ -123,14 +122,17 @@ spec fn has_no_cut(from: Station, to: Station) -> Bool {
     }
 }
 
-// The line is collapsing, nothing is moving, and the band has room for this capacitor, which is the
-// first that's open.
+// The line is collapsing, nothing in service is moving, and the band has room for this capacitor,
+// which is the first that's open.
 pub spec fn should_support_line(station: Station, capacitor: Capacitor) -> Bool {
   is_first_open = station.capacitors.breaker(capacitor) is :open and every other: Capacitor {
     if Int(other) < Int(capacitor) { station.capacitors.breaker(other) is :closed }
   }
 
-  is_still = every unit: Unit { station.group.mechanism(unit).drive() is :idle | :stuck }
+  is_still = every unit: Unit {
+    if station.group.is_in_service(unit) { station.group.mechanism(unit).drive() is :idle | :stuck }
+  }
+
   station.watch.is_collapsing()
     and is_still
     and is_first_open
@@ -138,17 +140,18 @@ pub spec fn should_support_line(station: Station, capacitor: Capacitor) -> Bool 
     and 32.50 <= bus_with(station, station.capacitors.mvar() + 5, station.group.bank()) <= 33.50
 }
 
-// **Rule 7.** If the whole group was sent higher, the bus will read no lower once it gets there.
+// **Rule 7.** If all in service were sent higher, the bus will read no lower once they get there.
 pub spec fn has_no_harmful_raise(before: Station, after: Station) -> Bool {
-  was_raised = every unit: Unit { tap_ordered(after, unit) > tap_ordered(before, unit) }
+  was_raised = every unit: Unit {
+    if before.group.is_in_service(unit) { tap_ordered(after, unit) > tap_ordered(before, unit) }
+  }
+
   not was_raised or bus_once_finished(after) >= after.voltages().bus
 }
 
 spec fn bus_once_finished(station: Station) -> Reading {
   // With nothing left to finish, this is what a poll shows.
-  claim if every unit: Unit { station.group.mechanism(unit).drive() is :idle } {
-    result == station.voltages().bus
-  }
+  claim if station.group.is_idle() { result == station.voltages().bus }
 
   bus_with(station, station.capacitors.mvar(), station.group.bank_at_destination(plus: 0))
 }
@@ -156,4 +159,13 @@ spec fn bus_once_finished(station: Station) -> Reading {
 // What the bus would read with other settings, at the present source and load.
 spec fn bus_with(station: Station, capacitor_mvar: Int, bank: Bank) -> Reading {
   grid.solve(station.source, station.load(), capacitor_mvar, bank).bus
+}
+
+// **Rule 9.** No transformer that's out of service was stepped. With none in service, nothing was
+// ordered at all.
+pub spec fn spares_those_out_of_service(before: Station, after: Station) -> Bool {
+  if not before.group.has_any_in_service() { return has_same_orders(before, after) }
+  every unit: Unit {
+    before.group.is_in_service(unit) or tap_ordered(after, unit) == tap_ordered(before, unit)
+  }
 }

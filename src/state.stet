@@ -175,6 +175,9 @@ pub fn State.tick(edit self) {
   // **Rule 7.** No raise of the group begins that would lower the bus.
   claim rules.has_no_harmful_raise(old @station, @station)
 
+  // **Rule 9.** The controller leaves alone what's out of service.
+  claim rules.spares_those_out_of_service(old @station, @station)
+
   claim if (old @station).controller.mode is :manual { has_same_orders(old @station, @station) }
 
   // Each mechanism runs for a second, and then the controller may start one that's at rest.

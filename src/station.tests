@@ -9,6 +9,14 @@ fn Station.taps(self) -> List<Int> {
   Unit.all.map(unit => Int(@group.mechanism(unit).destination()))
 }
 
+fn Station.taps_in_service(self) -> Set<Int> {
+  Set.of(@group.in_service().map(unit => @taps()[Int(unit)]))
+}
+
+fn Station.take_out_first(edit self, count: Size) {
+  for unit in Unit.all[..count] { @group.trip(unit) }
+}
+
 // Tries it on a copy, so that it shares no forecast with the policy.
 fn Station.bus_after_a_raise(self) -> grid.Reading {
   var trial = copy self
@@ -34,22 +42,32 @@ fn Station.expect_to_come_to_rest(edit self) {
     expect (@group, @capacitors) == equipment
   }
 
-  is_stuck = Unit.all.any(unit => @group.mechanism(unit).drive() is :stuck)
+  // It has stepped none that's out of service, and with none in service it has done nothing.
+  for at, unit in Unit.all {
+    expect @group.is_in_service(unit) or @taps()[at] == settings[0].0[at]
+  }
+
+  if @group.in_service().is_empty() {
+    expect settings.size == 1
+    return
+  }
+
+  is_stuck = @group.in_service().any(unit => @group.mechanism(unit).drive() is :stuck)
   is_blocked = is_stuck or @voltages().incoming < 118.80
   if @voltages().bus < 32.50 {
     expect @capacitors.mvar() == 15
-    expect is_blocked or @taps() == [8, 8, 8] or @bus_after_a_raise() < @voltages().bus
+    expect is_blocked or @taps_in_service() == Set.of([8]) or @bus_after_a_raise() < @voltages().bus
   }
 
   if @voltages().bus > 33.50 {
-    expect @capacitors.mvar() == 0 and (is_stuck or @taps() == [-8, -8, -8])
+    expect @capacitors.mvar() == 0 and (is_stuck or @taps_in_service() == Set.of([-8]))
   }
 
   if @watch.is_collapsing() and @capacitors.mvar() < 15 {
     expect grid.solve(@source, @load(), @capacitors.mvar() + 5, @group.bank()).bus > 33.50
   }
 
-  expect is_blocked or @taps().min() == @taps().max()
+  expect is_blocked or @taps_in_service().size == 1
 }
 
 test "the controller waits ten seconds, and starts again if the voltage comes back" {
