@@ -1,7 +1,7 @@
 # Notes
 
 ## Open questions
-None.
+- **Should the controller open a capacitor in a collapse, if nothing else can bring the bus down to its band?** It opens none in a collapse, as before. But on one transformer, the capacitors can hold the bus over its band while the line stays under 118.8 kV. With that transformer stuck at tap 7.5, all three capacitors closed, `source 112` and `load 0 0`, it rests with the bus at 33.98 kV and the line at 118.69 kV.
 
 ## Settled rules
 - **The incoming voltage is "collapsing"** when it's under 90% of its rating, or has fallen by more than 5% of its rating within 10 seconds, and until neither has been so for 30 seconds. That's judged from one reading a second, so it misses a shorter dip, and a fall from a peak that lasted less than a second.

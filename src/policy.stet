@@ -6,8 +6,7 @@ import ./grid { Load, Reading, SourceKilovolts }
 import ./group { Group, Movers, Unit }
 import ./mechanism { Direction, Drive, Tap }
 
-// The band has to be wider than the effect of one tap or one capacitor, or the controller would
-// overshoot it and hunt.
+// The band has to be wider than the effect of one tap, or the controller would overshoot and hunt.
 const lowest_bus: Reading = 32.50
 const highest_bus: Reading = 33.50
 
@@ -21,7 +20,7 @@ pub data Situation {
 }
 
 spec fn Situation.has_means_to_raise(self) -> Bool {
-  (any each: Capacitor { @capacitors.breaker(each) is :open })
+  (@bus_with(more_mvar: 5) <= 33.50 and any each: Capacitor { @capacitors.breaker(each) is :open })
     or (not @is_collapsing and @has_useful_raise())
 }
 
@@ -35,8 +34,13 @@ spec fn Situation.bus_at_next_tap(self) -> Reading {
   grid.solve(@source, @load, @capacitors.mvar(), @group.bank_at_destination(plus: 1)).bus
 }
 
+spec fn Situation.bus_with(self, more_mvar: i8) -> Reading {
+  grid.solve(@source, @load, @capacitors.mvar() + more_mvar, @group.bank()).bus
+}
+
 spec fn Situation.has_means_to_lower(self) -> Bool {
-  (not @is_collapsing and any each: Capacitor { @capacitors.breaker(each) is :closed })
+  has_closed = any each: Capacitor { @capacitors.breaker(each) is :closed }
+  (not @is_collapsing and has_closed and @bus_with(more_mvar: -5) >= 32.50)
     or any unit: Unit { @group.is_in_service(unit) and @tap(unit) > -8 }
 }
 
@@ -67,6 +71,10 @@ pub fn Situation.best_command(self) -> Command? {
       command is :step(:one(_), _) and @group.is_mismatched()
     }
   }
+
+  // No capacitor carries the bus right across its band.
+  claim if @bus < 32.50 and result is some(:switch(_, _)) { @bus_with(more_mvar: 5) <= 33.50 }
+  claim if @bus > 33.50 and result is some(:switch(_, _)) { @bus_with(more_mvar: -5) >= 32.50 }
 
   // **Rule 7.** The group is never raised to a tap where the bus would read lower.
   claim if result == :step(:together, :raise) { @bus_at_next_tap() >= @bus }
@@ -106,15 +114,30 @@ fn Situation.correction(self, direction: Direction, to: Breaker) -> Command? {
 
 // Whether switching a capacitor would bring the reactive power on the line closer to nothing.
 fn Situation.would_relieve_line(self, to: Breaker) -> Bool {
-  mvar = @capacitors.mvar()
-  switched = if to is :closed { mvar + capacitors.mvar_each } else { mvar - capacitors.mvar_each }
-  bank = @group.bank()
-  grid.line_mvar(@load, switched, bank).abs() < grid.line_mvar(@load, mvar, bank).abs()
+  now = grid.line_mvar(@load, @capacitors.mvar(), @group.bank())
+  grid.line_mvar(@load, @mvar_if_switched(to), @group.bank()).abs() < now.abs()
 }
 
 fn Situation.switch(self, to: Breaker) -> Command? {
   if to is :open and @is_collapsing { return none }
-  :switch(try Capacitor.all.first_where(capacitor => @capacitors.breaker(capacitor) != to), to)
+
+  capacitor = try Capacitor.all.first_where(each => @capacitors.breaker(each) != to)
+  if @would_cross_band(to) { none } else { :switch(capacitor, to) }
+}
+
+// On one transformer, a capacitor can move the bus by more than the band's width. The controller
+// would then switch it back, and hunt.
+fn Situation.would_cross_band(self, to: Breaker) -> Bool {
+  switched = @bus_if_switched(to)
+  (@bus < lowest_bus and switched > highest_bus) or (@bus > highest_bus and switched < lowest_bus)
+}
+
+fn Situation.bus_if_switched(self, to: Breaker) -> Reading {
+  grid.solve(@source, @load, @mvar_if_switched(to), @group.bank()).bus
+}
+
+fn Situation.mvar_if_switched(self, to: Breaker) -> Int {
+  @capacitors.mvar() + if to is :closed { capacitors.mvar_each } else { -capacitors.mvar_each }
 }
 
 // Matched taps move together. Otherwise the one that's furthest behind catches up.
@@ -139,8 +162,7 @@ fn Situation.line_support(self) -> Command? {
   if not @is_collapsing { return none }
 
   command = try @switch(:closed)
-  bus = grid.solve(@source, @load, @capacitors.mvar() + capacitors.mvar_each, @group.bank()).bus
-  if lowest_bus <= bus <= highest_bus { command } else { none }
+  if lowest_bus <= @bus_if_switched(:closed) <= highest_bus { command } else { none }
 }
 
 // Brings the odd transformer toward the other two, or the higher of a pair down, to end the current

@@ -125,17 +125,20 @@ test "one transformer catches up, even if that lowers the bus" {
 
 // The policy only pushes the bus toward its band, so it could only hunt by overshooting. The bus is
 // proportional to the source, so comparing ratios at one source covers them all.
-test "no one step or capacitor can carry the bus across its whole band" {
+test "no step can carry the bus across its band, and a capacitor can only on one transformer" {
+  size: grid.BankSize = each(1, 2, 3)
   band = F64(highest_bus.units) / F64(lowest_bus.units)
   powers: List<grid.Power> = [0, 1, 5, 15, 40, 100, 250, 500]
   load = Load { mw: each(powers), mvar: each(powers) }
   for tap in -8..=8 {
-    (bank, raised) = (group_at([tap; 3]).bank(), group_at([min(tap + 1, 8); 3]).bank())
+    bank = grid.Bank { size, half_taps: 2 * size * tap }
+    raised = grid.Bank { size, half_taps: 2 * size * min(tap + 1, 8) }
     for mvar in 0..=15 by 5 {
       bus = F64(grid.solve(200, load, mvar, bank).bus.units)
       stepped = F64(grid.solve(200, load, mvar, raised).bus.units)
       switched = F64(grid.solve(200, load, min(mvar + 5, 15), bank).bus.units)
-      expect 1.0 / band < stepped / bus < band and 1.0 <= switched / bus < band
+      expect 1.0 / band < stepped / bus < band and 1.0 <= switched / bus
+      expect size == 1 or switched / bus < band
     }
   }
 }
@@ -187,4 +190,43 @@ test "raising all that are in service, even just one, is held back if it would l
   }
 
   expect held_back > 0
+}
+
+fn on_one(bus: Reading, load_mvar: grid.Power, closed: Size, tap: Int) -> Situation {
+  situation(bus, load_mvar, closed, [tap; 3], out: [:t1, :t2])
+}
+
+test "a capacitor that would carry the bus across its band gives way to a tap, or to nothing" {
+  expect on_one(32.40, 10, closed: 1, tap: 7).best_command() == :switch(:c2, :closed)
+  expect on_one(32.49, 10, closed: 1, tap: 7).best_command() == :step(:together, :raise)
+  expect on_one(32.49, 10, closed: 1, tap: 7).collapsing().best_command() is none
+  expect on_one(32.49, 10, closed: 1, tap: 8).best_command() is none
+
+  expect on_one(33.70, 0, closed: 1, tap: 7).best_command() == :switch(:c1, :open)
+  expect on_one(33.51, 0, closed: 1, tap: 7).best_command() == :step(:together, :lower)
+}
+
+test "a capacitor may carry the bus to the far edge of its band, and no further" {
+  var low = on_one(32, 10, closed: 1, tap: 7), high = on_one(34, 0, closed: 1, tap: 7)
+  var reached = Set<Reading>()
+  for hundredths in 11_950..=12_330 {
+    source = grid.Kilovolts.units(hundredths)
+    (low.source, high.source) = (source, source)
+    low.bus = grid.solve(source, low.load, 5, low.group.bank()).bus
+    high.bus = grid.solve(source, high.load, 5, high.group.bank()).bus
+
+    // Either switch leaves the bus with no net load.
+    switched = grid.solve(source, high.load, 0, high.group.bank()).bus
+    if switched >= 33 {
+      expect (low.best_command() == :switch(:c2, :closed)) == (switched <= 33.50)
+    }
+
+    if switched <= 33 {
+      expect (high.best_command() == :switch(:c1, :open)) == (switched >= 32.50)
+    }
+
+    reached.add(switched)
+  }
+
+  expect reached.has_all(Set.of([32.49, 32.50, 33.50, 33.51]))
 }

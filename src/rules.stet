@@ -114,6 +114,11 @@ pub spec fn is_toward_band(before: Station, after: Station) -> Bool {
   before.group.is_mismatched() or has_same_orders(before, after)
 }
 
+// **Rule 6.** The bus went from under its band to over it.
+pub spec fn rose_across_band(from: Station, to: Station) -> Bool {
+  from.voltages().bus < 32.50 and to.voltages().bus > 33.50
+}
+
 // From one to the other, no tap is sent lower and no capacitor opens.
 spec fn has_no_cut(from: Station, to: Station) -> Bool {
   (every unit: Unit { tap_ordered(to, unit) >= tap_ordered(from, unit) })

@@ -25,6 +25,10 @@ fn Station.bus_after_a_raise(self) -> grid.Reading {
   trial.voltages().bus
 }
 
+fn Station.bus_with(self, more_mvar: Int) -> grid.Reading {
+  grid.solve(@source, @load(), @capacitors.mvar() + more_mvar, @group.bank()).bus
+}
+
 fn Station.expect_to_come_to_rest(edit self) {
   var settings = List<(List<Int>, Int)>()
   for _ in 0..600 {
@@ -53,19 +57,20 @@ fn Station.expect_to_come_to_rest(edit self) {
   }
 
   is_stuck = @group.in_service().any(unit => @group.mechanism(unit).drive() is :stuck)
+  is_alone = @group.in_service().size == 1
   is_blocked = is_stuck or @voltages().incoming < 118.80
   if @voltages().bus < 32.50 {
-    expect @capacitors.mvar() == 15
+    expect @capacitors.mvar() == 15 or (is_alone and @bus_with(more_mvar: 5) > 33.50)
     expect is_blocked or @taps_in_service() == Set.of([8]) or @bus_after_a_raise() < @voltages().bus
   }
 
   if @voltages().bus > 33.50 {
-    expect @capacitors.mvar() == 0 and (is_stuck or @taps_in_service() == Set.of([-8]))
+    may_not_open = @voltages().incoming < 118.80 or @bus_with(more_mvar: -5) < 32.50
+    expect @capacitors.mvar() == 0 or (is_alone and may_not_open)
+    expect is_stuck or @taps_in_service() == Set.of([-8])
   }
 
-  if @watch.is_collapsing() and @capacitors.mvar() < 15 {
-    expect grid.solve(@source, @load(), @capacitors.mvar() + 5, @group.bank()).bus > 33.50
-  }
+  if @watch.is_collapsing() and @capacitors.mvar() < 15 { expect @bus_with(more_mvar: 5) > 33.50 }
 
   expect is_blocked or @taps_in_service().size == 1
 }
@@ -141,6 +146,44 @@ test "the controller comes to rest on a weak line, wherever it starts" {
   start = station_at(each([5; 3], [8; 3], [7, 7, 6], [8, 7, 7], [6, 7, 8]), closed: each(0..=3))
   for source in 116..=124 by 2 {
     for load in [Load { mw: 10, mvar: 0 }, Load { mw: 43, mvar: 0 }, Load { mw: 30, mvar: 8 }] {
+      var station = Station { ..start, source: grid.Kilovolts(source), demand: :fixed(load) }
+      station.expect_to_come_to_rest()
+    }
+  }
+}
+
+// Steps of 0.25 kV are fine enough that some of these leave the bus just outside its band, where a
+// capacitor would carry it across.
+test "the controller comes to rest on one transformer, even if it's stuck" {
+  var start = station_at([each(0, 7); 3], closed: each(0, 3))
+  start.take_out_first(2)
+  start.group.set_jammed(:t3, each(true, false))
+  start.carry_out(:step(:together, :raise))
+  for hundredths in 10_800..=13_300 by 25 {
+    var station = Station { ..start, source: grid.Kilovolts.units(hundredths) }
+    station.disturb(:load(:fixed(Load { mw: 0, mvar: 0 })))
+    station.expect_to_come_to_rest()
+  }
+}
+
+// This is NOTES.md's open question.
+test "a collapse keeps the capacitors closed, though one stuck transformer leaves the bus high" {
+  var station = station_at([7; 3], closed: 3)
+  station.take_out_first(2)
+  station.disturb(:stick(:t3))
+  station.carry_out(:step(:together, :raise))
+  station.disturb(:source(112))
+  station.disturb(:load(:fixed(Load { mw: 0, mvar: 0 })))
+  station.expect_to_come_to_rest()
+  expect station.watch.is_collapsing() and station.capacitors.mvar() == 15
+  expect station.voltages() == Voltages { incoming: 118.69, bus: 33.98 }
+}
+
+test "the controller comes to rest on two transformers, one or none" {
+  var start = station_at(each([0; 3], [1, 2, 0], [7, 7, 8]), closed: each(0, 3))
+  start.take_out_first(each(1..=3))
+  for source in [115, 121, 139, 160, 200] {
+    for load in [Load { mw: 0, mvar: 0 }, Load { mw: 80, mvar: 30 }, Load { mw: 290, mvar: 0 }] {
       var station = Station { ..start, source: grid.Kilovolts(source), demand: :fixed(load) }
       station.expect_to_come_to_rest()
     }
@@ -223,6 +266,7 @@ fn Station.expect_the_better_move(edit self) {
 test "the controller switches a capacitor just when the circuit shows that it relieves the line" {
   source: SourceKilovolts = each(125, 132, 139, 150, 160)
   closed = each(0..=3)
+  out_of_service = each(0..=2)
   for mw in 0..=160 by 10 {
     for mvar in 0..=25 {
       var station = Station { source, demand: :fixed(Load { mw, mvar }) }
@@ -230,6 +274,7 @@ test "the controller switches a capacitor just when the circuit shows that it re
         station.capacitors.switch(capacitor, :closed)
       }
 
+      station.take_out_first(out_of_service)
       station.expect_the_better_move()
     }
   }
