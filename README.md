@@ -12,13 +12,14 @@ In another Bash terminal, this steps the group while one mechanism sticks:
     exec 3<>/dev/tcp/127.0.0.1/9000
     printf '%s\n' 'select controller' 'operate controller manual' \
       'stick t2' 'select group' 'operate group raise' >&3
-    sleep 5; echo poll >&3; head -26 <&3
+    sleep 5; echo poll >&3; head -29 <&3
 
 If the server has just started, the poll includes:
 
     t1.tap 1
     t1.drive idle
     t1.circulating_amps 12
+    t1.breaker closed
     t2.tap 0.5
     t2.drive stuck
     t2.circulating_amps -24
@@ -34,6 +35,7 @@ A request is one line of up to 256 bytes, in either case. The reply is `ok`, per
 | `operate DEVICE ACTION` | Uses up the selection, and starts the action if the station allows it |
 | `cancel DEVICE` | Gives up the selection |
 | `stick t1`, `free t1` | Jams a transformer's mechanism, so that it stops halfway through a step, or lets it finish |
+| `trip t1` | Opens a transformer's breaker at once, even the last. It needs no selection and ends none, and a step that has begun goes on |
 | `load MW MVAR`, `load daily` | Fixes the load, in whole numbers from 0 to 500, or goes back to a daily curve that takes 24 minutes |
 | `source KV` | Sets the voltage at the far end of the line, from 0 to 200.00 |
 
@@ -51,8 +53,8 @@ A request is one line of up to 256 bytes, in either case. The reply is `ok`, per
 | `controller.mode` | `automatic`, `manual` |
 | `t1.tap` | -8 to 8, with a half while it's between two |
 | `t1.drive` | `idle`, `raising`, `lowering`, `stuck` |
-| `t1.circulating_amps` | Positive for a transformer that's above the group's mean |
-| `c1.breaker` | `open`, `closed` |
+| `t1.circulating_amps` | Positive for a transformer that's above the mean of those in service |
+| `t1.breaker`, `c1.breaker` | `open`, `closed`. A transformer is *in service* while its breaker is closed, as it starts |
 
 Each change of a point is a report, whose cause is `plant`, `controller` or `caller-NUMBER`. To follow the station, poll once, ask for the reports after its `latest`, and from then on for those after the last that you got. The last 100,000 are kept, and `lost` counts any that you asked for too late.
 

@@ -86,7 +86,7 @@ test "a poll shows every point" with scenarios {
     expect send("a", "source 132\nload 0 0\npoll").lines() == [
       "ok",
       "ok",
-      "ok lines=20 time=0 latest=8 run={run_name()}",
+      "ok lines=23 time=0 latest=8 run={run_name()}",
       "source.kv 132.00",
       "load.mode fixed",
       "load.mw 0",
@@ -98,12 +98,15 @@ test "a poll shows every point" with scenarios {
       "t1.tap 0",
       "t1.drive idle",
       "t1.circulating_amps 0",
+      "t1.breaker closed",
       "t2.tap 0",
       "t2.drive idle",
       "t2.circulating_amps 0",
+      "t2.breaker closed",
       "t3.tap 0",
       "t3.drive idle",
       "t3.circulating_amps 0",
+      "t3.breaker closed",
       "c1.breaker open",
       "c2.breaker open",
       "c3.breaker open",
@@ -448,6 +451,88 @@ test "an operator can raise taps in a collapse" with scenarios {
   })
 }
 
+// ## Transformers out of service
+
+const taps = "t1.tap t2.tap t3.tap"
+const currents = "t1.circulating_amps t2.circulating_amps t3.circulating_amps"
+const breakers = "t1.breaker t2.breaker t3.breaker"
+
+fn with_steady_load(scenario: fn()) {
+  with_server(() => {
+    expect outcome("disturber", "load 40 10") == "ok"
+    close("disturber")
+    scenario()
+  })
+}
+
+// The operator hangs up first, or it would be cut off for its silence.
+fn settle() {
+  close("operator")
+  wait(5m)
+}
+
+fn raise_and_wait(device: Str, times: Size = 1) {
+  for _ in 0..times {
+    expect select_and_operate(device, "raise") == "ok"
+    wait(4s)
+  }
+}
+
+// The cause, point and value of each report after number `seen`.
+fn changes_after(seen: Int) -> List<Text> {
+  reply = send("reader", "reports {seen} {run_name()}")
+  close("reader")
+  reply.lines()[1..].map(line => line.words().list()[2..].join(" "))
+}
+
+test "tripping all three leaves a dead bus, which the controller leaves alone" with scenarios {
+  with_steady_load(() => {
+    for name in ["t1", "t2", "t3", "t1"] { expect outcome("a", "trip {name}") == "ok" }
+    expect poll("incoming.kv bus.kv {breakers}") == "139.00 0.00 open open open"
+
+    seen = poll_picture("operator").latest
+    settle()
+    expect changes_after(seen).is_empty()
+
+    expect select_and_operate("group", "raise") == "automatic_mode"
+    expect select_and_operate("controller", "manual") == "ok"
+    expect select_and_operate("group", "raise") == "none_in_service"
+  })
+}
+
+test "on one stuck transformer, the controller rests if a capacitor would overshoot"
+    with scenarios {
+  with_steady_load(() => {
+    expect select_and_operate("controller", "manual") == "ok"
+    expect send("a", "trip t2\ntrip t3\nstick t1") == "ok\nok\nok\n"
+    raise_and_wait("t1")
+    expect send("a", "load 0 0\nsource 125.2") == "ok\nok\n"
+    expect select_and_operate("c1", "close") == "ok"
+    settle()
+    expect poll("bus.kv") == "32.48"
+
+    expect select_and_operate("controller", "automatic") == "ok"
+    seen = poll_picture("operator").latest
+    settle()
+    expect changes_after(seen).is_empty()
+
+    settle_after("free t1")
+    expect poll("bus.kv") == "32.68"
+  })
+}
+
+test "a trip needs no selection and ends none, and the group steps without it" with scenarios {
+  with_steady_load(() => {
+    expect outcome("a", "select group") == "ok"
+    expect outcome("operator", "trip t2") == "ok"
+    expect outcome("operator", "select t2") == "selected_by_other"
+    expect select_and_operate("controller", "manual") == "ok"
+    expect outcome("a", "operate group raise") == "ok"
+    wait(4s)
+    expect poll(taps) == "1 0 1"
+  })
+}
+
 // ## Reports
 
 test "every caller can collect the same numbered reports" with scenarios {
@@ -539,7 +624,7 @@ fn follow_three_reports() -> Text {
   expect outcome("a", "source 130") == "ok"
   reply = send("a", "poll")
   run = field(reply, "run") else panic("that isn't a poll")
-  expect reply.lines()[0] == "ok lines=20 time=0 latest=3 run={run}"
+  expect reply.lines()[0] == "ok lines=23 time=0 latest=3 run={run}"
   expect send("a", "reports 3") == "ok lines=0 lost=0 latest=3 run={run}\n"
   run
 }

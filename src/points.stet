@@ -10,13 +10,13 @@ fn point(name: Str, value: Str) -> Point { Point { name, value } }
 // The names that README.md gives, in the order of a poll. Only claims use this.
 const names: List<Text> = [
   "source.kv", "load.mode", "load.mw", "load.mvar", "incoming.kv", "incoming.state", "bus.kv",
-  "controller.mode", "t1.tap", "t1.drive", "t1.circulating_amps", "t2.tap", "t2.drive",
-  "t2.circulating_amps", "t3.tap", "t3.drive", "t3.circulating_amps", "c1.breaker", "c2.breaker",
-  "c3.breaker",
+  "controller.mode", "t1.tap", "t1.drive", "t1.circulating_amps", "t1.breaker", "t2.tap",
+  "t2.drive", "t2.circulating_amps", "t2.breaker", "t3.tap", "t3.drive", "t3.circulating_amps",
+  "t3.breaker", "c1.breaker", "c2.breaker", "c3.breaker",
 ]
 
 pub fn scan(station: Station) -> List<Point> {
-  claim result.size == 20
+  claim result.size == 23
   claim every at, each in result { each.name == names[at] }
 
   voltages = station.voltages()
@@ -36,6 +36,7 @@ pub fn scan(station: Station) -> List<Point> {
       point("{unit.name}.tap", "{F64(mechanism.position()) / 2.0}"),
       point("{unit.name}.drive", mechanism.drive().name),
       point("{unit.name}.circulating_amps", "{station.group.circulating_amps(unit)}"),
+      point("{unit.name}.breaker", station.group.breaker(unit).name),
     ])
   }
 

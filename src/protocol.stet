@@ -19,7 +19,9 @@ pub type Request =
   | operate(Command)
   | disturb(Disturbance)
 
-const verbs = ["poll", "reports", "select", "cancel", "operate", "stick", "free", "source", "load"]
+const verbs = [
+  "poll", "reports", "select", "cancel", "operate", "stick", "free", "trip", "source", "load",
+]
 
 pub fn parse(line: [u8]) -> Request {
   text = line.utf8_lossy().lower_ascii()
@@ -32,6 +34,7 @@ pub fn parse(line: [u8]) -> Request {
     ["operate", name, action] => :operate(parse_command(name, action))
     ["stick", name] => :disturb(:stick(parse_unit(name)))
     ["free", name] => :disturb(:free(parse_unit(name)))
+    ["trip", name] => :disturb(:trip(parse_unit(name)))
     ["source", kv] => :disturb(:source(parse_source(kv) else fail Refusal.bad_number))
     ["load", "daily"] => :disturb(:load(:daily))
     ["load", mw, mvar] => :disturb(:load(:fixed(parse_load(mw, mvar) else fail Refusal.bad_number)))

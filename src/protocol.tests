@@ -18,6 +18,9 @@ expect parse("operate t2 lower") == :operate(:step(:one(:t2), :lower))
 expect parse("operate t2 close") fails :unknown_action
 expect parse("operate c1 raise") fails :unknown_action
 expect parse("stick group") fails :unknown_device
+expect parse("TRIP T2") == :disturb(:trip(:t2))
+expect parse(each("trip group", "trip c1", "trip controller")) fails :unknown_device
+expect parse(each("trip", "trip t1 t2")) fails :bad_arguments
 
 expect parse("reports 0") == :reports(0, none)
 expect parse("reports 3 Ab1") == :reports(3, "ab1")

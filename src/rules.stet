@@ -17,7 +17,11 @@ pub spec fn has_same_positions(before: Station, after: Station) -> Bool {
   }
 }
 
-// No device was given a command between the two.
+pub spec fn has_same_service(before: Station, after: Station) -> Bool {
+  every unit: Unit { after.group.breaker(unit) == before.group.breaker(unit) }
+}
+
+// No tap, capacitor or mode was given a command between the two.
 pub spec fn has_same_orders(before: Station, after: Station) -> Bool {
   after.capacitors == before.capacitors
     and after.controller.mode == before.controller.mode

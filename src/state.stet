@@ -38,6 +38,11 @@ pub type State {
   claim every pub method except [tick] { identical(@station.watch, old @station.watch) }
   claim every pub method except [disturb] { rules.has_conditions(none, old @station, @station) }
 
+  // **Rule 8.** Nothing else works a transformer's breaker, and these two claim when they do.
+  claim every pub method except [operate, disturb] {
+    rules.has_same_service(old @station, @station)
+  }
+
   // **Rule 4.** No second goes unread, counting from second 0, so every fall has a reading before
   // it.
   claim @station.watch.readings.size == @station.seconds + 1
@@ -145,6 +150,10 @@ pub fn State.operate(edit self, caller: Caller, command: Command, now: Monotonic
 
 pub fn State.disturb(edit self, caller: Caller, disturbance: Disturbance) {
   claim rules.has_conditions(disturbance, old @station, @station)
+  claim every unit: Unit {
+    @station.group.breaker(unit)
+      == if disturbance == :trip(unit) { :open } else { (old @station).group.breaker(unit) }
+  }
 
   @change_station(:caller(caller), station => station.disturb(disturbance))
 }

@@ -11,7 +11,12 @@ import ./refusal { Refusal }
 import ./rules
 
 // Something that happens to the station, as opposed to a command that it's given.
-pub type Disturbance = source(SourceKilovolts) | load(Demand) | stick(Unit) | free(Unit)
+pub type Disturbance =
+  | source(SourceKilovolts)
+  | load(Demand)
+  | stick(Unit)
+  | free(Unit)
+  | trip(Unit)
 
 pub type Station {
   pub readonly seconds: Size = 0,  // Simulated time since the start.
@@ -44,6 +49,7 @@ pub fn Station.disturb(edit self, disturbance: Disturbance) {
     :load(demand) => @demand = demand
     :stick(unit) => @group.set_jammed(unit, true)
     :free(unit) => @group.set_jammed(unit, false)
+    :trip(unit) => @group.trip(unit)
   }
 }
 

@@ -14,7 +14,7 @@ fn Station.taps_in_service(self) -> Set<Int> {
 }
 
 fn Station.take_out_first(edit self, count: Size) {
-  for unit in Unit.all[..count] { @group.trip(unit) }
+  for unit in Unit.all[..count] { @disturb(:trip(unit)) }
 }
 
 // Tries it on a copy, so that it shares no forecast with the policy.

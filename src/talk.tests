@@ -22,10 +22,11 @@ type Event =
   | reports(Person, After, Naming)
   | hang_up(Person)
   | jam(Transformer, Bool)
+  | trip(Transformer)
   | sleep(Seconds)
   | tick(Seconds)
 
-// The transformers that a device moves.
+// The transformers that a device's selection holds.
 fn Name.transformers(self) -> List<Int> {
   match self {
     :t1 => [0]
@@ -58,8 +59,15 @@ fn Motor.drive(self) -> Str {
   if @target > @at { "raising" } else if @target < @at { "lowering" } else { "idle" }
 }
 
-fn amps(taps: [F64]) -> List<F64> {
-  taps.map(tap => 24.0 * (3.0 * tap - (taps[0] + taps[1] + taps[2])))
+fn amps(taps: [F64], in_service: [Int]) -> List<F64> {
+  var currents = List.filled(3, 0.0)
+  for at in in_service {
+    for other in in_service {
+      currents[at] += 72.0 * (taps[at] - taps[other]) / F64(in_service.size)
+    }
+  }
+
+  currents
 }
 
 data Hold { person: Person, name: Name, until: Int }
@@ -68,6 +76,7 @@ data Model {
   now: Int = 0,
   holds: List<Hold> = [],
   motors: List<Motor> = List.filled(3, Motor {}),
+  in_service: List<Int> = [0, 1, 2],
   switched_on: Set<Name> = Set(),  // The closed capacitors, and the controller if it's in manual.
   told_run: Set<Person> = Set(),
 }
@@ -102,6 +111,8 @@ fn Model.cancel(edit self, person: Person, name: Name) -> Text {
 fn Model.operate(edit self, person: Person, name: Name, is_up: Bool) -> Text {
   if @cancel(person, name) != "ok" { return "not_selected" }
   if name is not :controller and not @switched_on.has(:controller) { return "automatic_mode" }
+  if name is :group and @in_service.is_empty() { return "none_in_service" }
+  if name is :group { return @step(@in_service.sorted(), is_up) }
   if not name.transformers().is_empty() { return @step(name.transformers(), is_up) }
   if @switched_on.has(name) == is_up { return "already_so" }
   if is_up { @switched_on.add(name) } else { @switched_on.swap_remove(name) }
@@ -121,7 +132,7 @@ fn Model.step(edit self, transformers: [Int], is_up: Bool) -> Text {
   ends = started.map(motor => [motor.tap(), F64(motor.target) / 4.0])
   for mix in 0..8 {
     taps = [ends[0][mix % 2], ends[1][mix / 2 % 2], ends[2][mix / 4]]
-    if amps(taps).any(each => each.abs() > 100.0) { return "circulating_limit" }
+    if amps(taps, @in_service).any(each => each.abs() > 100.0) { return "circulating_limit" }
   }
 
   @motors = started
@@ -131,11 +142,12 @@ fn Model.step(edit self, transformers: [Int], is_up: Bool) -> Text {
 fn Model.poll_lines(self) -> List<Text> {
   mode = if @switched_on.has(:controller) { "manual" } else { "automatic" }
   var lines: List<Text> = ["controller.mode {mode}"]
-  currents = amps(@motors.map(motor => motor.tap()))
+  currents = amps(@motors.map(motor => motor.tap()), @in_service)
   for at, motor in @motors {
     lines.push("t{at + 1}.tap {motor.tap()}")
     lines.push("t{at + 1}.drive {motor.drive()}")
     lines.push("t{at + 1}.circulating_amps {currents[at]}")
+    lines.push("t{at + 1}.breaker {if @in_service.has(at) { "closed" } else { "open" }}")
   }
 
   for name in [Name.c1, :c2, :c3] {
@@ -202,6 +214,10 @@ fn expect_agreement(events: [Event]) {
         verb = if is_jammed { "stick" } else { "free" }
         expect callers[0].outcome("{verb} {transformer.name}", run) == "ok"
         model.motors[Int(transformer)].is_jammed = is_jammed
+      }
+      :trip(transformer) => {
+        expect callers[0].outcome("trip {transformer.name}", run) == "ok"
+        model.in_service.retain(at => at != Int(transformer))
       }
       :sleep(seconds) => {
         _ = tasks.sleep(1s * seconds)
