@@ -41,9 +41,10 @@ A request is one line of up to 256 bytes, in either case. The reply is `ok`, per
 
 | Device | Actions |
 |-|-|
-| `t1`, `t2`, `t3`, or `group` for all three | `raise`, `lower` |
+| `t1`, `t2`, `t3` | `raise`, `lower`, and `open` or `close` for its breaker |
+| `group` | `raise`, `lower`, which move those in service. Selecting it holds all three |
 | `c1`, `c2`, `c3` | `close`, `open` |
-| `controller` | `automatic`, as it starts, or `manual`. The other devices obey callers only in manual mode |
+| `controller` | `automatic`, as it starts, or `manual`. The other devices obey callers only in manual mode, except to work a transformer's breaker or to step one that's out of service |
 
 | Point | Values |
 |-|-|

@@ -42,7 +42,7 @@ pub fn Group.bank_if_raised(self) -> Bank {
   @bank_moved_by(1)
 }
 
-pub spec fn Group.has_any_in_service(self) -> Bool { @total_in_service(1, 1, 1) > 0 }
+pub spec fn Group.has_any_in_service(self) -> Bool { @service().count() > 0 }
 
 // Two that are in service are bound for different taps.
 pub spec fn Group.is_mismatched(self) -> Bool {
@@ -62,20 +62,31 @@ pub spec fn Group.is_idle(self) -> Bool {
 
 // The bank once every step has finished, and each of its transformers has gone `plus` taps further.
 pub spec fn Group.bank_at_destination(self, plus: Tap) -> Bank {
-  taps = @total_in_service(
+  taps = @service().total(
     @mechanism(:t1).destination() + plus,
     @mechanism(:t2).destination() + plus,
     @mechanism(:t3).destination() + plus,
   )
 
-  Bank { size: @total_in_service(1, 1, 1), half_taps: 2 * taps }
+  Bank { size: @service().count(), half_taps: 2 * taps }
 }
 
-spec fn Group.total_in_service(self, t1: Int, t2: Int, t3: Int) -> Int {
-  (if @is_in_service(:t1) { t1 } else { 0 })
-    + (if @is_in_service(:t2) { t2 } else { 0 })
-    + (if @is_in_service(:t3) { t3 } else { 0 })
+// Which transformers are in service, or would be after a close.
+spec data Service { t1: Bool, t2: Bool, t3: Bool }
+
+spec fn Group.service(self) -> Service {
+  Service { t1: @is_in_service(:t1), t2: @is_in_service(:t2), t3: @is_in_service(:t3) }
 }
+
+spec fn Service.including(self, unit: Unit) -> Service {
+  Service { t1: @t1 or unit is :t1, t2: @t2 or unit is :t2, t3: @t3 or unit is :t3 }
+}
+
+spec fn Service.total(self, t1: Int, t2: Int, t3: Int) -> Int {
+  (if @t1 { t1 } else { 0 }) + (if @t2 { t2 } else { 0 }) + (if @t3 { t3 } else { 0 })
+}
+
+spec fn Service.count(self) -> Int { @total(1, 1, 1) }
 
 fn Group.bank_moved_by(self, taps: Tap) -> Bank {
   Bank {
@@ -94,12 +105,9 @@ fn Transformer.position(self) -> HalfTaps? {
 // ## Circulating current
 
 pub fn Group.circulating_amps(self, unit: Unit) -> Int {
-  spec count = @total_in_service(1, 1, 1)
-  spec total = @total_in_service(
-    @mechanism(:t1).position(),
-    @mechanism(:t2).position(),
-    @mechanism(:t3).position(),
-  )
+  spec count = @service().count()
+  spec total = @service()
+    .total(@mechanism(:t1).position(), @mechanism(:t2).position(), @mechanism(:t3).position())
 
   // **Rule 3.** This holds for every Group that can exist, whatever is open, moving or stuck.
   claim -100 <= result <= 100
@@ -154,11 +162,11 @@ fn Transformer.lowest(self) -> HalfTaps? { min(try @position(), 2 * @mechanism.d
 
 // Whether 72 A for each tap from the mean of those in service comes to 100 A or less for each of
 // them, at these places in half taps.
-spec fn Group.is_within_limit(self, t1: Int, t2: Int, t3: Int) -> Bool {
-  (count, total) = (@total_in_service(1, 1, 1), @total_in_service(t1, t2, t3))
-  (if @is_in_service(:t1) { is_near_mean(t1, count, total) })
-    and (if @is_in_service(:t2) { is_near_mean(t2, count, total) })
-    and (if @is_in_service(:t3) { is_near_mean(t3, count, total) })
+spec fn Service.is_within_limit(self, t1: Int, t2: Int, t3: Int) -> Bool {
+  total = @total(t1, t2, t3)
+  (not @t1 or is_near_mean(t1, @count(), total))
+    and (not @t2 or is_near_mean(t2, @count(), total))
+    and (not @t3 or is_near_mean(t3, @count(), total))
 }
 
 spec fn is_near_mean(place: Int, count: Int, total: Int) -> Bool {
@@ -169,6 +177,40 @@ spec fn is_near_mean(place: Int, count: Int, total: Int) -> Bool {
 
 // This needs no interlock, since the transformers that are left are always within the limit.
 pub fn Group.trip(edit self, unit: Unit) { @transformers[Int(unit)].breaker = :open }
+
+// A breaker can open if another is closed. It can close on a transformer that's at rest on a tap,
+// if every mix of where the mechanisms are and where they're going would be within the limit.
+pub spec fn Group.allows_switch(self, unit: Unit, to: Breaker) -> Bool {
+  drive = @mechanism(unit).drive()
+  if @breaker(unit) == to { return false }
+  if to is :open { return drive is :idle | :stuck and @service().count() > 1 }
+
+  joined = @service().including(unit)
+  drive is :idle and every a: Bool, b: Bool, c: Bool {
+    joined.is_within_limit(
+      @end_of_travel(:t1, a, plus: 0),
+      @end_of_travel(:t2, b, plus: 0),
+      @end_of_travel(:t3, c, plus: 0),
+    )
+  }
+}
+
+pub fn Group.switch(edit self, unit: Unit, to: Breaker) {
+  claim succeeds == (old self).allows_switch(unit, to)
+  claim if fails { self == old self }
+
+  if @breaker(unit) == to { fail Refusal.already_so }
+
+  drive = @mechanism(unit).drive()
+  if drive is :raising | :lowering { fail Refusal.moving }
+  if to is :closed and drive is :stuck { fail Refusal.stuck }
+  if to is :open and @bank().size == 1 { fail Refusal.last_in_service }
+
+  var switched = @transformers
+  switched[Int(unit)].breaker = to
+  if not is_safe(switched) { fail Refusal.circulating_limit }
+  @transformers = switched
+}
 
 // ## Moving
 
@@ -189,7 +231,7 @@ pub spec fn Group.allows(self, movers: Movers, direction: Direction) -> Bool {
   }
 
   has_mover and are_free and every a: Bool, b: Bool, c: Bool {
-    @is_within_limit(
+    @service().is_within_limit(
       @end_of_travel(:t1, a, plus: @taps_asked(movers, direction, :t1)),
       @end_of_travel(:t2, b, plus: @taps_asked(movers, direction, :t2)),
       @end_of_travel(:t3, c, plus: @taps_asked(movers, direction, :t3)),

@@ -485,6 +485,32 @@ fn changes_after(seen: Int) -> List<Text> {
   reply.lines()[1..].map(line => line.words().list()[2..].join(" "))
 }
 
+test "an operator can open any transformer but the last, even in automatic mode" with scenarios {
+  with_steady_load(() => {
+    start = poll_picture("operator")
+    expect start.values.size == 23 and poll("controller.mode bus.kv") == "automatic 33.02"
+
+    caller = select("operator", "t2")
+    expect outcome("operator", "operate t2 open") == "ok"
+    expect changes_after(start.latest) == [
+      "caller-{caller} incoming.kv 133.28",
+      "caller-{caller} bus.kv 32.77",
+      "caller-{caller} t2.breaker open",
+    ]
+    expect select_and_operate("t2", "open") == "already_so"
+
+    expect select_and_operate("t3", "open") == "ok"
+    expect poll("incoming.kv bus.kv") == "132.62 31.97"
+    expect select_and_operate("t1", "open") == "last_in_service"
+    expect outcome("operator", "operate t1 open") == "not_selected"
+
+    expect select_and_operate("group", "open") == "unknown_action"
+    for name in ["group", "c1"] {
+      expect outcome("operator", "trip {name}") == "unknown_device"
+    }
+  })
+}
+
 test "tripping all three leaves a dead bus, which the controller leaves alone" with scenarios {
   with_steady_load(() => {
     for name in ["t1", "t2", "t3", "t1"] { expect outcome("a", "trip {name}") == "ok" }
@@ -497,6 +523,8 @@ test "tripping all three leaves a dead bus, which the controller leaves alone" w
     expect select_and_operate("group", "raise") == "automatic_mode"
     expect select_and_operate("controller", "manual") == "ok"
     expect select_and_operate("group", "raise") == "none_in_service"
+    expect select_and_operate("t3", "close") == "ok"
+    expect poll("incoming.kv bus.kv") == "132.62 31.97"
   })
 }
 

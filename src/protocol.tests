@@ -15,7 +15,9 @@ expect parse("select T3") == :select(:taps(:one(:t3)))
 expect parse("cancel group") == :cancel(:taps(:together))
 expect parse("select t4") fails :unknown_device
 expect parse("operate t2 lower") == :operate(:step(:one(:t2), :lower))
-expect parse("operate t2 close") fails :unknown_action
+expect parse("operate t2 close") == :operate(:switch_transformer(:t2, :closed))
+expect parse(each("operate group open", "operate group close")) fails :unknown_action
+expect parse("operate t2 closed") fails :unknown_action
 expect parse("operate c1 raise") fails :unknown_action
 expect parse("stick group") fails :unknown_device
 expect parse("TRIP T2") == :disturb(:trip(:t2))

@@ -20,4 +20,5 @@ pub table Refusal   | explanation: Str {
   already_so        | "the device is already in that state"
   automatic_mode    | "put the controller in manual mode first"
   none_in_service   | "no transformer is in service"
+  last_in_service   | "that's the only transformer in service"
 }

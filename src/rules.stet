@@ -31,18 +31,27 @@ pub spec fn has_same_orders(before: Station, after: Station) -> Bool {
 // None of this device's equipment was given a command between the two.
 pub spec fn is_left_alone(device: Device, before: Station, after: Station) -> Bool {
   match device {
-    :taps(:one(unit)) => tap_ordered(after, unit) == tap_ordered(before, unit)
-    :taps(:together) => every unit: Unit { tap_ordered(after, unit) == tap_ordered(before, unit) }
+    :taps(:one(unit)) => is_unit_left_alone(unit, before, after)
+    :taps(:together) => every unit: Unit { is_unit_left_alone(unit, before, after) }
     :capacitor(one) => after.capacitors.breaker(one) == before.capacitors.breaker(one)
     :controller => after.controller.mode == before.controller.mode
   }
+}
+
+spec fn is_unit_left_alone(unit: Unit, before: Station, after: Station) -> Bool {
+  tap_ordered(after, unit) == tap_ordered(before, unit)
+    and after.group.breaker(unit) == before.group.breaker(unit)
 }
 
 // The station has no reason to refuse this command from an operator.
 pub spec fn is_allowed(command: Command, station: Station) -> Bool {
   is_manual = station.controller.mode is :manual
   match command {
-    :step(movers, direction) => is_manual and station.group.allows(movers, direction)
+    :step(movers, direction) => {
+      is_out_of_service = movers is :one(unit) and station.group.breaker(unit) is :open
+      (is_manual or is_out_of_service) and station.group.allows(movers, direction)
+    }
+    :switch_transformer(unit, to) => station.group.allows_switch(unit, to)
     :switch(capacitor, to) => is_manual and station.capacitors.breaker(capacitor) != to
     :set_mode(to) => station.controller.mode != to
   }
@@ -59,7 +68,16 @@ pub spec fn was_obeyed(command: Command, before: Station, after: Station) -> Boo
       }
   }
 
-  breakers_agree = every each: Capacitor {
+  service_agrees = every unit: Unit {
+    after.group.breaker(unit)
+      == if command is :switch_transformer(one, to) and one == unit {
+        to
+      } else {
+        before.group.breaker(unit)
+      }
+  }
+
+  capacitors_agree = every each: Capacitor {
     after.capacitors.breaker(each)
       == if command is :switch(one, to) and one == each {
         to
@@ -69,7 +87,7 @@ pub spec fn was_obeyed(command: Command, before: Station, after: Station) -> Boo
   }
 
   mode = if command is :set_mode(to) { to } else { before.controller.mode }
-  taps_agree and breakers_agree and after.controller.mode == mode
+  taps_agree and service_agrees and capacitors_agree and after.controller.mode == mode
 }
 
 pub spec fn moved_in_a_tick(before: Mechanism, after: Mechanism) -> Bool {

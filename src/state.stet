@@ -140,6 +140,9 @@ pub fn State.operate(edit self, caller: Caller, command: Command, now: Monotonic
     }
   }
 
+  // **Rule 8.** No operate leaves the bus without a transformer.
+  claim if (old @station).group.has_any_in_service() { @station.group.has_any_in_service() }
+
   @selections.use_up(caller, command.device(), now) catch refusal { return refusal }
   @change_station(:caller(caller), station => station.operate(command)) catch refusal {
     return refusal

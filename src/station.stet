@@ -58,13 +58,23 @@ pub fn Station.operate(edit self, command: Command) {
   claim succeeds == rules.is_allowed(command, old self)
   claim never (fails :not_selected)
 
-  if @controller.mode is :automatic and command is not :set_mode(_) { fail Refusal.automatic_mode }
+  if @controller.mode is :automatic and @needs_manual_mode(command) { fail Refusal.automatic_mode }
   @carry_out(command)
+}
+
+// An operator can't share equipment with the controller.
+fn Station.needs_manual_mode(self, command: Command) -> Bool {
+  match command {
+    :step(:one(unit), _) => @group.is_in_service(unit)
+    :step(:together, _) | :switch(_, _) => true
+    :switch_transformer(_, _) | :set_mode(_) => false
+  }
 }
 
 fn Station.carry_out(edit self, command: Command) {
   match command {
     :step(movers, direction) => @group.start(movers, direction)
+    :switch_transformer(unit, to) => @group.switch(unit, to)
     :switch(capacitor, to) => @capacitors.switch(capacitor, to)
     :set_mode(mode) => @controller.set_mode(mode)
   }
@@ -83,6 +93,7 @@ pub fn Station.advance(edit self) {
 // Gives the controller its turn, once a second.
 pub fn Station.regulate(edit self) {
   claim rules.has_same_positions(old self, self)
+  claim rules.has_same_service(old self, self)
   claim @group.bank() == (old @group).bank()
   claim every unit: Unit {
     before = (old @group).mechanism(unit)

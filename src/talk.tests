@@ -18,6 +18,7 @@ type Event =
   | cancel(Person, Name)
   | operate(Person, Name, is_up: Bool)
   | select_and_operate(Person, Name, is_up: Bool)
+  | switch(Person, Transformer, is_close: Bool, selects_first: Bool)
   | poll(Person)
   | reports(Person, After, Naming)
   | hang_up(Person)
@@ -110,7 +111,9 @@ fn Model.cancel(edit self, person: Person, name: Name) -> Text {
 
 fn Model.operate(edit self, person: Person, name: Name, is_up: Bool) -> Text {
   if @cancel(person, name) != "ok" { return "not_selected" }
-  if name is not :controller and not @switched_on.has(:controller) { return "automatic_mode" }
+  is_out = name.transformers() is [at] and not @in_service.has(at)
+  needs_manual = name is not :controller and not is_out
+  if needs_manual and not @switched_on.has(:controller) { return "automatic_mode" }
   if name is :group and @in_service.is_empty() { return "none_in_service" }
   if name is :group { return @step(@in_service.sorted(), is_up) }
   if not name.transformers().is_empty() { return @step(name.transformers(), is_up) }
@@ -129,14 +132,35 @@ fn Model.step(edit self, transformers: [Int], is_up: Bool) -> Text {
     if motor.target.abs() > 8 * 4 { return "end_of_range" }
   }
 
-  ends = started.map(motor => [motor.tap(), F64(motor.target) / 4.0])
-  for mix in 0..8 {
-    taps = [ends[0][mix % 2], ends[1][mix / 2 % 2], ends[2][mix / 4]]
-    if amps(taps, @in_service).any(each => each.abs() > 100.0) { return "circulating_limit" }
-  }
-
+  if could_pass_limit(started, @in_service) { return "circulating_limit" }
   @motors = started
   "ok"
+}
+
+fn Model.switch(edit self, person: Person, at: Int, is_close: Bool) -> Text {
+  if @cancel(person, Name.all[at]) != "ok" { return "not_selected" }
+  if @in_service.has(at) == is_close { return "already_so" }
+  if @motors[at].drive() is "raising" | "lowering" { return "moving" }
+  if is_close {
+    if @motors[at].is_stuck() { return "stuck" }
+    if could_pass_limit(@motors, @in_service + [at]) { return "circulating_limit" }
+    @in_service.push(at)
+  } else {
+    if @in_service == [at] { return "last_in_service" }
+    @in_service.retain(other => other != at)
+  }
+
+  "ok"
+}
+
+fn could_pass_limit(motors: [Motor], in_service: [Int]) -> Bool {
+  ends = motors.map(motor => [motor.tap(), F64(motor.target) / 4.0])
+  for mix in 0..8 {
+    taps = [ends[0][mix % 2], ends[1][mix / 2 % 2], ends[2][mix / 4]]
+    if amps(taps, in_service).any(each => each.abs() > 100.0) { return true }
+  }
+
+  false
 }
 
 fn Model.poll_lines(self) -> List<Text> {
@@ -196,6 +220,16 @@ fn expect_agreement(events: [Event]) {
       :operate(person, name, is_up) | :select_and_operate(person, name, is_up) => {
         line = "operate {name.name} {action(name, is_up)}"
         expect callers[Int(person)].outcome(line, run) == model.operate(person, name, is_up)
+      }
+      :switch(person, transformer, is_close, selects_first) => {
+        edit caller = callers[Int(person)]
+        name = Name.all[Int(transformer)]
+        if selects_first {
+          expect caller.outcome("select {name.name}", run) == model.select(person, name)
+        }
+
+        line = "operate {name.name} {if is_close { "close" } else { "open" }}"
+        expect caller.outcome(line, run) == model.switch(person, Int(transformer), is_close)
       }
       :poll(person) => {
         expect callers[Int(person)].outcome("poll", run) == "ok"
@@ -262,6 +296,20 @@ test "each device agrees with the model all the way to its limit" {
   }
 
   expect_agreement(events)
+}
+
+// Few random runs get this far either.
+test "a close agrees with the model at each distance, whatever is moving or stuck" {
+  close: Event = :switch(:cy, :t2, true, true)
+  var events = take_control + [:switch(:cy, :t2, false, true)]
+  if each(true, false) { events.push(:trip(:t3)) }
+  for _ in 0..each(0..=3) {
+    events.extend([:select_and_operate(:bob, :t2, true), :tick(4)])
+  }
+
+  events.push(:jam(each(:t1, :t2), true))
+  events.push(:select_and_operate(:bob, each(:t1, :t2, :group), each(true, false)))
+  expect_agreement(events + [close, :tick(2), close, :tick(2), close])
 }
 
 test "a session that's stopped by a panic or a limit releases its selections" {
