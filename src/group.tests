@@ -95,7 +95,7 @@ fn model_allows(from: [F64], to: [F64], connected: [Unit]) -> Bool {
 
 type Event = start(Movers, Direction) | jam(Unit, Bool) | trip(Unit) | second | settle
 
-test "the currents and the interlock agree with Ohm's law" (events: List<Event>) {
+fn expect_ohms_law(events: [Event]) {
   var group = Group(), connected: List<Unit> = [:t1, :t2, :t3]
   for event in events {
     taps = Unit.all.map(unit => F64(group.mechanism(unit).position()) / 2.0)
@@ -126,4 +126,9 @@ test "the currents and the interlock agree with Ohm's law" (events: List<Event>)
       }
     }
   }
+}
+
+test "the currents and the interlock agree with Ohm's law" (events: List<Event>) {
+  expect_ohms_law(events)
+  expect_ohms_law(events.filter(event => event is not :trip(_)))
 }

@@ -561,6 +561,98 @@ test "a trip needs no selection and ends none, and the group steps without it" w
   })
 }
 
+test "a stuck transformer is switched out, lined up and brought back" with scenarios {
+  with_steady_load(() => {
+    expect select_and_operate("controller", "manual") == "ok"
+    expect outcome("operator", "stick t2") == "ok"
+    raise_and_wait("group")
+    expect select_and_operate("t2", "open") == "ok"
+    expect poll("t2.tap t2.drive {currents} bus.kv") == "0.5 stuck 0 0 0 33.14"
+
+    expect select_and_operate("controller", "automatic") == "ok"
+    expect outcome("operator", "load 80 30") == "ok"
+    settle()
+    expect poll("c1.breaker c2.breaker c3.breaker") == "closed closed closed"
+    expect poll("{taps} incoming.kv bus.kv") == "6 0.5 6 124.91 32.61"
+    expect select_and_operate("t2", "close") == "stuck"
+
+    expect outcome("operator", "free t2") == "ok"
+    wait(2s)
+    expect poll("t2.tap") == "1"
+    raise_and_wait("t2", times: 2)
+    expect select_and_operate("t2", "close") == "circulating_limit"
+    expect select_and_operate("t2", "raise") == "ok"
+    wait(2s)
+    expect select_and_operate("t2", "close") == "moving"
+    expect poll("t2.tap bus.kv") == "3.5 32.61"
+
+    wait(2s)
+    expect select_and_operate("t2", "close") == "ok"
+    expect poll("{taps} {currents}") == "6 4 6 48 -96 48"
+    settle()
+    expect poll("{taps} bus.kv") == "6 6 6 33.20"
+  })
+}
+
+test "two in service have their own current limit, and are matched by lowering" with scenarios {
+  with_steady_load(() => {
+    expect select_and_operate("controller", "manual") == "ok"
+    expect select_and_operate("t3", "open") == "ok"
+    raise_and_wait("t1", times: 2)
+    expect poll("{currents} bus.kv") == "72 -72 0 33.14"
+    for name in ["t1", "group"] {
+      expect select_and_operate(name, "raise") == "circulating_limit"
+    }
+
+    expect select_and_operate("controller", "automatic") == "ok"
+    settle()
+    expect changes_after(0).filter(change => change.starts_with("controller "))
+      == ["controller t1.drive lowering", "controller t1.drive lowering"]
+    expect poll("{taps} bus.kv") == "0 0 0 32.77"
+  })
+}
+
+test "a step that has begun holds off a close and an open, but goes on through a trip"
+    with scenarios {
+  with_steady_load(() => {
+    expect select_and_operate("controller", "manual") == "ok"
+    expect select_and_operate("t3", "open") == "ok"
+    raise_and_wait("group", times: 2)
+    expect select_and_operate("group", "raise") == "ok"
+    expect select_and_operate("t3", "close") == "circulating_limit"
+    expect select_and_operate("t2", "open") == "moving"
+    expect outcome("operator", "trip t2") == "ok"
+    expect poll(taps) == "2 2 0"
+
+    wait(4s)
+    expect poll("{taps} {breakers} bus.kv") == "3 3 0 closed open open 33.04"
+  })
+}
+
+test "of three callers who each open a transformer at once, one is refused" with scenarios {
+  with_steady_load(() => {
+    for i in 0..3 { expect outcome("caller-{i}", "select t{i + 1}") == "ok" }
+    outcomes = simulate(only: [], () => {
+      tasks.map_index(3, i => outcome("caller-{i}", "operate t{i + 1} open"))
+    })
+
+    expect outcomes.sorted() == ["last_in_service", "ok", "ok"]
+    expect poll(breakers).words().map(state => state == "open")
+      == outcomes.map(each => each == "ok")
+  })
+}
+
+test "two callers can't close and step at once, if that's only safe one at a time" with scenarios {
+  in_manual_mode(() => {
+    expect select_and_operate("t3", "open") == "ok"
+    raise_and_wait("group", times: 2)
+    expect outcome("caller-0", "select t1") == "ok" and outcome("caller-1", "select t3") == "ok"
+    requests = ["operate t1 raise", "operate t3 close"]
+    outcomes = simulate(only: [], () => tasks.map_index(2, i => outcome("caller-{i}", requests[i])))
+    expect outcomes.sorted() == ["circulating_limit", "ok"]
+  })
+}
+
 // ## Reports
 
 test "every caller can collect the same numbered reports" with scenarios {

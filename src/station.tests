@@ -283,7 +283,7 @@ test "the controller switches a capacitor just when the circuit shows that it re
 type Seconds = Int where 0 <= it <= 120
 type Event = by_hand(Command) | disturb(Disturbance) | wait(Seconds)
 
-test "the controller comes to rest, whatever happened before" (events: List<Event>) {
+fn expect_rest_after(events: [Event]) {
   var station = Station()
   for event in events {
     match event {
@@ -296,6 +296,15 @@ test "the controller comes to rest, whatever happened before" (events: List<Even
   station.disturb(:load(:fixed(station.load())))
   if station.controller.mode is :manual { station.operate(:set_mode(:automatic)) }
   station.expect_to_come_to_rest()
+}
+
+test "the controller comes to rest, whatever happened before" (events: List<Event>) {
+  expect_rest_after(events)
+
+  // Most random runs soon lose a transformer, so try this one with all three too.
+  expect_rest_after(events.filter(event => {
+    event is not :disturb(:trip(_)) | :by_hand(:switch_transformer(_, _))
+  }))
 }
 
 test "over two days, the controller uses both taps and capacitors to keep the bus within 3%" {

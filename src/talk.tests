@@ -281,6 +281,12 @@ test "three callers get the replies that a plain model gives" (events: List<Even
   expect_agreement(take_control + events)
 }
 
+// Most random runs soon lose a transformer.
+test "they also get them with all three kept in service" (events: List<Event>) {
+  kept = events.filter(event => event is not :trip(_) | :switch(_, _, _, _))
+  expect_agreement(take_control + kept)
+}
+
 // Few random runs get this far.
 test "each device agrees with the model all the way to its limit" {
   name = each(Name.all)
