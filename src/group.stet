@@ -33,7 +33,17 @@ pub fn Group.is_in_service(self, unit: Unit) -> Bool { @breaker(unit) is :closed
 
 pub fn Group.in_service(self) -> List<Unit> { Unit.all.filter(unit => @is_in_service(unit)) }
 
-pub fn Group.bank(self) -> Bank { @bank_moved_by(0) }
+pub fn Group.bank(self) -> Bank {
+  // The circuit sees only those in service.
+  claim result.size == @service().count() and result.half_taps == @total_position()
+
+  @bank_moved_by(0)
+}
+
+spec fn Group.total_position(self) -> Int {
+  [a, b, c] = @transformers
+  @service().total(a.mechanism.position(), b.mechanism.position(), c.mechanism.position())
+}
 
 // What `bank` would be with each of its transformers a tap higher.
 pub fn Group.bank_if_raised(self) -> Bank {
@@ -106,13 +116,11 @@ fn Transformer.position(self) -> HalfTaps? {
 
 pub fn Group.circulating_amps(self, unit: Unit) -> Int {
   spec count = @service().count()
-  spec total = @service()
-    .total(@mechanism(:t1).position(), @mechanism(:t2).position(), @mechanism(:t3).position())
 
   // **Rule 3.** This holds for every Group that can exist, whatever is open, moving or stuck.
   claim -100 <= result <= 100
   claim if @is_in_service(unit) {
-    2 * count * result == 72 * (count * @mechanism(unit).position() - total)
+    2 * count * result == 72 * (count * @mechanism(unit).position() - @total_position())
   } else {
     result == 0
   }
@@ -130,6 +138,9 @@ pub proof fn never_three_taps_apart(group: Group, a: Unit, b: Unit) {
   claim if group.is_in_service(a) and group.is_in_service(b) {
     group.mechanism(a).position() - group.mechanism(b).position() < 2 * 3
   }
+
+  // Three taps apart, their currents would differ by 216 A.
+  prove group.circulating_amps(a) - group.circulating_amps(b) <= 200
 }
 
 // A transformer drives current in proportion to how far it is above the mean of those in service.

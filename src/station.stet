@@ -56,6 +56,7 @@ pub fn Station.disturb(edit self, disturbance: Disturbance) {
 // Obeys an operator.
 pub fn Station.operate(edit self, command: Command) {
   claim succeeds == rules.is_allowed(command, old self)
+  claim if succeeds { rules.was_obeyed(command, old self, self) }
   claim never (fails :not_selected)
 
   if @controller.mode is :automatic and @needs_manual_mode(command) { fail Refusal.automatic_mode }
