@@ -1,6 +1,6 @@
 # Parallel transformer tap changers
 
-A simulated substation for control room software to poll and command over TCP. At the end of a long 132 kV line, three transformers and three capacitors hold a bus at 33 kV while the load changes. Callers select a device before operating it, collect numbered change reports, and can make a mechanism stick halfway.
+A simulated substation for control room software to poll and command over TCP. At the end of a long 132 kV line, three transformers and three capacitors hold a bus at 33 kV while the load changes. Callers select a device before operating it, collect numbered change reports, and can make a mechanism stick halfway or trip a transformer.
 
     stet build
     tmp/main --listen 127.0.0.1:9000
@@ -63,8 +63,12 @@ Numbers start again when the server does, so each start has a new run name, of u
 
 ## The station
 - **Taps** are 1.25% each, and a step takes 4 seconds. A capacitor is 5 Mvar, and switches at once.
-- **Circulating current** is 72 A for each tap that a transformer is from the group's mean, and its limit is 100 A. A step is refused if the limit could be passed, in whatever order the moving mechanisms finish or stick.
-- **The controller** holds the bus between 32.5 and 33.5 kV, and acts once it has wanted the same thing for 10 seconds. It switches a capacitor if that leaves the line less reactive power to carry, and otherwise steps the taps together. If one means has run out, it uses the other. It also brings mismatched taps back together, and leaves the taps alone while one is stuck.
+- **Circulating current** is 72 A for each tap that a transformer is from the mean of those in service, and its limit is 100 A. A step or a close is refused if the limit could be passed, in whatever order the moving mechanisms finish or stick.
+- **Opening or closing a transformer** is refused with the first of these that applies: `already_so`, `moving` for its own mechanism, `stuck` for a close, `last_in_service` for an open, and `circulating_limit` for a close.
+- **Out of service,** a transformer carries 0 A, and its tap affects no voltage. Its holder may step it with no current limit, to line it up before closing, and it can still stick. The controller doesn't step it, match it or wait for it, and never works these breakers.
+- **The transformers' reactance** is 0.1 per unit with three in service, 0.15 with two and 0.3 with one. With none, `bus.kv` is 0.00, `incoming.kv` equals the source, the controller does nothing, and a group step in manual mode is refused with `none_in_service`.
+- **The controller** holds the bus between 32.5 and 33.5 kV, and acts once it has wanted the same thing for 10 seconds. It switches a capacitor if that leaves the line less reactive power to carry, and otherwise steps the taps together. If one means has run out, it uses the other. It also brings mismatched taps back together, and leaves the taps alone while one in service is stuck.
+- **On one transformer, a capacitor can move the bus by more than the band's width.** The controller switches none that would take `bus.kv` from under its band to over it, or the reverse. It uses the taps if it may, and otherwise rests outside the band with that capacitor unused.
 - **On an overloaded line, a raise can lower the bus.** The controller starts no raise of the group that would leave `bus.kv` reading lower, and closes a capacitor instead, or rests. Try `source 200` and `load 319 7`. It never lowers a tap to lift the bus, so if the taps are already past the peak, it can rest under a band that a lower tap would reach.
 - **The incoming voltage is collapsing** if it's under 118.8 kV or has fallen by over 6.6 kV in 10 seconds, and for 30 seconds afterward. The controller then starts no raise and opens no capacitor. With the bus in its band, it closes the first open capacitor if the bus would still be in the band, and does that before matching taps. Try `source 110`, or `load 145 10` to see the controller's own steps pull the line down.
 
@@ -75,12 +79,16 @@ These are proved of the state that the connections share, for each of its public
 - A select succeeds just when nobody else holds that equipment, and gives that caller that device for 10 seconds. Nothing else gives a selection, and nothing ends one early but its holder's operate, cancel or hanging up.
 - Two callers never hold the same device, or the group and one of its transformers. No caller's operate commands what another holds.
 - An operate is accepted just when that caller holds an unexpired selection of that device and the station allows the command. That device is then given that command, and no other is given any. If it's refused, the station doesn't change. Either way, the selection is over.
-- The station allows a change to the other mode. In manual mode, it also allows switching a capacitor to its other state, and a step whose mechanisms are at rest, have a tap to go to and can't pass the current limit.
-- No other request commands a device, and nor does the controller in manual mode.
+- The station allows a change to the other mode. In manual mode, it also allows switching a capacitor to its other state, and a step whose mechanisms are at rest, have a tap to go to and can't pass the current limit. A group step moves just those in service, and needs at least one. A step of one that's out of service needs no manual mode, and has no current limit.
+- No other request but a `trip` commands a device, and nor does the controller in manual mode.
 - No two connections get the same number. Each select, cancel and operate reaches these rules with its own connection's number and a fresh reading of the clock, and is refused just if they refuse it.
 
+**Transformers' breakers (8)**
+- A breaker changes only by its holder's operate, or by a `trip` of that transformer, which always leaves it open. No operate takes the last transformer out of service.
+- In either mode, the station allows opening one just when it's not moving and another is in service. It allows closing one just when it's at rest on a tap and the current limit can't be passed.
+
 **Mechanisms and circulating current (3)**
-- Circulating current is 72 A for each tap from the mean, and never passes 100 A. No two transformers are ever three taps apart, whatever is moving or stuck.
+- Circulating current is 72 A for each tap from the mean of those in service, and 0 A out of service. It never passes 100 A, and no two in service are ever three taps apart, whatever is opened, closed, tripped, moving or stuck.
 - A mechanism moves only as time passes, only toward its destination, and by at most half a tap a second. Unless it's stuck, each second brings it a second nearer to arriving. A stuck one stays put, and only a `free` request ends a jam.
 
 **Collapse (4)**
@@ -92,18 +100,20 @@ These are proved of the state that the connections share, for each of its public
 - The points from before any change, with the reports since then applied in order, are the points after it.
 - A request that names another run gets no reports, and nor does a bare number above 0 on a connection where no `poll` or `reports` has yet succeeded. Any other gets its page, unless AFTER is past the latest report.
 
-**The controller (6 and 7)**
+**The controller (6, 7 and 9)**
+- It never steps a transformer that's out of service, and does nothing with none in service. The taps, mechanisms and group below are those in service.
 - While the bus is under its band, the controller lowers no tap and opens no capacitor, and the reverse while it's over. Inside the band, it closes a capacitor only in a collapse, and that leaves the bus in the band. With the taps matched, it does nothing else there.
+- It switches no capacitor that takes the bus from under its band to over it, or the reverse.
 - In a collapse, with the bus in its band and each mechanism at rest or stuck, it chooses the first open capacitor whenever the band has room for it.
 - It starts no raise of the group that would, once finished, leave the bus reading lower, at that second's load, source and capacitors.
-- Whatever it chooses can be carried out. With the bus out of its band and every mechanism at rest, it chooses a move whenever one is left that a collapse doesn't rule out, other than such a raise.
+- Whatever it chooses can be carried out. With a transformer in service, the bus out of its band and every mechanism at rest, it chooses a move whenever one is left that a collapse doesn't rule out, other than such a raise or such a capacitor.
 
 The proofs begin at a parsed request and end at the values that a reply is written from. They take the circuit's voltages as given, and wouldn't see new code that replaced the whole state. These are only tested:
 - Reading requests and writing replies, including which code a refusal has, how a point's value is written, and that a poll's points and its `latest` are from one moment. Three callers' replies are compared with a plain model.
 - The circuit's voltages, the daily load, and that 72 A a tap agrees with Ohm's law.
 - That the station's seconds keep to `--tick` without drifting, and that a step takes 4 of them.
 - That the controller acts on its choice after 10 seconds, picks a capacitor just when the circuit shows that it relieves the line, matches the taps, and opens no capacitor in a collapse.
-- That it comes to rest and never hunts. That depends on no one move crossing the whole band, which is tested on a spread of loads. From drawn histories, and on weak and overloaded lines, it never returns to a setting that it has left.
+- That it comes to rest and never hunts. That depends on no one tap step crossing the whole band, which is tested on a spread of loads. From drawn histories, with any number in service, and on weak and overloaded lines, it never returns to a setting that it has left.
 - That each start has a new run name, and that replies carry it. It's 128 random bits, so a repeat is only vanishingly unlikely. A display is followed through drawn restarts and reconnections.
 - Each report's time and cause, and that none repeats a point's value.
 - That a connection that's stopped by a panic or a memory limit releases its selections.
@@ -111,4 +121,4 @@ The proofs begin at a parsed request and end at the values that a reply is writt
 The program's own code is proved not to overflow or index out of range, apart from counts such as the seconds and reports so far. Those are checked as it runs, and so is the assumption that voltages stay under 250 kV.
 
 ## The code
-In src/, **talk** and **protocol** handle a connection, and **run** names this start of the server. **state** is what connections share: the **selections**, the **reports** of changed **points**, and the **station**. That has a circuit (**grid**, **demand**), equipment (**group**, **mechanism**, **capacitors**) and automation (**collapse**, **policy**, **controller**). **rules** has the terms that the claims about the station use.
+In src/, **talk** and **protocol** handle a connection, and **run** names this start of the server. **state** is what connections share: the **selections**, the **reports** of changed **points**, and the **station**. That has a circuit (**grid**, **demand**), equipment (**group**, **mechanism**, **breaker**, **capacitors**) and automation (**collapse**, **policy**, **controller**). **rules** has the terms that the claims about the station use.
