@@ -1,11 +1,13 @@
 # Notes
 
 ## Open questions
-- **Should the controller open a capacitor in a collapse, if nothing else can bring the bus down to its band?** It opens none in a collapse, as before. But on one transformer, the capacitors can hold the bus over its band while the line stays under 118.8 kV. With that transformer stuck at tap 7.5, all three capacitors closed, `source 112` and `load 0 0`, it rests with the bus at 33.98 kV and the line at 118.69 kV.
+- **Is it right to rest outside a band that's narrower than a tap?** A band may be 0.01 kV wide, and a tap moves the bus by about 0.4 kV, so stepping toward it could hunt, against rule 6. I accept every such band, and treat a step of the group that would cross it like a capacitor that would. With `load 40 10` and a band of 33.30 to 33.35, the bus rests at 33.02, though a raise would leave it nearer, at 33.39.
+- **In such a band, which comes first: matched taps or the voltage?** As before, the controller matches the taps even if that takes the bus out of its band, and now it may have no way back. Also as before, it never steps away from a band that it's outside. So with `load 40 10` and taps 0, 1 and 0, the bus is at 33.14. A band of 33.10 to 33.20 ends with the taps matched at 33.02. A band of 33.18 to 33.22 leaves them a tap apart, with 48 A circulating, since raising t1 would cross it and lowering t1 would cross back.
 
 ## Settled rules
 - **The incoming voltage is "collapsing"** when it's under 90% of its rating, or has fallen by more than 5% of its rating within 10 seconds, and until neither has been so for 30 seconds. That's judged from one reading a second, so it misses a shorter dip, and a fall from a peak that lasted less than a second.
 - **In a collapse, the controller starts no raise of any tap.** A step that has begun still finishes, since stopping would leave it between taps, and so does a stuck one that's freed. The controller may still close capacitors, which relieve the line, and an operator may still raise taps by hand.
+- **The controller opens no capacitor in a collapse,** even if the bus then rests over its band. On one transformer that's stuck at tap 7.5, with all three capacitors closed, `source 112` and `load 0 0`, it rests with the bus at 33.98 kV and the line at 118.69 kV.
 - **The controller may open a capacitor after matching the taps,** even one that ended a collapse, and rest with the line collapsing again. From taps 8, 8 and 7 with c1 and c2 closed, `source 115` and `load 30 0` make it close c3, raise t3 and open c1, which leaves the line at 118.19 kV.
 - **A caller is one TCP connection.** There's no sign-in, so anyone who can reach the port can select and operate, and can keep a device for good by selecting it again.
 - **An operate that the plant refuses uses up the selection,** so that a repeated command can't take effect later by surprise.
@@ -19,15 +21,18 @@
 3. The current circulating between the transformers never passes its limit, whatever is opened, closed, tripped or stuck.
 4. The controller never starts to raise a tap while the incoming voltage is collapsing.
 5. I never miss a change without being told, even across a restart: reports are numbered in order with no gaps, and following them gives me what a poll would. A request that names another run gets no reports, and nor does a bare old number on a connection that hasn't been told the run.
-6. With any transformers in service, under a steady load the controller comes to rest, with the voltage in its band if it has the means. A raise that would lower the bus isn't a means, and nor is lowering a tap to lift it. Nor is a capacitor that would take the bus from under its band to over it, or the reverse, and it never switches one. It never hunts. A capacitor that it closes with the bus in its band leaves the bus in its band.
+6. With any transformers in service, under a steady load the controller comes to rest, with the voltage in its band if it has the means. A raise that would lower the bus isn't a means, and nor is lowering a tap to lift it. Nor is a capacitor that would take the bus from under its band to over it, or the reverse, and it never switches one. The same goes for a step of the group. It never hunts. A capacitor that it closes with the bus in its band leaves the bus in its band.
 7. The controller never starts a raise of the group that would lower the bus. Raising all that are in service, even just one, is a raise of the group.
 8. A transformer's breaker changes only by its holder's operate or by a trip, and no operate ever takes the last transformer out of service.
 9. The controller never steps a transformer that's out of service, and does nothing with none in service.
+10. The band changes only by an operate from the caller who holds `controller`, and then to exactly what was asked.
+11. The band's low end is always under its high end, and both are from 30.00 to 36.00 kV.
 
 ## Other rules that a user would notice
 - Selecting a device that you already hold starts its 10 seconds again, and still allows just one operate.
 - A caller may hold several devices, and loses them all when its connection ends.
 - An operate with a misspelled device or action isn't a command to the plant, and leaves the selection in place.
+- A band's `bad_arguments` and `bad_number` come before `not_selected`. No other device knows `band`, so it's `unknown_action` there, or `bad_arguments` with any numbers.
 - `other_run` and `run_needed` come after `bad_arguments` and `bad_number`, and before `no_such_report`. Both keep the connection and its selections.
 - A group step starts all the mechanisms in service or none. A transformer that's closed during the step doesn't join it.
 - Holding `group` keeps others from a transformer's breaker, but to work it I have to select that transformer too.
@@ -39,6 +44,8 @@
 - The line's reactive power, which decides between a tap and a capacitor, is worked out at rated voltage. It includes what the transformers absorb, which is 10 Mvar at 100 MW.
 - The incoming voltage is sampled at the start, and then once a simulated second, just before the controller's turn, so `incoming.state` can lag by that long.
 - The controller matches taps in the direction that the bus needs, or if it needs neither, toward the majority of three or the lower of two. If that would take a raise, it waits until any collapse is over.
+- One transformer catching up may take the bus across its band, unless that would only change which of three is a tap from the other two.
+- The controller looks at the band once a simulated second, so one that's set and set back within a second doesn't restart its 10 seconds.
 - The controller waits for a moving mechanism before it switches a capacitor, even in a collapse, but not for one that's stuck or out of service.
 - The controller may raise the group if `bus.kv` would read the same. Holding back a raise doesn't mark the line as collapsing. One transformer catching up with the others, and an operator's raise, may lower the bus.
 - If the server is held up, the station runs as fast as it can until it has made up the seconds that it missed.

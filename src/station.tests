@@ -166,7 +166,7 @@ test "the controller comes to rest on one transformer, even if it's stuck" {
   }
 }
 
-// This is NOTES.md's open question.
+// NOTES.md has this as a settled rule.
 test "a collapse keeps the capacitors closed, though one stuck transformer leaves the bus high" {
   var station = station_at([7; 3], closed: 3)
   station.take_out_first(2)
