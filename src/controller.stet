@@ -1,4 +1,5 @@
-// The automatic controller's mode and its delay. policy.stet decides what it should do.
+// The automatic controller's mode, band and delay. policy.stet decides what it should do.
+import ./band { Band }
 import ./device { Command, Mode }
 import ./refusal { Refusal }
 
@@ -7,6 +8,7 @@ const delay_seconds = 10
 
 pub type Controller {
   pub readonly mode: Mode = :automatic,
+  pub readonly band: Band = band.standard,
   pending: Command? = none,
   seconds_pending: Int = 0,
 }
@@ -15,7 +17,7 @@ pub fn Controller.new() -> Controller { Controller {} }
 
 pub fn Controller.set_mode(edit self, mode: Mode) {
   if mode == @mode { fail Refusal.already_so }
-  self = Controller { mode }
+  self = Controller { mode, band: @band }
 }
 
 // Takes the command that's wanted this second, and returns it once it's been wanted for long

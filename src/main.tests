@@ -86,7 +86,7 @@ test "a poll shows every point" with scenarios {
     expect send("a", "source 132\nload 0 0\npoll").lines() == [
       "ok",
       "ok",
-      "ok lines=23 time=0 latest=8 run={run_name()}",
+      "ok lines=25 time=0 latest=8 run={run_name()}",
       "source.kv 132.00",
       "load.mode fixed",
       "load.mw 0",
@@ -95,6 +95,8 @@ test "a poll shows every point" with scenarios {
       "incoming.state healthy",
       "bus.kv 33.00",
       "controller.mode automatic",
+      "controller.low_kv 32.50",
+      "controller.high_kv 33.50",
       "t1.tap 0",
       "t1.drive idle",
       "t1.circulating_amps 0",
@@ -488,7 +490,7 @@ fn changes_after(seen: Int) -> List<Text> {
 test "an operator can open any transformer but the last, even in automatic mode" with scenarios {
   with_steady_load(() => {
     start = poll_picture("operator")
-    expect start.values.size == 23 and poll("controller.mode bus.kv") == "automatic 33.02"
+    expect start.values.size == 25 and poll("controller.mode bus.kv") == "automatic 33.02"
 
     caller = select("operator", "t2")
     expect outcome("operator", "operate t2 open") == "ok"
@@ -744,7 +746,7 @@ fn follow_three_reports() -> Text {
   expect outcome("a", "source 130") == "ok"
   reply = send("a", "poll")
   run = field(reply, "run") else panic("that isn't a poll")
-  expect reply.lines()[0] == "ok lines=23 time=0 latest=3 run={run}"
+  expect reply.lines()[0] == "ok lines=25 time=0 latest=3 run={run}"
   expect send("a", "reports 3") == "ok lines=0 lost=0 latest=3 run={run}\n"
   run
 }

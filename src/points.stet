@@ -10,13 +10,14 @@ fn point(name: Str, value: Str) -> Point { Point { name, value } }
 // The names that README.md gives, in the order of a poll. Only claims use this.
 const names: List<Text> = [
   "source.kv", "load.mode", "load.mw", "load.mvar", "incoming.kv", "incoming.state", "bus.kv",
-  "controller.mode", "t1.tap", "t1.drive", "t1.circulating_amps", "t1.breaker", "t2.tap",
-  "t2.drive", "t2.circulating_amps", "t2.breaker", "t3.tap", "t3.drive", "t3.circulating_amps",
-  "t3.breaker", "c1.breaker", "c2.breaker", "c3.breaker",
+  "controller.mode", "controller.low_kv", "controller.high_kv", "t1.tap", "t1.drive",
+  "t1.circulating_amps", "t1.breaker", "t2.tap", "t2.drive", "t2.circulating_amps", "t2.breaker",
+  "t3.tap", "t3.drive", "t3.circulating_amps", "t3.breaker", "c1.breaker", "c2.breaker",
+  "c3.breaker",
 ]
 
 pub fn scan(station: Station) -> List<Point> {
-  claim result.size == 23
+  claim result.size == 25
   claim every at, each in result { each.name == names[at] }
 
   voltages = station.voltages()
@@ -29,6 +30,8 @@ pub fn scan(station: Station) -> List<Point> {
     point("incoming.state", if station.watch.is_collapsing() { "collapsing" } else { "healthy" }),
     point("bus.kv", "{voltages.bus}"),
     point("controller.mode", station.controller.mode.name),
+    point("controller.low_kv", "{station.controller.band.low}"),
+    point("controller.high_kv", "{station.controller.band.high}"),
   ]
   for unit in Unit.all {
     mechanism = station.group.mechanism(unit)

@@ -1,4 +1,5 @@
 // Chooses between moving taps and switching capacitors, to hold the bus voltage in its band.
+import ./band { Band }
 import ./breaker { Breaker }
 import ./capacitors { Capacitor, Capacitors }
 import ./device { Command }
@@ -6,12 +7,9 @@ import ./grid { Load, Reading, SourceKilovolts }
 import ./group { Group, Movers, Unit }
 import ./mechanism { Direction, Drive, Tap }
 
-// The band has to be wider than the effect of one tap, or the controller would overshoot and hunt.
-const lowest_bus: Reading = 32.50
-const highest_bus: Reading = 33.50
-
 pub data Situation {
   bus: Reading,
+  band: Band,
   is_collapsing: Bool,
   source: SourceKilovolts,
   load: Load,
@@ -20,7 +18,8 @@ pub data Situation {
 }
 
 spec fn Situation.has_means_to_raise(self) -> Bool {
-  (@bus_with(more_mvar: 5) <= 33.50 and any each: Capacitor { @capacitors.breaker(each) is :open })
+  has_open = any each: Capacitor { @capacitors.breaker(each) is :open }
+  (has_open and @bus_with(more_mvar: 5) <= @band.high)
     or (not @is_collapsing and @has_useful_raise())
 }
 
@@ -40,7 +39,7 @@ spec fn Situation.bus_with(self, more_mvar: i8) -> Reading {
 
 spec fn Situation.has_means_to_lower(self) -> Bool {
   has_closed = any each: Capacitor { @capacitors.breaker(each) is :closed }
-  (not @is_collapsing and has_closed and @bus_with(more_mvar: -5) >= 32.50)
+  (not @is_collapsing and has_closed and @bus_with(more_mvar: -5) >= @band.low)
     or any unit: Unit { @group.is_in_service(unit) and @tap(unit) > -8 }
 }
 
@@ -61,9 +60,9 @@ pub fn Situation.best_command(self) -> Command? {
   // **Rule 6.** It only pushes the bus toward its band. There it only matches the taps, or closes
   // a capacitor in a collapse.
   claim if result is some(command) {
-    if @bus < 32.50 {
+    if @bus < @band.low {
       command is :step(_, :raise) | :switch(_, :closed)
-    } else if @bus > 33.50 {
+    } else if @bus > @band.high {
       command is :step(_, :lower) | :switch(_, :open)
     } else if command is :switch(_, :closed) {
       @is_collapsing
@@ -73,8 +72,13 @@ pub fn Situation.best_command(self) -> Command? {
   }
 
   // No capacitor carries the bus right across its band.
-  claim if @bus < 32.50 and result is some(:switch(_, _)) { @bus_with(more_mvar: 5) <= 33.50 }
-  claim if @bus > 33.50 and result is some(:switch(_, _)) { @bus_with(more_mvar: -5) >= 32.50 }
+  claim if @bus < @band.low and result is some(:switch(_, _)) {
+    @bus_with(more_mvar: 5) <= @band.high
+  }
+
+  claim if @bus > @band.high and result is some(:switch(_, _)) {
+    @bus_with(more_mvar: -5) >= @band.low
+  }
 
   // **Rule 7.** The group is never raised to a tap where the bus would read lower.
   claim if result == :step(:together, :raise) { @bus_at_next_tap() >= @bus }
@@ -85,7 +89,7 @@ pub fn Situation.best_command(self) -> Command? {
 
   // It doesn't give up while it has the means, whatever those out of service are doing.
   claim if @group.has_any_in_service() and @group.is_idle() {
-    if @bus < 32.50 and @has_means_to_raise() or @bus > 33.50 and @has_means_to_lower() {
+    if @bus < @band.low and @has_means_to_raise() or @bus > @band.high and @has_means_to_lower() {
       result is not none
     }
   }
@@ -95,9 +99,9 @@ pub fn Situation.best_command(self) -> Command? {
   if @group.bank().size == 0 { return none }
   if @has_drive(:raising) or @has_drive(:lowering) { return none }
 
-  if @bus < lowest_bus {
+  if @bus < @band.low {
     @correction(:raise, :closed)
-  } else if @bus > highest_bus {
+  } else if @bus > @band.high {
     @correction(:lower, :open)
   } else {
     @line_support() else @matching_step()
@@ -122,14 +126,10 @@ fn Situation.switch(self, to: Breaker) -> Command? {
   if to is :open and @is_collapsing { return none }
 
   capacitor = try Capacitor.all.first_where(each => @capacitors.breaker(each) != to)
-  if @would_cross_band(to) { none } else { :switch(capacitor, to) }
-}
 
-// On one transformer, a capacitor can move the bus by more than the band's width. The controller
-// would then switch it back, and hunt.
-fn Situation.would_cross_band(self, to: Breaker) -> Bool {
-  switched = @bus_if_switched(to)
-  (@bus < lowest_bus and switched > highest_bus) or (@bus > highest_bus and switched < lowest_bus)
+  // A capacitor can move the bus by more than the band's width. The controller would then switch it
+  // back, and hunt.
+  if @band.is_crossed(@bus, @bus_if_switched(to)) { none } else { :switch(capacitor, to) }
 }
 
 fn Situation.bus_if_switched(self, to: Breaker) -> Reading {
@@ -162,7 +162,7 @@ fn Situation.line_support(self) -> Command? {
   if not @is_collapsing { return none }
 
   command = try @switch(:closed)
-  if lowest_bus <= @bus_if_switched(:closed) <= highest_bus { command } else { none }
+  if @band.low <= @bus_if_switched(:closed) <= @band.high { command } else { none }
 }
 
 // Brings the odd transformer toward the other two, or the higher of a pair down, to end the current

@@ -31,7 +31,7 @@ fn situation(
   var source: SourceKilovolts = 100
   while grid.solve(source, load, capacitors.mvar(), group.bank()).bus < bus { source += 0.01 }
 
-  Situation { bus, is_collapsing: false, source, load, group, capacitors }
+  Situation { bus, band: band.standard, is_collapsing: false, source, load, group, capacitors }
 }
 
 fn Situation.collapsing(self) -> Situation { Situation { ..self, is_collapsing: true } }
@@ -103,7 +103,7 @@ fn overloaded(mw: grid.Power, closed: Size, taps: [Int; 3]) -> Situation {
   Situation { group, capacitors, .. } = situation(33, closed: closed, taps: taps)
   load = Load { mw, mvar: 7 }
   bus = grid.solve(200, load, capacitors.mvar(), group.bank()).bus
-  Situation { bus, is_collapsing: false, source: 200, load, group, capacitors }
+  Situation { bus, band: band.standard, is_collapsing: false, source: 200, load, group, capacitors }
 }
 
 test "a raise that would lower the bus gives way to a capacitor, or to nothing" {
@@ -125,9 +125,9 @@ test "one transformer catches up, even if that lowers the bus" {
 
 // The policy only pushes the bus toward its band, so it could only hunt by overshooting. The bus is
 // proportional to the source, so comparing ratios at one source covers them all.
-test "no step can carry the bus across its band, and a capacitor can only on one transformer" {
+test "no step can cross the standard band, and a capacitor can only on one transformer" {
   size: grid.BankSize = each(1, 2, 3)
-  band = F64(highest_bus.units) / F64(lowest_bus.units)
+  width = F64(band.standard.high.units) / F64(band.standard.low.units)
   powers: List<grid.Power> = [0, 1, 5, 15, 40, 100, 250, 500]
   load = Load { mw: each(powers), mvar: each(powers) }
   for tap in -8..=8 {
@@ -137,8 +137,8 @@ test "no step can carry the bus across its band, and a capacitor can only on one
       bus = F64(grid.solve(200, load, mvar, bank).bus.units)
       stepped = F64(grid.solve(200, load, mvar, raised).bus.units)
       switched = F64(grid.solve(200, load, min(mvar + 5, 15), bank).bus.units)
-      expect 1.0 / band < stepped / bus < band and 1.0 <= switched / bus
-      expect size == 1 or switched / bus < band
+      expect 1.0 / width < stepped / bus < width and 1.0 <= switched / bus
+      expect size == 1 or switched / bus < width
     }
   }
 }

@@ -21,10 +21,14 @@ pub spec fn has_same_service(before: Station, after: Station) -> Bool {
   every unit: Unit { after.group.breaker(unit) == before.group.breaker(unit) }
 }
 
-// No tap, capacitor or mode was given a command between the two.
+pub spec fn has_same_band(before: Station, after: Station) -> Bool {
+  after.controller.band == before.controller.band
+}
+
+// No tap, capacitor, mode or band was given a command between the two.
 pub spec fn has_same_orders(before: Station, after: Station) -> Bool {
   after.capacitors == before.capacitors
-    and after.controller.mode == before.controller.mode
+    and is_left_alone(:controller, before, after)
     and every unit: Unit { tap_ordered(after, unit) == tap_ordered(before, unit) }
 }
 
@@ -34,7 +38,7 @@ pub spec fn is_left_alone(device: Device, before: Station, after: Station) -> Bo
     :taps(:one(unit)) => is_unit_left_alone(unit, before, after)
     :taps(:together) => every unit: Unit { is_unit_left_alone(unit, before, after) }
     :capacitor(one) => after.capacitors.breaker(one) == before.capacitors.breaker(one)
-    :controller => after.controller.mode == before.controller.mode
+    :controller => after.controller.mode == before.controller.mode and has_same_band(before, after)
   }
 }
 
@@ -124,12 +128,13 @@ pub spec fn has_conditions(disturbance: Disturbance?, before: Station, after: St
 // only in a collapse, and left the bus there. With the taps matched, nothing else was ordered.
 pub spec fn is_toward_band(before: Station, after: Station) -> Bool {
   bus = before.voltages().bus
-  if bus < 32.50 { return has_no_cut(before, after) }
-  if bus > 33.50 { return has_no_cut(after, before) }
+  band = before.controller.band
+  if bus < band.low { return has_no_cut(before, after) }
+  if bus > band.high { return has_no_cut(after, before) }
 
   if after.capacitors != before.capacitors {
     return before.watch.is_collapsing()
-      and 32.50 <= after.voltages().bus <= 33.50
+      and band.low <= after.voltages().bus <= band.high
       and any each: Capacitor { was_obeyed(:switch(each, :closed), before, after) }
   }
 
@@ -138,7 +143,7 @@ pub spec fn is_toward_band(before: Station, after: Station) -> Bool {
 
 // **Rule 6.** The bus went from under its band to over it.
 pub spec fn rose_across_band(from: Station, to: Station) -> Bool {
-  from.voltages().bus < 32.50 and to.voltages().bus > 33.50
+  from.voltages().bus < from.controller.band.low and to.voltages().bus > to.controller.band.high
 }
 
 // From one to the other, no tap is sent lower and no capacitor opens.
@@ -160,11 +165,14 @@ pub spec fn should_support_line(station: Station, capacitor: Capacitor) -> Bool 
     if station.group.is_in_service(unit) { station.group.mechanism(unit).drive() is :idle | :stuck }
   }
 
+  band = station.controller.band
   station.watch.is_collapsing()
     and is_still
     and is_first_open
-    and 32.50 <= station.voltages().bus <= 33.50
-    and 32.50 <= bus_with(station, station.capacitors.mvar() + 5, station.group.bank()) <= 33.50
+    and band.low <= station.voltages().bus <= band.high
+    and band.low
+      <= bus_with(station, station.capacitors.mvar() + 5, station.group.bank())
+      <= band.high
 }
 
 // **Rule 7.** If all in service were sent higher, the bus will read no lower once they get there.

@@ -120,6 +120,7 @@ pub fn Station.regulate(edit self) {
       and seen.group == old @group
       and seen.capacitors == old @capacitors
       and seen.bus == (old self).voltages().bus
+      and seen.band == (old @controller).band
   }
 
   // A collapsing line isn't left without a capacitor that the band has room for.
@@ -134,6 +135,7 @@ pub fn Station.regulate(edit self) {
 
   situation = Situation {
     bus: @voltages().bus,
+    band: @controller.band,
     is_collapsing: @watch.is_collapsing(),
     source: @source,
     load: @load(),

@@ -165,7 +165,11 @@ fn could_pass_limit(motors: [Motor], in_service: [Int]) -> Bool {
 
 fn Model.poll_lines(self) -> List<Text> {
   mode = if @switched_on.has(:controller) { "manual" } else { "automatic" }
-  var lines: List<Text> = ["controller.mode {mode}"]
+  var lines: List<Text> = [
+    "controller.mode {mode}",
+    "controller.low_kv 32.50",
+    "controller.high_kv 33.50",
+  ]
   currents = amps(@motors.map(motor => motor.tap()), @in_service)
   for at, motor in @motors {
     lines.push("t{at + 1}.tap {motor.tap()}")
