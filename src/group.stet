@@ -37,7 +37,10 @@ pub fn Group.bank(self) -> Bank {
   // The circuit sees only those in service.
   claim result.size == @service().count() and result.half_taps == @total_position()
 
-  @bank_moved_by(0)
+  Bank {
+    size: @transformers.count(each => each.breaker is :closed),
+    half_taps: @transformers.sum(each => each.position() else 0),
+  }
 }
 
 spec fn Group.total_position(self) -> Int {
@@ -45,11 +48,15 @@ spec fn Group.total_position(self) -> Int {
   @service().total(a.mechanism.position(), b.mechanism.position(), c.mechanism.position())
 }
 
-// What `bank` would be with each of its transformers a tap higher.
-pub fn Group.bank_if_raised(self) -> Bank {
-  claim if @is_idle() { result == @bank_at_destination(plus: 1) }
+// What `bank` would be after a step by movers that are in service.
+pub fn Group.bank_if_stepped(self, movers: Movers, direction: Direction) -> Bank {
+  claim if @is_idle() and movers is :together {
+    result == @bank_at_destination(plus: if direction is :raise { 1 } else { -1 })
+  }
 
-  @bank_moved_by(1)
+  bank = @bank()
+  count = if movers is :together { bank.size } else { 1 }
+  Bank { ..bank, half_taps: bank.half_taps + 2 * count * direction.sign }
 }
 
 pub spec fn Group.has_any_in_service(self) -> Bool { @service().count() > 0 }
@@ -97,15 +104,6 @@ spec fn Service.total(self, t1: Int, t2: Int, t3: Int) -> Int {
 }
 
 spec fn Service.count(self) -> Int { @total(1, 1, 1) }
-
-fn Group.bank_moved_by(self, taps: Tap) -> Bank {
-  Bank {
-    size: @transformers.count(each => each.breaker is :closed),
-    half_taps: @transformers.sum(each => {
-      if each.position() is some(position) { position + 2 * taps } else { 0 }
-    }),
-  }
-}
 
 // Where it is on its winding, or none if it's out of the circuit.
 fn Transformer.position(self) -> HalfTaps? {

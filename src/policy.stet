@@ -3,7 +3,7 @@ import ./band { Band }
 import ./breaker { Breaker }
 import ./capacitors { Capacitor, Capacitors }
 import ./device { Command }
-import ./grid { Load, Reading, SourceKilovolts }
+import ./grid { Bank, Load, Reading, SourceKilovolts }
 import ./group { Group, Movers, Unit }
 import ./mechanism { Direction, Drive, Tap }
 
@@ -23,14 +23,38 @@ spec fn Situation.has_means_to_raise(self) -> Bool {
     or (not @is_collapsing and @has_useful_raise())
 }
 
-// One transformer can catch up, or the group has a next tap where the bus reads no lower.
+// One transformer can catch up, or the group has a next tap where the bus reads no lower and isn't
+// over its band.
 spec fn Situation.has_useful_raise(self) -> Bool {
+  if @has_odd_one(ahead: 1) { return @bus_with_one_moved(taps: 1) <= @band.high }
+
   has_next_tap = any unit: Unit { @group.is_in_service(unit) and @tap(unit) < 8 }
-  @group.is_mismatched() or (has_next_tap and @bus_at_next_tap() >= @bus)
+  @group.is_mismatched() or (has_next_tap and @bus <= @bus_with_all_moved(taps: 1) <= @band.high)
 }
 
-spec fn Situation.bus_at_next_tap(self) -> Reading {
-  grid.solve(@source, @load, @capacitors.mvar(), @group.bank_at_destination(plus: 1)).bus
+spec fn Situation.has_useful_lower(self) -> Bool {
+  if @has_odd_one(ahead: -1) { return @bus_with_one_moved(taps: -1) >= @band.low }
+
+  has_next_tap = any unit: Unit { @group.is_in_service(unit) and @tap(unit) > -8 }
+  @group.is_mismatched() or (has_next_tap and @bus_with_all_moved(taps: -1) >= @band.low)
+}
+
+// All three are in service, and one is this many taps above both of the others.
+spec fn Situation.has_odd_one(self, ahead: Tap) -> Bool {
+  any odd: Unit {
+    every unit: Unit {
+      @group.is_in_service(unit) and (unit == odd or @tap(odd) - @tap(unit) == ahead)
+    }
+  }
+}
+
+spec fn Situation.bus_with_all_moved(self, taps: Tap) -> Reading {
+  grid.solve(@source, @load, @capacitors.mvar(), @group.bank_at_destination(plus: taps)).bus
+}
+
+spec fn Situation.bus_with_one_moved(self, taps: Tap) -> Reading {
+  bank = Bank { ..@group.bank(), half_taps: @group.bank().half_taps + 2 * taps }
+  grid.solve(@source, @load, @capacitors.mvar(), bank).bus
 }
 
 spec fn Situation.bus_with(self, more_mvar: i8) -> Reading {
@@ -40,7 +64,7 @@ spec fn Situation.bus_with(self, more_mvar: i8) -> Reading {
 spec fn Situation.has_means_to_lower(self) -> Bool {
   has_closed = any each: Capacitor { @capacitors.breaker(each) is :closed }
   (not @is_collapsing and has_closed and @bus_with(more_mvar: -5) >= @band.low)
-    or any unit: Unit { @group.is_in_service(unit) and @tap(unit) > -8 }
+    or @has_useful_lower()
 }
 
 pub spec fn Situation.can_carry_out(self, command: Command) -> Bool {
@@ -80,8 +104,12 @@ pub fn Situation.best_command(self) -> Command? {
     @bus_with(more_mvar: -5) >= @band.low
   }
 
+  // Nor does a step of the group.
+  claim if result == :step(:together, :raise) { @bus_with_all_moved(taps: 1) <= @band.high }
+  claim if result == :step(:together, :lower) { @bus_with_all_moved(taps: -1) >= @band.low }
+
   // **Rule 7.** The group is never raised to a tap where the bus would read lower.
-  claim if result == :step(:together, :raise) { @bus_at_next_tap() >= @bus }
+  claim if result == :step(:together, :raise) { @bus_with_all_moved(taps: 1) >= @bus }
 
   // **Rule 9.** It steps only those in service, and with none it does nothing.
   claim if result is some(:step(:one(unit), _)) { @group.is_in_service(unit) }
@@ -147,13 +175,27 @@ fn Situation.step(self, direction: Direction) -> Command? {
 
   movers: Movers = if @are_taps_matched() { :together } else { :one(@furthest_behind(direction)) }
   if not @group.can_start(movers, direction) { return none }
-  if movers is :together and direction is :raise and @would_raise_backfire() { return none }
+
+  // On an overloaded line, the current that a raise draws can cost more voltage than the tap gives.
+  stepped = @bus_if_stepped(movers, direction)
+  if movers is :together and direction is :raise and stepped < @bus { return none }
+
+  // A step across a narrow band would be taken back, and the controller would hunt. One that evens
+  // out the taps is safe, since no step of the controller's spreads them again.
+  if @band.is_crossed(@bus, stepped) and not @would_even_out_taps(movers) { return none }
   :step(movers, direction)
 }
 
-// On an overloaded line, the current that a raise draws can cost more voltage than the tap gives.
-fn Situation.would_raise_backfire(self) -> Bool {
-  grid.solve(@source, @load, @capacitors.mvar(), @group.bank_if_raised()).bus < @bus
+fn Situation.bus_if_stepped(self, movers: Movers, direction: Direction) -> Reading {
+  grid.solve(@source, @load, @capacitors.mvar(), @group.bank_if_stepped(movers, direction)).bus
+}
+
+// Whether one is catching up from at least a tap behind the mean of the others. From taps 0, 1 and
+// 0, a raise only changes which is the odd one.
+fn Situation.would_even_out_taps(self, movers: Movers) -> Bool {
+  :one(mover) = movers else return false
+  units = @group.in_service()
+  units.sum(unit => @tap(unit) - @tap(mover)).abs() >= units.size - 1
 }
 
 // A capacitor relieves a collapsing line. One that took the bus out of its band could be opened

@@ -123,8 +123,8 @@ test "one transformer catches up, even if that lowers the bus" {
   expect behind.best_command() == :step(:one(:t3), :raise)
 }
 
-// The policy only pushes the bus toward its band, so it could only hunt by overshooting. The bus is
-// proportional to the source, so comparing ratios at one source covers them all.
+// So no step is held back for crossing until an operator narrows the band. The bus is proportional
+// to the source, so comparing ratios at one source covers them all.
 test "no step can cross the standard band, and a capacitor can only on one transformer" {
   size: grid.BankSize = each(1, 2, 3)
   width = F64(band.standard.high.units) / F64(band.standard.low.units)
@@ -229,4 +229,49 @@ test "a capacitor may carry the bus to the far edge of its band, and no further"
   }
 
   expect reached.has_all(Set.of([32.49, 32.50, 33.50, 33.51]))
+}
+
+// ## In other bands
+
+fn Situation.between(self, low: band.Setpoint, high: band.Setpoint) -> Situation {
+  Situation { ..self, band: Band { low, high } }
+}
+
+test "any band includes both of its ends" {
+  expect situation(each(31, 32)).between(31, 32).best_command() is none
+  expect situation(30.99).between(31, 32).best_command() == :step(:together, :raise)
+  expect situation(32.01).between(31, 32).best_command() == :step(:together, :lower)
+}
+
+test "in a collapse, it's the present band that has to have room for a capacitor" {
+  weak = situation(32.84).collapsing()
+  expect weak.between(32.50, 33.51).best_command() == :switch(:c1, :closed)
+  expect weak.between(30, 33.50).best_command() is none
+}
+
+test "the group may step to the far edge of a narrow band, and no further" {
+  rated = Situation { ..situation(33), source: 132 }  // A tap is 0.4125 kV.
+  expect rated.between(33.10, 33.41).best_command() == :step(:together, :raise)
+  expect rated.between(33.10, 33.40).best_command() is none
+  expect rated.between(32.59, 32.90).best_command() == :step(:together, :lower)
+  expect rated.between(32.60, 32.90).best_command() is none
+}
+
+test "one transformer may cross a narrow band if that evens out the taps" {
+  expect situation(33, taps: each([1, 1, 0], [1, 2, 0])).between(33.01, 33.02).best_command()
+    == :step(:one(:t3), :raise)
+  expect situation(33, taps: [0, 2, 0]).between(33.01, 33.02).best_command()
+    == :step(:one(:t1), :raise)
+  expect situation(33, taps: [0, 1, 0], out: [:t1]).between(33.01, 33.02).best_command()
+    == :step(:one(:t3), :raise)
+  expect situation(33, taps: [0, 1, 0]).between(32.98, 32.99).best_command()
+    == :step(:one(:t2), :lower)
+}
+
+test "it may not if that only changes which is the odd one" {
+  (one_up, one_down) = (situation(33, taps: [0, 1, 0]), situation(33, taps: [1, 1, 0]))
+  expect one_up.between(33.01, 33.02).best_command() is none
+  expect one_up.between(33.01, 33.20).best_command() == :step(:one(:t1), :raise)
+  expect one_down.between(32.98, 32.99).best_command() is none
+  expect one_down.between(32.80, 32.99).best_command() == :step(:one(:t1), :lower)
 }
