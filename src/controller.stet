@@ -20,6 +20,12 @@ pub fn Controller.set_mode(edit self, mode: Mode) {
   self = Controller { mode, band: @band }
 }
 
+// The delay runs on, since the same command may still be wanted.
+pub fn Controller.set_band(edit self, to: Band) {
+  if to == @band { fail Refusal.already_so }
+  @band = to
+}
+
 // Takes the command that's wanted this second, and returns it once it's been wanted for long
 // enough.
 pub fn Controller.consider(edit self, wanted: Command?) -> Command? {

@@ -8,6 +8,17 @@ fn Controller.seconds_until(edit self, command: Command) -> Int {
   seconds
 }
 
+test "a new band lasts through changes of mode, and doesn't start the delay again" {
+  var controller = Controller()
+  for _ in 0..6 { expect controller.consider(raise) is none }
+  controller.set_band(Band { low: 34, high: 35 })
+  expect controller.seconds_until(raise) == 4
+
+  controller.set_mode(:manual)
+  controller.set_mode(:automatic)
+  expect controller.band == Band { low: 34, high: 35 }
+}
+
 test "the delay starts again after a move, a change of mind or a spell in manual mode" {
   var controller = Controller()
   expect controller.seconds_until(raise) == 10

@@ -1,4 +1,5 @@
 // What a caller can select, and the commands that each device takes.
+import ./band { Band }
 import ./breaker { Breaker }
 import ./capacitors { Capacitor }
 import ./group { Movers, Unit }
@@ -12,6 +13,7 @@ pub type Command =
   | switch_transformer(Unit, Breaker)
   | switch(Capacitor, Breaker)
   | set_mode(Mode)
+  | set_band(Band)
 
 pub fn Device.from_name(name: Str) -> Device? {
   if name == "controller" { return :controller }
@@ -44,6 +46,6 @@ pub fn Command.device(self) -> Device {
     :step(movers, _) => :taps(movers)
     :switch_transformer(unit, _) => :taps(:one(unit))
     :switch(capacitor, _) => :capacitor(capacitor)
-    :set_mode(_) => :controller
+    :set_mode(_) | :set_band(_) => :controller
   }
 }

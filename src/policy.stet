@@ -71,7 +71,7 @@ pub spec fn Situation.can_carry_out(self, command: Command) -> Bool {
   match command {
     :step(movers, direction) => @group.allows(movers, direction)
     :switch(capacitor, to) => @capacitors.breaker(capacitor) != to
-    :switch_transformer(_, _) | :set_mode(_) => false
+    :switch_transformer(_, _) | :set_mode(_) | :set_band(_) => false
   }
 }
 

@@ -1,4 +1,5 @@
 // Turns a line into a request, and an answer into its lines. README.md describes the protocol.
+import ./band { Band, Setpoint }
 import ./device { Command, Device }
 import ./grid { Kilovolts, Load, Power, SourceKilovolts }
 import ./group { Unit }
@@ -31,6 +32,9 @@ pub fn parse(line: [u8]) -> Request {
     ["reports", after, run_name] => :reports(parse_report_number(after), run_name)
     ["select", name] => :select(parse_device(name))
     ["cancel", name] => :cancel(parse_device(name))
+    ["operate", "controller", "band", low, high] =>
+      :operate(:set_band(parse_band(low, high) else fail Refusal.bad_number))
+    ["operate", "controller", "band", ..] => fail Refusal.bad_arguments
     ["operate", name, action] => :operate(parse_command(name, action))
     ["stick", name] => :disturb(:stick(parse_unit(name)))
     ["free", name] => :disturb(:free(parse_unit(name)))
@@ -56,6 +60,13 @@ fn parse_report_number(number: Str) -> Size {
 }
 
 fn parse_source(kv: Str) -> SourceKilovolts? { SourceKilovolts.of(try Kilovolts.read(kv)) }
+
+fn parse_setpoint(kv: Str) -> Setpoint? { Setpoint.of(try Kilovolts.read(kv)) }
+
+fn parse_band(low_kv: Str, high_kv: Str) -> Band? {
+  (low, high) = (try parse_setpoint(low_kv), try parse_setpoint(high_kv))
+  if low < high { Band { low, high } } else { none }
+}
 
 fn parse_load(mw: Str, mvar: Str) -> Load? {
   Load { mw: try Power.of(try mw.to_int()), mvar: try Power.of(try mvar.to_int()) }

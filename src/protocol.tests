@@ -24,6 +24,21 @@ expect parse("TRIP T2") == :disturb(:trip(:t2))
 expect parse(each("trip group", "trip c1", "trip controller")) fails :unknown_device
 expect parse(each("trip", "trip t1 t2")) fails :bad_arguments
 
+expect parse("Operate Controller BAND 30 36") == :operate(:set_band(Band { low: 30, high: 36 }))
+expect parse("operate t1 band") fails :unknown_action
+expect parse(each("operate t1 band 31 32", "operate controller manual 31 32")) fails :bad_arguments
+
+test "a band has two numbers from 30 to 36, in order" {
+  wrong =
+    each("29.99 33", "33 36.01", "34 32", "33 33.00", "low 34", "32 nan", "32.001 33", "-31 33")
+  expect parse("operate controller band {wrong}") fails :bad_number
+  expect parse("operate controller band {each("", "32", "x", "32 33 34")}") fails :bad_arguments
+}
+
+test "any band is read as it was written" (asked: Band) {
+  expect parse("operate controller band {asked.low} {asked.high}") == :operate(:set_band(asked))
+}
+
 expect parse("reports 0") == :reports(0, none)
 expect parse("reports 3 Ab1") == :reports(3, "ab1")
 expect parse("reports -1") fails :bad_number

@@ -58,6 +58,7 @@ pub spec fn is_allowed(command: Command, station: Station) -> Bool {
     :switch_transformer(unit, to) => station.group.allows_switch(unit, to)
     :switch(capacitor, to) => is_manual and station.capacitors.breaker(capacitor) != to
     :set_mode(to) => station.controller.mode != to
+    :set_band(to) => station.controller.band != to
   }
 }
 
@@ -91,7 +92,9 @@ pub spec fn was_obeyed(command: Command, before: Station, after: Station) -> Boo
   }
 
   mode = if command is :set_mode(to) { to } else { before.controller.mode }
-  taps_agree and service_agrees and capacitors_agree and after.controller.mode == mode
+  band = if command is :set_band(to) { to } else { before.controller.band }
+  controller_agrees = after.controller.mode == mode and after.controller.band == band
+  taps_agree and service_agrees and capacitors_agree and controller_agrees
 }
 
 pub spec fn moved_in_a_tick(before: Mechanism, after: Mechanism) -> Bool {

@@ -43,6 +43,12 @@ pub type State {
     rules.has_same_service(old @station, @station)
   }
 
+  // **Rule 10.** Nothing else changes the band, and `operate` claims when it does.
+  claim every pub method except [operate] { rules.has_same_band(old @station, @station) }
+
+  // **Rule 11.** The band's ends are in order and in range.
+  claim 30.00 <= @station.controller.band.low < @station.controller.band.high <= 36.00
+
   // **Rule 4.** No second goes unread, counting from second 0, so every fall has a reading before
   // it.
   claim @station.watch.readings.size == @station.seconds + 1
@@ -142,6 +148,14 @@ pub fn State.operate(edit self, caller: Caller, command: Command, now: Monotonic
 
   // **Rule 8.** No operate leaves the bus without a transformer.
   claim if (old @station).group.has_any_in_service() { @station.group.has_any_in_service() }
+
+  // **Rule 10.** The holder of `controller` gets exactly the band that it asks for.
+  claim @station.controller.band
+    == if command is :set_band(asked) and (old @selections).holds(caller, :controller, now) {
+      asked
+    } else {
+      (old @station).controller.band
+    }
 
   @selections.use_up(caller, command.device(), now) catch refusal { return refusal }
   @change_station(:caller(caller), station => station.operate(command)) catch refusal {

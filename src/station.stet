@@ -68,7 +68,7 @@ fn Station.needs_manual_mode(self, command: Command) -> Bool {
   match command {
     :step(:one(unit), _) => @group.is_in_service(unit)
     :step(:together, _) | :switch(_, _) => true
-    :switch_transformer(_, _) | :set_mode(_) => false
+    :switch_transformer(_, _) | :set_mode(_) | :set_band(_) => false
   }
 }
 
@@ -78,6 +78,7 @@ fn Station.carry_out(edit self, command: Command) {
     :switch_transformer(unit, to) => @group.switch(unit, to)
     :switch(capacitor, to) => @capacitors.switch(capacitor, to)
     :set_mode(mode) => @controller.set_mode(mode)
+    :set_band(band) => @controller.set_band(band)
   }
 }
 

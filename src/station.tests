@@ -1,3 +1,7 @@
+import ./band { Band }
+import ./group { Movers }
+import ./mechanism { Direction }
+
 fn Station.run(edit self, seconds: Size) {
   for _ in 0..seconds {
     @advance()
@@ -17,16 +21,33 @@ fn Station.take_out_first(edit self, count: Size) {
   for unit in Unit.all[..count] { @disturb(:trip(unit)) }
 }
 
-// Tries it on a copy, so that it shares no forecast with the policy.
-fn Station.bus_after_a_raise(self) -> grid.Reading {
+// Tries it on a copy, so that it shares no forecast with the policy. The copy has no jams, since
+// the controller can't know of one until it sticks.
+fn Station.bus_after_step(self, movers: Movers, direction: Direction) -> grid.Reading {
   var trial = copy self
-  trial.carry_out(:step(:together, :raise))
+  for unit in Unit.all { trial.disturb(:free(unit)) }
+  trial.carry_out(:step(movers, direction))
   for _ in 0..4 { trial.advance() }
   trial.voltages().bus
 }
 
 fn Station.bus_with(self, more_mvar: Int) -> grid.Reading {
   grid.solve(@source, @load(), @capacitors.mvar() + more_mvar, @group.bank()).bus
+}
+
+// One of three is a tap nearer the band than the others, and a second would take the bus across it.
+fn Station.is_caught_between_taps(self) -> Bool {
+  [lowest, middle, highest] =
+    @group.in_service().sorted_by(unit => @taps()[Int(unit)]) else return false
+  taps = @taps()
+  if taps[Int(highest)] - taps[Int(lowest)] != 1 { return false }
+
+  Band { low, high } = @controller.band
+  if taps[Int(middle)] == taps[Int(lowest)] {
+    @voltages().bus < low and @bus_after_step(:one(middle), :raise) > high
+  } else {
+    @voltages().bus > high and @bus_after_step(:one(middle), :lower) < low
+  }
 }
 
 fn Station.expect_to_come_to_rest(edit self) {
@@ -57,22 +78,33 @@ fn Station.expect_to_come_to_rest(edit self) {
   }
 
   is_stuck = @group.in_service().any(unit => @group.mechanism(unit).drive() is :stuck)
-  is_alone = @group.in_service().size == 1
   is_blocked = is_stuck or @voltages().incoming < 118.80
-  if @voltages().bus < 32.50 {
-    expect @capacitors.mvar() == 15 or (is_alone and @bus_with(more_mvar: 5) > 33.50)
-    expect is_blocked or @taps_in_service() == Set.of([8]) or @bus_after_a_raise() < @voltages().bus
+
+  // No step crosses the standard band, and it leaves a capacitor unused only on one transformer.
+  Band { low, high } = @controller.band
+  is_standard = @controller.band == band.standard
+  may_leave_capacitor = not is_standard or @group.in_service().size == 1
+  is_caught = not is_standard and not is_stuck and @is_caught_between_taps()
+
+  if @voltages().bus < low {
+    expect @capacitors.mvar() == 15 or (may_leave_capacitor and @bus_with(more_mvar: 5) > high)
+    if not is_blocked and not is_caught and @taps_in_service() != Set.of([8]) {
+      raised = @bus_after_step(:together, :raise)
+      expect raised < @voltages().bus or (not is_standard and raised > high)
+    }
   }
 
-  if @voltages().bus > 33.50 {
-    may_not_open = @voltages().incoming < 118.80 or @bus_with(more_mvar: -5) < 32.50
-    expect @capacitors.mvar() == 0 or (is_alone and may_not_open)
-    expect is_stuck or @taps_in_service() == Set.of([-8])
+  if @voltages().bus > high {
+    may_not_open = @voltages().incoming < 118.80 or @bus_with(more_mvar: -5) < low
+    expect @capacitors.mvar() == 0 or (may_leave_capacitor and may_not_open)
+    if not is_stuck and not is_caught and @taps_in_service() != Set.of([-8]) {
+      expect not is_standard and @bus_after_step(:together, :lower) < low
+    }
   }
 
-  if @watch.is_collapsing() and @capacitors.mvar() < 15 { expect @bus_with(more_mvar: 5) > 33.50 }
+  if @watch.is_collapsing() and @capacitors.mvar() < 15 { expect @bus_with(more_mvar: 5) > high }
 
-  expect is_blocked or @taps_in_service().size == 1
+  expect is_blocked or is_caught or @taps_in_service().size == 1
 }
 
 test "the controller waits ten seconds, and starts again if the voltage comes back" {
@@ -298,7 +330,8 @@ fn expect_rest_after(events: [Event]) {
   station.expect_to_come_to_rest()
 }
 
-test "the controller comes to rest, whatever happened before" (events: List<Event>) {
+test "the controller comes to rest, whatever happened before" (drawn: List<Event>) {
+  events = each(drawn, drawn.filter(event => event is not :by_hand(:set_band(_))))
   expect_rest_after(events)
 
   // Most random runs soon lose a transformer, so try this one with all three too.

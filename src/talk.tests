@@ -10,6 +10,18 @@ type Person = ann | bob | cy
 type Name = t1 | t2 | t3 | group | c1 | c2 | c3 | controller
 type Transformer = t1 | t2 | t3
 type Seconds = Int where 1 <= it <= 10
+
+// The ends of a band that callers ask for, in rising order.
+table End    | written: Str | shown: Str {
+  too_low    | "29.99"      | ""
+  lowest     | "30"         | "30.00"
+  usual_low  | "32.5"       | "32.50"
+  usual_high | "33.50"      | "33.50"
+  higher     | "33.51"      | "33.51"
+  highest    | "36.0"       | "36.00"
+  too_high   | "36.01"      | ""
+}
+
 type After = zero | one | too_high
 type Naming = no_run | this_run | another_run
 
@@ -19,6 +31,7 @@ type Event =
   | operate(Person, Name, is_up: Bool)
   | select_and_operate(Person, Name, is_up: Bool)
   | switch(Person, Transformer, is_close: Bool, selects_first: Bool)
+  | set_band(Person, low: End, high: End, selects_first: Bool)
   | poll(Person)
   | reports(Person, After, Naming)
   | hang_up(Person)
@@ -79,6 +92,7 @@ data Model {
   motors: List<Motor> = List.filled(3, Motor {}),
   in_service: List<Int> = [0, 1, 2],
   switched_on: Set<Name> = Set(),  // The closed capacitors, and the controller if it's in manual.
+  band: (End, End) = (:usual_low, :usual_high),
   told_run: Set<Person> = Set(),
 }
 
@@ -153,6 +167,14 @@ fn Model.switch(edit self, person: Person, at: Int, is_close: Bool) -> Text {
   "ok"
 }
 
+fn Model.set_band(edit self, person: Person, low: End, high: End) -> Text {
+  if low is :too_low or high is :too_high or Int(low) >= Int(high) { return "bad_number" }
+  if @cancel(person, :controller) != "ok" { return "not_selected" }
+  if @band == (low, high) { return "already_so" }
+  @band = (low, high)
+  "ok"
+}
+
 fn could_pass_limit(motors: [Motor], in_service: [Int]) -> Bool {
   ends = motors.map(motor => [motor.tap(), F64(motor.target) / 4.0])
   for mix in 0..8 {
@@ -167,8 +189,8 @@ fn Model.poll_lines(self) -> List<Text> {
   mode = if @switched_on.has(:controller) { "manual" } else { "automatic" }
   var lines: List<Text> = [
     "controller.mode {mode}",
-    "controller.low_kv 32.50",
-    "controller.high_kv 33.50",
+    "controller.low_kv {@band.0.shown}",
+    "controller.high_kv {@band.1.shown}",
   ]
   currents = amps(@motors.map(motor => motor.tap()), @in_service)
   for at, motor in @motors {
@@ -234,6 +256,15 @@ fn expect_agreement(events: [Event]) {
 
         line = "operate {name.name} {if is_close { "close" } else { "open" }}"
         expect caller.outcome(line, run) == model.switch(person, Int(transformer), is_close)
+      }
+      :set_band(person, low, high, selects_first) => {
+        edit caller = callers[Int(person)]
+        if selects_first {
+          expect caller.outcome("select controller", run) == model.select(person, :controller)
+        }
+
+        line = "operate controller band {low.written} {high.written}"
+        expect caller.outcome(line, run) == model.set_band(person, low, high)
       }
       :poll(person) => {
         expect callers[Int(person)].outcome("poll", run) == "ok"
@@ -320,6 +351,20 @@ test "a close agrees with the model at each distance, whatever is moving or stuc
   events.push(:jam(each(:t1, :t2), true))
   events.push(:select_and_operate(:bob, each(:t1, :t2, :group), each(true, false)))
   expect_agreement(events + [close, :tick(2), close, :tick(2), close])
+}
+
+test "each band agrees with the model in either mode, whoever asks and however late" {
+  (low, high) = (each(End.all), each(End.all))
+  expect_agreement(
+    take_control + [
+      :select_and_operate(:ann, :controller, each(true, false)),
+      :select(:bob, :controller),
+      :set_band(:cy, low, high, true),
+      :sleep(each(9, 10)),
+      :set_band(:bob, low, high, false),
+      :set_band(:bob, :lowest, :highest, false),
+    ]
+  )
 }
 
 test "a session that's stopped by a panic or a limit releases its selections" {
