@@ -1,8 +1,8 @@
 # Notes
 
 ## Open questions
-- **Is it right to rest outside a band that's narrower than a tap?** A band may be 0.01 kV wide, and a tap moves the bus by about 0.4 kV, so stepping toward it could hunt, against rule 6. I accept every such band, and treat a step of the group that would cross it like a capacitor that would. With `load 40 10` and a band of 33.30 to 33.35, the bus rests at 33.02, though a raise would leave it nearer, at 33.39.
-- **In such a band, which comes first: matched taps or the voltage?** As before, the controller matches the taps even if that takes the bus out of its band, and now it may have no way back. Also as before, it never steps away from a band that it's outside. So with `load 40 10` and taps 0, 1 and 0, the bus is at 33.14. A band of 33.10 to 33.20 ends with the taps matched at 33.02. A band of 33.18 to 33.22 leaves them a tap apart, with 48 A circulating, since raising t1 would cross it and lowering t1 would cross back.
+- **Is it right to rest outside a band that's narrower than a tap?** A band may be 0.01 kV wide, and a tap moves the bus by about 0.4 kV, so stepping toward it could hunt, against rule 6. I accept every such band, and treat a step of the group that would cross it like a capacitor that would. With `load 40 10` and a band of 33.30 to 33.35, the bus rests at 33.02, though a raise would leave it nearer, at 33.40.
+- **In such a band, which comes first: matched taps or the voltage?** As before, the controller matches the taps even if that takes the bus out of its band, and now it may have no way back. Also as before, it never steps away from a band that it's outside. So with `load 40 10` and taps 0, 1 and 0, the bus is at 33.15. A band of 33.10 to 33.20 ends with the taps matched at 33.02. A band of 33.18 to 33.22 leaves them a tap apart, with 48 A circulating, since raising t1 would cross it and lowering t1 would cross back.
 
 ## Settled rules
 - **The incoming voltage is "collapsing"** when it's under 90% of its rating, or has fallen by more than 5% of its rating within 10 seconds, and until neither has been so for 30 seconds. That's judged from one reading a second, so it misses a shorter dip, and a fall from a peak that lasted less than a second.

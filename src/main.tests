@@ -655,6 +655,160 @@ test "two callers can't close and step at once, if that's only safe one at a tim
   })
 }
 
+// ## Setting the band
+
+const band_ends = "controller.low_kv controller.high_kv"
+const capacitor_breakers = "c1.breaker c2.breaker c3.breaker"
+
+fn set_band_and_settle(ends: Str) {
+  expect select_and_operate("controller", "band {ends}") == "ok"
+  settle()
+}
+
+test "a new band is reported, and the controller follows it down and back up" with scenarios {
+  with_steady_load(() => {
+    start = poll_picture("operator")
+    expect start.values.size == 25
+
+    caller = select("operator", "controller")
+    expect outcome("operator", "operate controller band 31.5 32.5") == "ok"
+    expect changes_after(start.latest)
+      == ["caller-{caller} controller.low_kv 31.50", "caller-{caller} controller.high_kv 32.50"]
+    settle()
+    expect poll("{taps} bus.kv") == "-2 -2 -2 32.27"
+
+    set_band_and_settle("32.5 33.5")
+    expect poll("{capacitor_breakers} bus.kv") == "closed open open 32.87"
+    expect changes_after(start.latest).has("controller c1.breaker closed")
+  })
+}
+
+test "a wide band lets the bus sag, and moving one end gives one report" with scenarios {
+  with_steady_load(() => {
+    expect select_and_operate("controller", "band 31 35") == "ok"
+    expect outcome("operator", "load 60 20") == "ok"
+    settle()
+    expect not changes_after(0).any(change => change.starts_with("controller "))
+    expect poll("bus.kv") == "31.41"
+
+    seen = poll_picture("operator").latest
+    caller = select("operator", "controller")
+    expect outcome("operator", "operate controller band 32.5 35") == "ok"
+    expect changes_after(seen) == ["caller-{caller} controller.low_kv 32.50"]
+    settle()
+    expect poll("{capacitor_breakers} bus.kv") == "closed closed open 32.56"
+  })
+}
+
+test "a band that's set in manual mode waits for automatic mode" with scenarios {
+  with_steady_load(() => {
+    expect select_and_operate("controller", "manual") == "ok"
+    set_band_and_settle("31 32")
+    expect poll("controller.mode bus.kv") == "manual 33.02"
+
+    expect select_and_operate("controller", "automatic") == "ok"
+    settle()
+    expect poll("{band_ends} {taps} bus.kv") == "31.00 32.00 -3 -3 -3 31.89"
+  })
+}
+
+test "a badly written band leaves the selection in place" with scenarios {
+  with_steady_load(() => {
+    expect outcome("a", "select controller") == "ok"
+    for ends in ["29.99 33", "33 36.01", "34 32", "low 34"] {
+      expect outcome("a", "operate controller band {ends}") == "bad_number"
+    }
+
+    for action in ["band", "band 32", "band 32 33 34"] {
+      expect outcome("a", "operate controller {action}") == "bad_arguments"
+    }
+
+    expect outcome("a", "operate controller band 30 36") == "ok"
+    expect outcome("a", "operate controller band 31 35") == "not_selected"
+    expect poll(band_ends) == "30.00 36.00"
+  })
+}
+
+test "asking for the present band is refused, and uses up the selection" with scenarios {
+  with_steady_load(() => {
+    seen = poll_picture("operator").latest
+    expect select_and_operate("controller", "band 32.50 33.5") == "already_so"
+    expect changes_after(seen).is_empty()
+    expect outcome("operator", "operate controller band 31 35") == "not_selected"
+  })
+}
+
+test "only the controller's holder can set the band" with scenarios {
+  with_steady_load(() => {
+    expect outcome("operator", "select controller") == "ok"
+    expect outcome("b", "select controller") == "selected_by_other"
+    expect outcome("b", "operate controller band 31 32") == "not_selected"
+    expect outcome("operator", "operate controller band 33.5 34.5") == "ok"
+    settle()
+    expect poll("{capacitor_breakers} bus.kv") == "closed open open 33.66"
+  })
+}
+
+test "the controller follows a new band with just those in service" with scenarios {
+  with_steady_load(() => {
+    expect outcome("operator", "trip t2") == "ok"
+    set_band_and_settle("31 32")
+    expect poll("{taps} bus.kv") == "-3 0 -3 31.65"
+  })
+}
+
+test "callers who set bands at once never get their ends mixed" with scenarios {
+  with_steady_load(() => {
+    bands: List<Text> = ["30.00 31.00", "32.00 33.00", "34.00 35.00"]
+    seen = poll_picture("operator").latest
+    replies = simulate(only: [], () => {
+      tasks.map_index(
+        3,
+        i => send("caller-{i}", "select controller\noperate controller band {bands[i]}"),
+      )
+    })
+
+    // An operate frees the controller, so several may win it in turn.
+    var accepted = List<Text>()
+    for at, reply in replies {
+      expect reply.starts_with("ok ") == reply.ends_with("\nok\n")
+      if reply.starts_with("ok ") { accepted.push(bands[at]) }
+    }
+
+    values = changes_after(seen).map(change => "{change.words().list()[2]}")
+    reported = values.chunks(2).map(ends => ends.join(" "))
+    expect reported.sorted() == accepted and reported.last() == poll(band_ends)
+  })
+}
+
+// This and the next are NOTES.md's open questions.
+test "the controller rests outside a band that lies between two taps" with scenarios {
+  with_steady_load(() => {
+    set_band_and_settle("33.30 33.35")
+    expect not changes_after(0).any(change => change.starts_with("controller "))
+    expect poll("bus.kv") == "33.02"
+
+    set_band_and_settle("33.30 33.40")
+    expect poll("{taps} bus.kv") == "1 1 1 33.40"
+  })
+}
+
+test "taps are matched at a narrow band's expense, but never by stepping away from it"
+    with scenarios {
+  (ends, rest) = each(("33.10 33.20", "0 0 0 0 33.02"), ("33.18 33.22", "0 1 0 48 33.15"))
+  with_steady_load(() => {
+    expect select_and_operate("controller", "manual") == "ok"
+    raise_and_wait("t2")
+    expect select_and_operate("controller", "automatic") == "ok"
+    set_band_and_settle(ends)
+    expect poll("{taps} t2.circulating_amps bus.kv") == rest
+
+    seen = poll_picture("operator").latest
+    settle()
+    expect changes_after(seen).is_empty()
+  })
+}
+
 // ## Reports
 
 test "every caller can collect the same numbered reports" with scenarios {

@@ -222,6 +222,39 @@ test "the controller comes to rest on two transformers, one or none" {
   }
 }
 
+// These widths fall between what one transformer, the group and a capacitor do to the bus.
+test "the controller comes to rest in a narrow band, wherever that lies" {
+  var start = station_at(each([3; 3], [3, 4, 3], [4, 4, 3], [3, 5, 3], [3, 4, 5]), closed: 1)
+  start.take_out_first(each(0..=2))
+  start.disturb(:source(each(123, 131)))
+  start.disturb(:load(:fixed(Load { mw: 40, mvar: 10 })))
+  width = each(1, 16, 30, 55)
+  for low in 3000..=3600 - width by 23 {
+    var station = copy start
+    ends = Band { low: grid.Kilovolts.units(low), high: grid.Kilovolts.units(low + width) }
+    station.operate(:set_band(ends))
+    station.expect_to_come_to_rest()
+  }
+}
+
+test "a new band starts the ten seconds again only if it changes what's wanted" {
+  var station = Station { demand: :fixed(Load { mw: 40, mvar: 10 }) }
+  station.operate(:set_band(Band { low: 31, high: 32 }))
+  station.run(9)
+
+  var same = copy station
+  same.operate(:set_band(Band { low: 30, high: 31 }))
+  expect same.taps() == [0, 0, 0]
+  same.run(1)
+  expect same.taps() == [-1, -1, -1]
+
+  station.operate(:set_band(Band { low: 34, high: 35 }))
+  station.run(9)
+  expect station.taps() == [0, 0, 0] and station.capacitors.mvar() == 0
+  station.run(1)
+  expect station.capacitors.mvar() == 5
+}
+
 // NOTES.md has this as a settled rule.
 test "the controller rests, even if matching the taps costs the line its spare capacitor" {
   var station = station_at([8, 8, 7], closed: 2)
