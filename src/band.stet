@@ -3,7 +3,7 @@ import ./grid { Kilovolts, Reading }
 
 pub type Setpoint = Kilovolts where 30 <= it <= 36
 
-// Both ends are in the band.
+// **Rule 11** is in this type. Both ends are in the band.
 pub data Band { low: Setpoint, high: Setpoint } where low < high
 
 pub const standard = Band { low: 32.50, high: 33.50 }

@@ -170,10 +170,20 @@ fn Situation.mvar_if_switched(self, to: Breaker) -> Int {
 
 // Matched taps move together. Otherwise the one that's furthest behind catches up.
 fn Situation.step(self, direction: Direction) -> Command? {
+  claim if @group.has_any_in_service() and @group.is_idle() {
+    if direction is :raise and @bus < @band.low and not @is_collapsing and @has_useful_raise()
+        or direction is :lower and @bus > @band.high and @has_useful_lower() {
+      result is not none
+    }
+  }
+
   if direction is :raise and @is_collapsing { return none }
   if @has_drive(:stuck) { return none }
 
   movers: Movers = if @are_taps_matched() { :together } else { :one(@furthest_behind(direction)) }
+
+  // Catching up never passes the current limit.
+  prove if @group.is_idle() and @group.is_mismatched() { @group.allows(movers, direction) }
   if not @group.can_start(movers, direction) { return none }
 
   // On an overloaded line, the current that a raise draws can cost more voltage than the tap gives.
@@ -182,6 +192,10 @@ fn Situation.step(self, direction: Direction) -> Command? {
 
   // A step across a narrow band would be taken back, and the controller would hunt. One that evens
   // out the taps is safe, since no step of the controller's spreads them again.
+  prove if @group.is_idle() {
+    @would_even_out_taps(movers) == (@group.is_mismatched() and not @has_odd_one(direction.sign))
+  }
+
   if @band.is_crossed(@bus, stepped) and not @would_even_out_taps(movers) { return none }
   :step(movers, direction)
 }
@@ -194,8 +208,9 @@ fn Situation.bus_if_stepped(self, movers: Movers, direction: Direction) -> Readi
 // 0, a raise only changes which is the odd one.
 fn Situation.would_even_out_taps(self, movers: Movers) -> Bool {
   :one(mover) = movers else return false
-  units = @group.in_service()
-  units.sum(unit => @tap(unit) - @tap(mover)).abs() >= units.size - 1
+  Bank { size, half_taps } = @group.bank()
+  half_taps_behind = (half_taps - size * @group.mechanism(mover).position()).abs()
+  half_taps_behind >= 2 * (size - 1)
 }
 
 // A capacitor relieves a collapsing line. One that took the bus out of its band could be opened
@@ -226,11 +241,20 @@ fn Situation.has_drive(self, drive: Drive) -> Bool {
 }
 
 fn Situation.are_taps_matched(self) -> Bool {
+  claim result == not @group.is_mismatched()
+
   units = @group.in_service()
   units.all(unit => @tap(unit) == @tap(units[0]))
 }
 
 fn Situation.furthest_behind(self, direction: Direction) -> Unit {
+  claim @group.is_in_service(result)
+  claim every unit: Unit {
+    if @group.is_in_service(unit) {
+      if direction is :raise { @tap(result) <= @tap(unit) } else { @tap(result) >= @tap(unit) }
+    }
+  }
+
   @group.in_service().min_by(unit => @tap(unit) * direction.sign)
     else panic("the controller does nothing with none in service")
 }

@@ -149,6 +149,16 @@ pub spec fn rose_across_band(from: Station, to: Station) -> Bool {
   from.voltages().bus < from.controller.band.low and to.voltages().bus > to.controller.band.high
 }
 
+// **Rule 6.** From matched taps at rest, nothing was ordered that will leave the bus on the far
+// side of its band, or take it out. So there will be nothing to take back.
+pub spec fn has_no_overshoot(before: Station, after: Station) -> Bool {
+  if before.group.is_mismatched() or not before.group.is_idle() { return true }
+
+  (bus, band) = (before.voltages().bus, before.controller.band)
+  finished = bus_once_finished(after)
+  (bus < band.low or finished >= band.low) and (bus > band.high or finished <= band.high)
+}
+
 // From one to the other, no tap is sent lower and no capacitor opens.
 spec fn has_no_cut(from: Station, to: Station) -> Bool {
   (every unit: Unit { tap_ordered(to, unit) >= tap_ordered(from, unit) })

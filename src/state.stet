@@ -46,9 +46,6 @@ pub type State {
   // **Rule 10.** Nothing else changes the band, and `operate` claims when it does.
   claim every pub method except [operate] { rules.has_same_band(old @station, @station) }
 
-  // **Rule 11.** The band's ends are in order and in range.
-  claim 30.00 <= @station.controller.band.low < @station.controller.band.high <= 36.00
-
   // **Rule 4.** No second goes unread, counting from second 0, so every fall has a reading before
   // it.
   claim @station.watch.readings.size == @station.seconds + 1

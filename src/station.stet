@@ -110,6 +110,7 @@ pub fn Station.regulate(edit self) {
 
   claim rules.is_toward_band(old self, self)
   claim not rules.rose_across_band(old self, self) and not rules.rose_across_band(self, old self)
+  claim rules.has_no_overshoot(old self, self)
   claim rules.has_no_harmful_raise(old self, self)
   claim rules.spares_those_out_of_service(old self, self)
 
