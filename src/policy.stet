@@ -190,12 +190,13 @@ fn Situation.step(self, direction: Direction) -> Command? {
   stepped = @bus_if_stepped(movers, direction)
   if movers is :together and direction is :raise and stepped < @bus { return none }
 
-  // A step across a narrow band would be taken back, and the controller would hunt. One that evens
-  // out the taps is safe, since no step of the controller's spreads them again.
+  // Catching up evens out the taps, unless it only changes which is the odd one.
   prove if @group.is_idle() {
     @would_even_out_taps(movers) == (@group.is_mismatched() and not @has_odd_one(direction.sign))
   }
 
+  // A step across a narrow band would be taken back, and the controller would hunt. One that evens
+  // out the taps is safe, since no step of the controller's spreads them again.
   if @band.is_crossed(@bus, stepped) and not @would_even_out_taps(movers) { return none }
   :step(movers, direction)
 }

@@ -217,6 +217,8 @@ pub fn State.tick(edit self) {
   spec early = middle.reports.points_after(start.reports.latest)
   spec late = @reports.points_after(middle.reports.latest)
   prove @reports.points_after(start.reports.latest) == early + late
+
+  // Following one half and then the other is the same as following them joined.
   proof points.leads_on(
     points.scan(start.station),
     early,

@@ -108,6 +108,13 @@ pub fn Station.regulate(edit self) {
     }
   }
 
+  // Starting a step changes no voltage yet.
+  claim every unit: Unit {
+    if rules.tap_ordered(self, unit) != rules.tap_ordered(old self, unit) {
+      @voltages() == (old self).voltages()
+    }
+  }
+
   claim rules.is_toward_band(old self, self)
   claim not rules.rose_across_band(old self, self) and not rules.rose_across_band(self, old self)
   claim rules.has_no_overshoot(old self, self)
