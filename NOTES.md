@@ -21,7 +21,7 @@
 3. The current circulating between the transformers never passes its limit, whatever is opened, closed, tripped or stuck.
 4. The controller never starts to raise a tap while the incoming voltage is collapsing.
 5. I never miss a change without being told, even across a restart: reports are numbered in order with no gaps, and following them gives me what a poll would. A request that names another run gets no reports, and nor does a bare old number on a connection that hasn't been told the run.
-6. With any transformers in service, under a steady load the controller comes to rest, with the voltage in its band if it has the means. A raise that would lower the bus isn't a means, and nor is lowering a tap to lift it. Nor is a capacitor that would take the bus from under its band to over it, or the reverse, and it never switches one. The same goes for a step of the group. It never hunts. A capacitor that it closes with the bus in its band leaves the bus in its band.
+6. With any transformers in service, under a steady load the controller comes to rest, with the voltage in its band if it has the means. A raise that would lower the bus isn't a means, and nor is lowering a tap to lift it. Nor is a capacitor that would take the bus from under its band to over it, or the reverse, and it never switches one. The same goes for a step that would cross the band, unless it evens out mismatched taps. It never hunts. A capacitor that it closes with the bus in its band leaves the bus in its band.
 7. The controller never starts a raise of the group that would lower the bus. Raising all that are in service, even just one, is a raise of the group.
 8. A transformer's breaker changes only by its holder's operate or by a trip, and no operate ever takes the last transformer out of service.
 9. The controller never steps a transformer that's out of service, and does nothing with none in service.
@@ -44,7 +44,7 @@
 - The line's reactive power, which decides between a tap and a capacitor, is worked out at rated voltage. It includes what the transformers absorb, which is 10 Mvar at 100 MW.
 - The incoming voltage is sampled at the start, and then once a simulated second, just before the controller's turn, so `incoming.state` can lag by that long.
 - The controller matches taps in the direction that the bus needs, or if it needs neither, toward the majority of three or the lower of two. If that would take a raise, it waits until any collapse is over.
-- One transformer catching up may take the bus across its band, unless that would only change which of three is a tap from the other two.
+- One transformer catching up evens out the taps, and so may take the bus across its band, unless it would only change which of three is a tap from the other two.
 - The controller looks at the band once a simulated second, so one that's set and set back within a second doesn't restart its 10 seconds.
 - The controller waits for a moving mechanism before it switches a capacitor, even in a collapse, but not for one that's stuck or out of service.
 - The controller may raise the group if `bus.kv` would read the same. Holding back a raise doesn't mark the line as collapsing. One transformer catching up with the others, and an operator's raise, may lower the bus.

@@ -1,6 +1,6 @@
 # Parallel transformer tap changers
 
-A simulated substation for control room software to poll and command over TCP. At the end of a long 132 kV line, three transformers and three capacitors hold a bus at 33 kV while the load changes. Callers select a device before operating it, collect numbered change reports, and can make a mechanism stick halfway or trip a transformer.
+A simulated substation for control room software to poll and command over TCP. At the end of a long 132 kV line, three transformers and three capacitors hold a bus at 33 kV while the load changes. Callers select a device before operating it, collect numbered change reports, and can set the voltage band, make a mechanism stick halfway or trip a transformer.
 
     stet build
     tmp/main --listen 127.0.0.1:9000
@@ -12,7 +12,7 @@ In another Bash terminal, this steps the group while one mechanism sticks:
     exec 3<>/dev/tcp/127.0.0.1/9000
     printf '%s\n' 'select controller' 'operate controller manual' \
       'stick t2' 'select group' 'operate group raise' >&3
-    sleep 5; echo poll >&3; head -29 <&3
+    sleep 5; echo poll >&3; head -31 <&3
 
 If the server has just started, the poll includes:
 
@@ -44,7 +44,7 @@ A request is one line of up to 256 bytes, in either case. The reply is `ok`, per
 | `t1`, `t2`, `t3` | `raise`, `lower`, and `open` or `close` for its breaker |
 | `group` | `raise`, `lower`, which move those in service. Selecting it holds all three |
 | `c1`, `c2`, `c3` | `close`, `open` |
-| `controller` | `automatic`, as it starts, or `manual`. The other devices obey callers only in manual mode, except to work a transformer's breaker or to step one that's out of service |
+| `controller` | `automatic`, as it starts, `manual`, or `band LOW HIGH`. The other devices obey callers only in manual mode, except to work a transformer's breaker or to step one that's out of service |
 
 | Point | Values |
 |-|-|
@@ -52,6 +52,7 @@ A request is one line of up to 256 bytes, in either case. The reply is `ok`, per
 | `incoming.state` | `healthy`, `collapsing` |
 | `load.mode`, `load.mw`, `load.mvar` | `daily` or `fixed`, and what's drawn at 33 kV |
 | `controller.mode` | `automatic`, `manual` |
+| `controller.low_kv`, `controller.high_kv` | The ends of the band, which start at 32.50 and 33.50 |
 | `t1.tap` | -8 to 8, with a half while it's between two |
 | `t1.drive` | `idle`, `raising`, `lowering`, `stuck` |
 | `t1.circulating_amps` | Positive for a transformer that's above the mean of those in service |
@@ -67,8 +68,9 @@ Numbers start again when the server does, so each start has a new run name, of u
 - **Opening or closing a transformer** is refused with the first of these that applies: `already_so`, `moving` for its own mechanism, `stuck` for a close, `last_in_service` for an open, and `circulating_limit` for a close.
 - **Out of service,** a transformer carries 0 A, and its tap affects no voltage. Its holder may step it with no current limit, to line it up before closing, and it can still stick. The controller doesn't step it, match it or wait for it, and never works these breakers.
 - **The transformers' reactance** is 0.1 per unit with three in service, 0.15 with two and 0.3 with one. With none, `bus.kv` is 0.00, `incoming.kv` equals the source, the controller does nothing, and a group step in manual mode is refused with `none_in_service`.
-- **The controller** holds the bus between 32.5 and 33.5 kV, and acts once it has wanted the same thing for 10 seconds. It switches a capacitor if that leaves the line less reactive power to carry, and otherwise steps the taps together. If one means has run out, it uses the other. It also brings mismatched taps back together, and leaves the taps alone while one in service is stuck.
-- **On one transformer, a capacitor can move the bus by more than the band's width.** The controller switches none that would take `bus.kv` from under its band to over it, or the reverse. It uses the taps if it may, and otherwise rests outside the band with that capacitor unused.
+- **The controller** holds the bus in its band, which includes both ends, and acts once it has wanted the same thing for 10 seconds. It switches a capacitor if that leaves the line less reactive power to carry, and otherwise steps the taps together. If one means has run out, it uses the other. It also brings mismatched taps back together, and leaves the taps alone while one in service is stuck.
+- **The band** is set in either mode, as in `operate controller band 31.5 32.5`, and lasts through changes of mode. Both ends are in kV from 30.00 to 36.00, with LOW under HIGH. Other numbers are `bad_number`, and too few or too many are `bad_arguments`, which both leave the selection in place. The present band is `already_so`. Setting it moves nothing by itself, and the controller's 10 seconds run on if it still wants the same thing.
+- **One move can be wider than the band:** a capacitor on one transformer, or even a tap in a band of under about 0.5 kV. The controller switches no capacitor, and starts no step of the group, that would take `bus.kv` from under its band to over it, or the reverse. It uses the other means if it may, and otherwise rests outside the band. In a band of under about 0.15 kV, it can also rest with one transformer a tap from the other two. NOTES.md has examples.
 - **On an overloaded line, a raise can lower the bus.** The controller starts no raise of the group that would leave `bus.kv` reading lower, and closes a capacitor instead, or rests. Try `source 200` and `load 319 7`. It never lowers a tap to lift the bus, so if the taps are already past the peak, it can rest under a band that a lower tap would reach.
 - **The incoming voltage is collapsing** if it's under 118.8 kV or has fallen by over 6.6 kV in 10 seconds, and for 30 seconds afterward. The controller then starts no raise and opens no capacitor. With the bus in its band, it closes the first open capacitor if the bus would still be in the band, and does that before matching taps. Try `source 110`, or `load 145 10` to see the controller's own steps pull the line down.
 
@@ -87,6 +89,10 @@ These are proved of the state that the connections share, for each of its public
 - A breaker changes only by its holder's operate, or by a `trip` of that transformer, which always leaves it open. No operate takes the last transformer out of service.
 - In either mode, the station allows opening one just when it's not moving and another is in service. It allows closing one just when it's at rest on a tap and the current limit can't be passed.
 
+**The band (10 and 11)**
+- The band changes only by an operate from the caller who holds `controller`, who always gets exactly the band that it asks for. Asking for the present one is refused. Setting it changes no mode and commands no equipment, and a change of mode leaves it alone.
+- Its low end is always under its high end, and both are from 30.00 to 36.00 kV.
+
 **Mechanisms and circulating current (3)**
 - Circulating current is 72 A for each tap from the mean of those in service, and 0 A out of service. It never passes 100 A, and no two in service are ever three taps apart, whatever is opened, closed, tripped, moving or stuck.
 - A mechanism moves only as time passes, only toward its destination, and by at most half a tap a second. Unless it's stuck, each second brings it a second nearer to arriving. A stuck one stays put, and only a `free` request ends a jam.
@@ -104,16 +110,17 @@ These are proved of the state that the connections share, for each of its public
 - It never steps a transformer that's out of service, and does nothing with none in service. The taps, mechanisms and group below are those in service.
 - While the bus is under its band, the controller lowers no tap and opens no capacitor, and the reverse while it's over. Inside the band, it closes a capacitor only in a collapse, and that leaves the bus in the band. With the taps matched, it does nothing else there.
 - It switches no capacitor that takes the bus from under its band to over it, or the reverse.
+- With the taps matched and at rest, it starts nothing that would, once finished, leave the bus on the far side of its band or take it out, at that second's load and source.
 - In a collapse, with the bus in its band and each mechanism at rest or stuck, it chooses the first open capacitor whenever the band has room for it.
 - It starts no raise of the group that would, once finished, leave the bus reading lower, at that second's load, source and capacitors.
-- Whatever it chooses can be carried out. With a transformer in service, the bus out of its band and every mechanism at rest, it chooses a move whenever one is left that a collapse doesn't rule out, other than such a raise or such a capacitor.
+- Whatever it chooses can be carried out. With a transformer in service, the bus out of its band and every mechanism at rest, it chooses a move whenever one is left that a collapse doesn't rule out, other than such a raise, or a move that would cross the band without evening out the taps.
 
 The proofs begin at a parsed request and end at the values that a reply is written from. They take the circuit's voltages as given, and wouldn't see new code that replaced the whole state. These are only tested:
 - Reading requests and writing replies, including which code a refusal has, how a point's value is written, and that a poll's points and its `latest` are from one moment. Three callers' replies are compared with a plain model.
 - The circuit's voltages, the daily load, and that 72 A a tap agrees with Ohm's law.
 - That the station's seconds keep to `--tick` without drifting, and that a step takes 4 of them.
-- That the controller acts on its choice after 10 seconds, picks a capacitor just when the circuit shows that it relieves the line, matches the taps, and opens no capacitor in a collapse.
-- That it comes to rest and never hunts. That depends on no one tap step crossing the whole band, which is tested on a spread of loads. From drawn histories, with any number in service, and on weak and overloaded lines, it never returns to a setting that it has left.
+- That the controller acts on its choice after 10 seconds, even through a change of band, picks a capacitor just when the circuit shows that it relieves the line, matches the taps, and opens no capacitor in a collapse.
+- That it comes to rest and never hunts. From drawn histories, with any number in service, in narrow bands, and on weak and overloaded lines, it never returns to a setting that it has left.
 - That each start has a new run name, and that replies carry it. It's 128 random bits, so a repeat is only vanishingly unlikely. A display is followed through drawn restarts and reconnections.
 - Each report's time and cause, and that none repeats a point's value.
 - That a connection that's stopped by a panic or a memory limit releases its selections.
@@ -121,4 +128,4 @@ The proofs begin at a parsed request and end at the values that a reply is writt
 The program's own code is proved not to overflow or index out of range, apart from counts such as the seconds and reports so far. Those are checked as it runs, and so is the assumption that voltages stay under 250 kV.
 
 ## The code
-In src/, **talk** and **protocol** handle a connection, and **run** names this start of the server. **state** is what connections share: the **selections**, the **reports** of changed **points**, and the **station**. That has a circuit (**grid**, **demand**), equipment (**group**, **mechanism**, **breaker**, **capacitors**) and automation (**collapse**, **policy**, **controller**). **rules** has the terms that the claims about the station use.
+In src/, **talk** and **protocol** handle a connection, and **run** names this start of the server. **state** is what connections share: the **selections**, the **reports** of changed **points**, and the **station**. That has a circuit (**grid**, **demand**), equipment (**group**, **mechanism**, **breaker**, **capacitors**) and automation (**band**, **collapse**, **policy**, **controller**). **rules** has the terms that the claims about the station use.
