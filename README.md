@@ -75,14 +75,14 @@ Numbers start again when the server does, so each start has a new run name, of u
 - **The incoming voltage is collapsing** if it's under 118.8 kV or has fallen by over 6.6 kV in 10 seconds, and for 30 seconds afterward. The controller then starts no raise and opens no capacitor. With the bus in its band, it closes the first open capacitor if the bus would still be in the band, and does that before matching taps. Try `source 110`, or `load 145 10` to see the controller's own steps pull the line down.
 
 ## What's proved, and what's tested
-These are proved of the state that the connections share, for each of its public methods. The numbers are those of the rules in NOTES.md.
+These are proved, within the limits that follow the list. The numbers are those of the rules in NOTES.md.
 
 **Selecting and operating (1 and 2)**
-- A select succeeds just when nobody else holds that equipment, and gives that caller that device for 10 seconds. Nothing else gives a selection, and nothing ends one early but its holder's operate, cancel or hanging up.
-- Two callers never hold the same device, or the group and one of its transformers. No caller's operate commands what another holds.
+- A select succeeds just when nobody else holds that equipment, and gives that caller that device for 10 seconds. Nothing else gives a selection, and nothing ends one early but its holder's operate or cancel, or the end of its connection.
+- Two callers never hold the same device, or the group and one of its transformers. No caller's operate commands what another holds. A selection doesn't hold off the controller, or anyone's `trip`, `stick` or `free`.
 - An operate is accepted just when that caller holds an unexpired selection of that device and the station allows the command. That device is then given that command, and no other is given any. If it's refused, the station doesn't change. Either way, the selection is over.
 - The station allows a change to the other mode. In manual mode, it also allows switching a capacitor to its other state, and a step whose mechanisms are at rest, have a tap to go to and can't pass the current limit. A group step moves just those in service, and needs at least one. A step of one that's out of service needs no manual mode, and has no current limit.
-- No other request but a `trip` commands a device, and nor does the controller in manual mode.
+- The only requests that command a device are `operate` and `trip`. In manual mode, the controller commands none.
 - No two connections get the same number. Each select, cancel and operate reaches these rules with its own connection's number and a fresh reading of the clock, and is refused just if they refuse it.
 
 **Transformers' breakers (8)**
@@ -90,16 +90,16 @@ These are proved of the state that the connections share, for each of its public
 - In either mode, the station allows opening one just when it's not moving and another is in service. It allows closing one just when it's at rest on a tap and the current limit can't be passed.
 
 **The band (10 and 11)**
-- The band changes only by an operate from the caller who holds `controller`, who always gets exactly the band that it asks for. Asking for the present one is refused. Setting it changes no mode and commands no equipment, and a change of mode leaves it alone.
+- The band changes only by an operate from the caller who holds `controller`, and then to exactly what was asked. That caller may set any valid band but the present one. Setting it changes no mode and commands no equipment, and a change of mode leaves it alone.
 - Its low end is always under its high end, and both are from 30.00 to 36.00 kV.
 
 **Mechanisms and circulating current (3)**
-- Circulating current is 72 A for each tap from the mean of those in service, and 0 A out of service. It never passes 100 A, and no two in service are ever three taps apart, whatever is opened, closed, tripped, moving or stuck.
+- Circulating current is 72 A for each tap from the mean of those in service, and 0 A out of service. It never passes 100 A, and no two in service are ever three taps apart, whatever is opened, closed, tripped, moving or stuck. This is the current at rated voltage, so above that voltage a real one could pass 100 A.
 - A mechanism moves only as time passes, only toward its destination, and by at most half a tap a second. Unless it's stuck, each second brings it a second nearer to arriving. A stuck one stays put, and only a `free` request ends a jam.
 
 **Collapse (4)**
 - The incoming voltage is read at the start, and then once each simulated second. The line is marked collapsing just when one of the last 30 readings was under 118.8 kV, or over 6.6 kV below one of the ten before it.
-- The controller starts no raise while it's so marked, and so none while the line is under 118.8 kV.
+- The controller starts no raise while it's so marked, and so none while the line is under 118.8 kV. A raise that has already begun goes on.
 
 **Reports (5)**
 - Reports are numbered from 1 with no gaps, and never change. A page holds the first 500 above AFTER that are among the last 100,000, or all of those if there are fewer, and `lost` is exactly how many it skipped.
@@ -110,13 +110,16 @@ These are proved of the state that the connections share, for each of its public
 - It never steps a transformer that's out of service, and does nothing with none in service. The taps, mechanisms and group below are those in service.
 - While the bus is under its band, the controller lowers no tap and opens no capacitor, and the reverse while it's over. Inside the band, it closes a capacitor only in a collapse, and that leaves the bus in the band. With the taps matched, it does nothing else there.
 - It switches no capacitor that takes the bus from under its band to over it, or the reverse.
-- With the taps matched and at rest, it starts nothing that would, once finished, leave the bus on the far side of its band or take it out, at that second's load and source.
+- With the taps matched and at rest, it starts no move that would take the bus across its band or out of it. A step that matches the taps can do either.
 - In a collapse, with the bus in its band and each mechanism at rest or stuck, it chooses the first open capacitor whenever the band has room for it.
-- It starts no raise of the group that would, once finished, leave the bus reading lower, at that second's load, source and capacitors.
-- Whatever it chooses can be carried out. With a transformer in service, the bus out of its band and every mechanism at rest, it chooses a move whenever one is left that a collapse doesn't rule out, other than such a raise, or a move that would cross the band without evening out the taps.
+- It starts no raise of the group that would leave the bus reading lower.
+- Whatever it chooses can be carried out.
+- With the bus out of its band and every mechanism at rest, it chooses a move toward the band if one is left. These don't count: a raise or an opened capacitor in a collapse, a raise of the group that would lower the bus, and a move that would cross the band without evening out the taps.
+
+Each of the controller's rules is about one move, judged by where it would leave the bus at that second's load and source. They don't promise that the bus reaches its band, or that the controller's own moves keep the line out of a collapse. REVIEWS.md has examples of both.
 
 The proofs begin at a parsed request and end at the values that a reply is written from. They take the circuit's voltages as given, and wouldn't see new code that replaced the whole state. These are only tested:
-- Reading requests and writing replies, including which code a refusal has, how a point's value is written, and that a poll's points and its `latest` are from one moment. Three callers' replies are compared with a plain model.
+- Reading requests and writing replies, including which code a refusal has, that each point shows the right value, and that a poll's points and its `latest` are from one moment. Three callers' replies are compared with a plain model.
 - The circuit's voltages, the daily load, and that 72 A a tap agrees with Ohm's law.
 - That the station's seconds keep to `--tick` without drifting, and that a step takes 4 of them.
 - That the controller acts on its choice after 10 seconds, even through a change of band, picks a capacitor just when the circuit shows that it relieves the line, matches the taps, and opens no capacitor in a collapse.
