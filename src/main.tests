@@ -809,6 +809,50 @@ test "taps are matched at a narrow band's expense, but never by stepping away fr
   })
 }
 
+// ## The controller's wait
+
+// The second, point and value of each report so far that contains the words.
+fn timeline(words: Str) -> List<Text> {
+  reply = send("reader", "reports 0")
+  close("reader")
+  expect field(reply, "lines") == field(reply, "latest")
+  reply.lines()[1..].filter(line => line.contains(words)).map(line => {
+    [_, second, _, name, value] = line.words().list() else panic("that isn't a report")
+    "{second} {name} {value}"
+  })
+}
+
+test "a step starts ten seconds after the daily load takes the bus out of its band" with scenarios {
+  with_server(() => {
+    wait(90s)
+    expect timeline("bus.kv 33.51") == ["72 bus.kv 33.51"]
+    expect timeline(" controller ")
+      == ["82 t1.drive lowering", "82 t2.drive lowering", "82 t3.drive lowering"]
+  })
+}
+
+test "the wait for another step begins when the last one ends" with scenarios {
+  with_steady_load(() => {
+    expect outcome("a", "source 150") == "ok"
+    wait(45s)
+    expect timeline("t1.drive") == [
+      "11 t1.drive lowering",
+      "15 t1.drive idle",
+      "25 t1.drive lowering",
+      "29 t1.drive idle",
+      "39 t1.drive lowering",
+      "43 t1.drive idle",
+    ]
+  })
+}
+
+test "two capacitors in a row are eleven seconds apart" with scenarios {
+  with_server(() => {
+    settle_after("load 60 20")
+    expect timeline(".breaker") == ["11 c1.breaker closed", "22 c2.breaker closed"]
+  })
+}
+
 // ## Reports
 
 test "every caller can collect the same numbered reports" with scenarios {
