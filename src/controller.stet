@@ -11,6 +11,22 @@ pub type Controller {
   pub readonly band: Band = band.standard,
   pending: Command? = none,
   seconds_pending: Int = 0,
+
+  // What it wanted at each of its turns since it last moved or was in manual mode.
+  pub readonly wants: ProofOnly<List<Command?>> = proof_only([]),
+}
+
+spec fn is_up(want: Command?) -> Bool { want is some(:step(_, :raise) | :switch(_, :closed)) }
+spec fn is_down(want: Command?) -> Bool { want is some(:step(_, :lower) | :switch(_, :open)) }
+
+spec fn are_same_way(a: Command?, b: Command?) -> Bool {
+  (is_up(a) and is_up(b)) or (is_down(a) and is_down(b))
+}
+
+// It wanted a move the same way as this one at its turn ten seconds ago, and at each turn since.
+pub spec fn Controller.has_waited_for(self, wanted: Command?) -> Bool {
+  @wants.size >= 10
+    and every at in @wants.size - 10..@wants.size { are_same_way(@wants[at], wanted) }
 }
 
 pub fn Controller.new() -> Controller { Controller {} }
@@ -30,10 +46,18 @@ pub fn Controller.set_band(edit self, to: Band) {
 // enough.
 pub fn Controller.consider(edit self, wanted: Command?) -> Command? {
   claim result is none or (result == wanted and @mode is :automatic)
+  claim if result is not none { (old self).has_waited_for(wanted) }
+  claim if @mode is :automatic {
+    @wants == if result is none { old @wants + [wanted] } else { [] }
+  }
 
   if @mode is :manual { return none }
   if wanted is none or wanted != @pending { @seconds_pending = 0 }
   @pending = wanted
   @seconds_pending += 1
-  if @seconds_pending < delay_seconds { none } else { @pending.take() }
+  @wants = proof_only(@wants + [wanted])
+  if @seconds_pending < delay_seconds { return none }
+
+  @wants = proof_only([])
+  @pending.take()
 }

@@ -92,8 +92,26 @@ pub fn Station.advance(edit self) {
   @watch.sample(@voltages().incoming)
 }
 
+fn Station.wanted_move(self) -> Command? {
+  situation = Situation {
+    bus: @voltages().bus,
+    band: @controller.band,
+    is_collapsing: @watch.is_collapsing(),
+    source: @source,
+    load: @load(),
+    group: @group,
+    capacitors: @capacitors,
+  }
+
+  situation.best_command()
+}
+
 // Gives the controller its turn, once a second.
 pub fn Station.regulate(edit self) {
+  // **Rule 12.** Nothing moves until the wait is over.
+  claim (old @controller).has_waited_for((old self).wanted_move())
+    or rules.has_same_orders(old self, self)
+
   claim rules.has_same_positions(old self, self)
   claim rules.has_same_service(old self, self)
   claim @group.bank() == (old @group).bank()
@@ -142,17 +160,7 @@ pub fn Station.regulate(edit self) {
   // The panic below, which would end the server, can't happen.
   claim Station.carry_out never failed
 
-  situation = Situation {
-    bus: @voltages().bus,
-    band: @controller.band,
-    is_collapsing: @watch.is_collapsing(),
-    source: @source,
-    load: @load(),
-    group: @group,
-    capacitors: @capacitors,
-  }
-
-  command = @controller.consider(situation.best_command()) else return
+  command = @controller.consider(@wanted_move()) else return
   @carry_out(command) catch _ {
     panic("the policy only chooses commands that can be carried out")
   }
