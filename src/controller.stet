@@ -52,9 +52,15 @@ pub fn Controller.consider(edit self, wanted: Command?) -> Command? {
   }
 
   if @mode is :manual { return none }
-  if wanted is none or wanted != @pending { @seconds_pending = 0 }
+
+  // No time has passed at the turn that begins a wait.
+  @seconds_pending = if wanted is not none and wanted == @pending {
+    @seconds_pending + 1
+  } else {
+    0
+  }
+
   @pending = wanted
-  @seconds_pending += 1
   @wants = proof_only(@wants + [wanted])
   if @seconds_pending < delay_seconds { return none }
 

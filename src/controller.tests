@@ -1,9 +1,9 @@
 const raise: Command = :step(:together, :raise)
 const lower: Command = :step(:together, :lower)
 
-// How many seconds of wanting the command it takes to be given it.
+// How many seconds after its next turn it's given the command, if it keeps wanting it.
 fn Controller.seconds_until(edit self, command: Command) -> Int {
-  var seconds = 1
+  var seconds = 0
   while @consider(command) is none { seconds += 1 }
   seconds
 }
@@ -24,10 +24,10 @@ test "the delay starts again after a move, a change of mind or a spell in manual
   expect controller.seconds_until(raise) == 10
   expect controller.seconds_until(raise) == 10
 
-  for _ in 0..9 { expect controller.consider(raise) is none }
+  for _ in 0..10 { expect controller.consider(raise) is none }
   expect controller.seconds_until(lower) == 10
 
-  for _ in 0..9 { expect controller.consider(raise) is none }
+  for _ in 0..10 { expect controller.consider(raise) is none }
   controller.set_mode(:manual)
   controller.set_mode(:automatic)
   expect controller.seconds_until(raise) == 10

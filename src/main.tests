@@ -365,7 +365,7 @@ test "taps and capacitors obey either the controller or the operators" with scen
     expect poll("t1.tap c1.breaker") == "0 open"
 
     expect select_and_operate("controller", "automatic") == "ok"
-    wait(10s)
+    wait(11s)
     expect send("a", "reports 0").contains(" controller c1.breaker closed\n")
   })
 }

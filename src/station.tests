@@ -110,11 +110,11 @@ fn Station.expect_to_come_to_rest(edit self) {
 test "the controller waits ten seconds, and starts again if the voltage comes back" {
   var station = Station()
   station.disturb(:source(145))
-  station.run(9)
+  station.run(10)
   station.disturb(:source(139))
   station.run(1)
   station.disturb(:source(145))
-  station.run(9)
+  station.run(10)
   expect station.taps() == [0, 0, 0]
   station.run(1)
   expect station.taps() == [-1, -1, -1]
@@ -122,7 +122,7 @@ test "the controller waits ten seconds, and starts again if the voltage comes ba
 
 test "a raise that's about to begin is dropped when the line collapses" {
   var station = Station { source: 130, demand: :fixed(Load { mw: 40, mvar: 0 }) }
-  station.run(9)
+  station.run(10)
   var healthy = copy station
   healthy.run(1)
   expect healthy.taps() == [1, 1, 1]
@@ -167,7 +167,7 @@ test "a capacitor for a collapsing line has the usual delay" {
   var station = station_at([8; 3], closed: 0)
   station.disturb(:source(121))
   station.disturb(:load(:fixed(Load { mw: 43, mvar: 0 })))
-  station.run(9)
+  station.run(10)
   expect station.watch.is_collapsing() and station.capacitors.mvar() == 0
   station.run(1)
   expect station.capacitors.breaker(:c1) is :closed
@@ -240,7 +240,7 @@ test "the controller comes to rest in a narrow band, wherever that lies" {
 test "a new band starts the ten seconds again only if it changes what's wanted" {
   var station = Station { demand: :fixed(Load { mw: 40, mvar: 10 }) }
   station.operate(:set_band(Band { low: 31, high: 32 }))
-  station.run(9)
+  station.run(10)
 
   var same = copy station
   same.operate(:set_band(Band { low: 30, high: 31 }))
@@ -249,7 +249,7 @@ test "a new band starts the ten seconds again only if it changes what's wanted" 
   expect same.taps() == [-1, -1, -1]
 
   station.operate(:set_band(Band { low: 34, high: 35 }))
-  station.run(9)
+  station.run(10)
   expect station.taps() == [0, 0, 0] and station.capacitors.mvar() == 0
   station.run(1)
   expect station.capacitors.mvar() == 5
@@ -323,7 +323,7 @@ fn Station.expect_the_better_move(edit self) {
   relief = @mvar_on_line(mvar) - @mvar_on_line(switched)
   if relief.abs() < 0.25 { return }
 
-  @run(10)
+  @run(11)
   expect @capacitors.mvar() == if relief > 0.0 { switched } else { mvar }
   expect (@taps() == [0, 0, 0]) == (relief > 0.0)
 }

@@ -38,7 +38,7 @@ fn ask(socket: net.Conn, request: Str) -> Reply {
 fn check_the_controller_runs(socket: net.Conn) {
   if ask(socket, "load 80 30").header != "ok" { panic("the load was refused") }
 
-  // At the default tick, the third capacitor would take 30 seconds.
+  // At the default tick, the third capacitor would take 33 seconds.
   deadline = Clock.monotonic() + 20s
   while not ask(socket, "poll").lines.has("c3.breaker closed") {
     if Clock.monotonic() > deadline { panic("the controller didn't answer the load") }
