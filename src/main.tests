@@ -853,6 +853,43 @@ test "two capacitors in a row are eleven seconds apart" with scenarios {
   })
 }
 
+// Sends the two requests in turn, one every five seconds.
+fn alternate(first: Str, second: Str, seconds: Size) {
+  for turn in 0..seconds / 5 {
+    due = Clock.monotonic() + 5s
+    expect outcome("a", if turn % 2 == 0 { first } else { second }) == "ok"
+    wait(due - Clock.monotonic())
+  }
+}
+
+fn bus_readings() -> List<F64> {
+  timeline("bus.kv").map(line => line.words().last()?.to_float() else panic("that isn't a voltage"))
+}
+
+test "a load that calls for a tap and a capacitor in turn doesn't stall the controller"
+    with scenarios {
+  with_server(() => {
+    expect outcome("a", "source 129") == "ok"
+    alternate("load 40 0", "load 40 1", seconds: 40)
+    (moves, seen) = (timeline(" controller "), bus_readings().size)
+    expect moves.count(line => line.contains("t1.drive") or line.contains(".breaker")) == 2
+
+    alternate("load 40 0", "load 40 1", seconds: 560)
+    expect timeline(" controller ") == moves
+    expect bus_readings()[seen - 1..].min() == 32.48
+  })
+}
+
+test "a bus that's under and over its band in turn gets no move" with scenarios {
+  with_steady_load(() => {
+    alternate("source 136.5", "source 141.5", seconds: 600)
+    readings = bus_readings()
+    expect readings.size == 120
+      and readings.chunks(2).all(pair => pair[0] < 32.5 and pair[1] > 33.5)
+    expect timeline(" controller ").is_empty()
+  })
+}
+
 // ## Reports
 
 test "every caller can collect the same numbered reports" with scenarios {
