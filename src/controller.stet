@@ -46,7 +46,7 @@ pub fn Controller.set_band(edit self, to: Band) {
 // enough.
 pub fn Controller.consider(edit self, wanted: Command?) -> Command? {
   claim result is none or (result == wanted and @mode is :automatic)
-  claim if result is not none { (old self).has_waited_for(wanted) }
+  claim result == if (old self).has_waited_for(wanted) { wanted } else { none }
   claim if @mode is :automatic {
     @wants == if result is none { old @wants + [wanted] } else { [] }
   }

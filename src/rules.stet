@@ -217,3 +217,21 @@ pub spec fn spares_those_out_of_service(before: Station, after: Station) -> Bool
     before.group.is_in_service(unit) or tap_ordered(after, unit) == tap_ordered(before, unit)
   }
 }
+
+// **Rule 12.** If its wait is over, the controller makes the move that it wants now, and has to
+// wait afresh. Otherwise it orders nothing, and in automatic mode this turn counts toward the wait.
+pub spec fn moved_just_when_due(wanted: Command?, before: Station, after: Station) -> Bool {
+  if wanted is some(command) and before.controller.has_waited_for(wanted) {
+    return was_obeyed(command, before, after) and after.controller.wants.is_empty()
+  }
+
+  has_same_orders(before, after)
+    and (before.controller.mode is :manual
+      or after.controller.wants == before.controller.wants + [wanted])
+}
+
+// **Rule 12.** The wait started again if the mode changed, and otherwise stands where it did.
+pub spec fn keeps_wait_with_mode(before: Station, after: Station) -> Bool {
+  has_same_mode = after.controller.mode == before.controller.mode
+  after.controller.wants == if has_same_mode { before.controller.wants } else { [] }
+}

@@ -46,6 +46,9 @@ pub type State {
   // **Rule 10.** Nothing else changes the band, and `operate` claims when it does.
   claim every pub method except [operate] { rules.has_same_band(old @station, @station) }
 
+  // **Rule 12.** No request shortens the controller's wait, and only a change of mode restarts it.
+  claim every pub method except [tick] { rules.keeps_wait_with_mode(old @station, @station) }
+
   // **Rule 4.** No second goes unread, counting from second 0, so every fall has a reading before
   // it.
   claim @station.watch.readings.size == @station.seconds + 1
@@ -175,6 +178,9 @@ pub fn State.disturb(edit self, caller: Caller, disturbance: Disturbance) {
 // Lets one simulated second pass.
 pub fn State.tick(edit self) {
   claim @station.seconds == old @station.seconds + 1
+
+  // **Rule 12.** The controller's turns are a second apart.
+  claim Station.regulate.calls.size == 1
 
   // **Rule 4.** In a collapse, no tap is sent any higher than it was already going.
   claim if @station.watch.is_collapsing() {

@@ -108,10 +108,7 @@ fn Station.wanted_move(self) -> Command? {
 
 // Gives the controller its turn, once a second.
 pub fn Station.regulate(edit self) {
-  // **Rule 12.** Nothing moves until the wait is over.
-  claim (old @controller).has_waited_for((old self).wanted_move())
-    or rules.has_same_orders(old self, self)
-
+  claim rules.moved_just_when_due((old self).wanted_move(), old self, self)
   claim rules.has_same_positions(old self, self)
   claim rules.has_same_service(old self, self)
   claim @group.bank() == (old @group).bank()
