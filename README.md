@@ -68,8 +68,9 @@ Numbers start again when the server does, so each start has a new run name, of u
 - **Opening or closing a transformer** is refused with the first of these that applies: `already_so`, `moving` for its own mechanism, `stuck` for a close, `last_in_service` for an open, and `circulating_limit` for a close.
 - **Out of service,** a transformer carries 0 A, and its tap affects no voltage. Its holder may step it with no current limit, to line it up before closing, and it can still stick. The controller doesn't step it, match it or wait for it, and never works these breakers.
 - **The transformers' reactance** is 0.1 per unit with three in service, 0.15 with two and 0.3 with one. With none, `bus.kv` is 0.00, `incoming.kv` equals the source, the controller does nothing, and a group step in manual mode is refused with `none_in_service`.
-- **The controller** holds the bus in its band, which includes both ends, and acts once it has wanted the same thing for 10 seconds. It switches a capacitor if that leaves the line less reactive power to carry, and otherwise steps the taps together. If one means has run out, it uses the other. It also brings mismatched taps back together, and leaves the taps alone while one in service is stuck.
-- **The band** is set in either mode, as in `operate controller band 31.5 32.5`, and lasts through changes of mode. Both ends are in kV from 30.00 to 36.00, with LOW under HIGH. Other numbers are `bad_number`, and too few or too many are `bad_arguments`, which both leave the selection in place. The present band is `already_so`. Setting it moves nothing by itself, and the controller's 10 seconds run on if it still wants the same thing.
+- **The controller** holds the bus in its band, which includes both ends. It switches a capacitor if that leaves the line less reactive power to carry, and otherwise steps the taps together. If one means has run out, it uses the other. It also brings mismatched taps back together, and leaves the taps alone while one in service is stuck.
+- **It waits 10 seconds before each move.** A raise or a closed capacitor is a move *up*, and a lower or an opened capacitor is a move *down*. It has a turn each second. The wait begins at the first turn at which it wants a move one way, and 10 seconds later it makes the move that it wants then. The wait starts again only after it moves, wants nothing, wants the other way or has been in manual mode, so two capacitors in a row are 11 seconds apart.
+- **The band** is set in either mode, as in `operate controller band 31.5 32.5`, and lasts through changes of mode. Both ends are in kV from 30.00 to 36.00, with LOW under HIGH. Other numbers are `bad_number`, and too few or too many are `bad_arguments`, which both leave the selection in place. The present band is `already_so`. Setting it moves nothing by itself, and the controller's 10 seconds run on if it still wants a move the same way.
 - **One move can be wider than the band:** a capacitor on one transformer, or even a tap in a band of under about 0.5 kV. The controller switches no capacitor, and starts no step of the group, that would take `bus.kv` from under its band to over it, or the reverse. It uses the other means if it may, and otherwise rests outside the band. In a band of under about 0.15 kV, it can also rest with one transformer a tap from the other two. NOTES.md has examples.
 - **On an overloaded line, a raise can lower the bus.** The controller starts no raise of the group that would leave `bus.kv` reading lower, and closes a capacitor instead, or rests. Try `source 200` and `load 319 7`. It never lowers a tap to lift the bus, so if the taps are already past the peak, it can rest under a band that a lower tap would reach.
 - **The incoming voltage is collapsing** if it's under 118.8 kV or has fallen by over 6.6 kV in 10 seconds, and for 30 seconds afterward. The controller then starts no raise and opens no capacitor. With the bus in its band, it closes the first open capacitor if the bus would still be in the band, and does that before matching taps. Try `source 110`, or `load 145 10` to see the controller's own steps pull the line down.

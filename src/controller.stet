@@ -6,15 +6,37 @@ import ./refusal { Refusal }
 // A brief swing in voltage isn't worth the wear on a mechanism.
 const delay_seconds = 10
 
+// Which way a move is meant to push the bus.
+type Way = up | down
+
+fn way_of(command: Command?) -> Way? {
+  match try command {
+    :step(_, :raise) | :switch(_, :closed) => :up
+    :step(_, :lower) | :switch(_, :open) => :down
+    :switch_transformer(_, _) | :set_mode(_) | :set_band(_) => none
+  }
+}
+
 pub type Controller {
   pub readonly mode: Mode = :automatic,
   pub readonly band: Band = band.standard,
-  pending: Command? = none,
-  seconds_pending: Int = 0,
+  pending: Way? = none,       // Not the move itself, which a wavering load can keep changing.
+  seconds_pending: Size = 0,  // Since the turn at which the wait began.
 
   // What it wanted at each of its turns since it last moved or was in manual mode.
   pub readonly wants: ProofOnly<List<Command?>> = proof_only([]),
 }
+  claim if @mode is :manual { @wants.is_empty() }
+
+  // The wait began at the first of the latest turns that all wanted a move the same way.
+  claim if @pending is none {
+    @wants.is_empty() or way_of(@wants[@wants.size - 1]) is none
+  } else {
+    first = @wants.size - 1 - @seconds_pending
+    first >= 0
+      and (first == 0 or way_of(@wants[first - 1]) != @pending)
+      and every at in first..@wants.size { way_of(@wants[at]) == @pending }
+  }
 
 spec fn is_up(want: Command?) -> Bool { want is some(:step(_, :raise) | :switch(_, :closed)) }
 spec fn is_down(want: Command?) -> Bool { want is some(:step(_, :lower) | :switch(_, :open)) }
@@ -36,14 +58,14 @@ pub fn Controller.set_mode(edit self, mode: Mode) {
   self = Controller { mode, band: @band }
 }
 
-// The delay runs on, since the same command may still be wanted.
+// The delay runs on, since a move the same way may still be wanted.
 pub fn Controller.set_band(edit self, to: Band) {
   if to == @band { fail Refusal.already_so }
   @band = to
 }
 
-// Takes the command that's wanted this second, and returns it once it's been wanted for long
-// enough.
+// Takes the move that's wanted this second, and returns it once moves that way have been wanted for
+// long enough.
 pub fn Controller.consider(edit self, wanted: Command?) -> Command? {
   claim result is none or (result == wanted and @mode is :automatic)
   claim result == if (old self).has_waited_for(wanted) { wanted } else { none }
@@ -53,17 +75,12 @@ pub fn Controller.consider(edit self, wanted: Command?) -> Command? {
 
   if @mode is :manual { return none }
 
-  // No time has passed at the turn that begins a wait.
-  @seconds_pending = if wanted is not none and wanted == @pending {
-    @seconds_pending + 1
-  } else {
-    0
-  }
-
-  @pending = wanted
+  way = way_of(wanted)
+  if way is not none and way == @pending { @seconds_pending += 1 } else { @seconds_pending = 0 }
+  @pending = way
   @wants = proof_only(@wants + [wanted])
   if @seconds_pending < delay_seconds { return none }
 
-  @wants = proof_only([])
-  @pending.take()
+  self = Controller { mode: @mode, band: @band }
+  wanted
 }

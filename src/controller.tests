@@ -32,3 +32,13 @@ test "the delay starts again after a move, a change of mind or a spell in manual
   controller.set_mode(:automatic)
   expect controller.seconds_until(raise) == 10
 }
+
+test "the delay runs on through any moves the same way, and gives the one that's wanted last" {
+  ups: List<Command> = [raise, :step(:one(:t2), :raise), :switch(:c1, :closed)]
+  downs: List<Command> = [lower, :step(:one(:t2), :lower), :switch(:c1, :open)]
+  moves = each(ups, downs)
+  var controller = Controller()
+  for second in 0..10 { expect controller.consider(moves[second % 3]) is none }
+  last = each(moves)
+  expect controller.consider(last) == last
+}

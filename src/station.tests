@@ -237,7 +237,7 @@ test "the controller comes to rest in a narrow band, wherever that lies" {
   }
 }
 
-test "a new band starts the ten seconds again only if it changes what's wanted" {
+test "a new band starts the ten seconds again only if it changes which way the bus should go" {
   var station = Station { demand: :fixed(Load { mw: 40, mvar: 10 }) }
   station.operate(:set_band(Band { low: 31, high: 32 }))
   station.run(10)
@@ -253,6 +253,17 @@ test "a new band starts the ten seconds again only if it changes what's wanted" 
   expect station.taps() == [0, 0, 0] and station.capacitors.mvar() == 0
   station.run(1)
   expect station.capacitors.mvar() == 5
+}
+
+test "the wait to match the taps runs on when a new band calls for a capacitor instead" {
+  var station = station_at([1, 1, 0], closed: 0)
+  station.disturb(:load(:fixed(Load { mw: 40, mvar: 10 })))
+  station.run(10)
+  expect station.wanted_move() == :step(:one(:t3), :raise)
+
+  station.operate(:set_band(Band { low: 34, high: 35 }))
+  station.run(1)
+  expect station.taps() == [1, 1, 0] and station.capacitors.mvar() == 5
 }
 
 // NOTES.md has this as a settled rule.
