@@ -809,6 +809,59 @@ test "taps are matched at a narrow band's expense, but never by stepping away fr
   })
 }
 
+// ## Capacitors that the line needs
+
+fn on_a_weak_line(scenario: fn()) {
+  with_server(() => {
+    settle_after("source 116\nload 20 0")
+    expect poll("incoming.kv incoming.state") == "121.80 healthy"
+    scenario()
+  })
+}
+
+test "a lower band is reached by the taps, where a capacitor would collapse the line"
+    with scenarios {
+  on_a_weak_line(() => {
+    seen = poll_picture("operator").latest
+    set_band_and_settle("31 32")
+    expect poll("{capacitor_breakers} {taps}") == "open closed closed 4 4 4"
+    expect poll("bus.kv incoming.kv") == "31.69 119.55"
+    expect not changes_after(seen).any(change => change.contains("incoming.state"))
+  })
+}
+
+test "with the taps stuck, the controller rests over its band and keeps the line healthy"
+    with scenarios {
+  on_a_weak_line(() => {
+    expect outcome("operator", "stick t2") == "ok"
+    set_band_and_settle("30 31")
+    expect poll("{capacitor_breakers} {taps}") == "open closed closed 4 4.5 4"
+    expect poll("bus.kv incoming.kv incoming.state") == "31.76 119.56 healthy"
+  })
+}
+
+test "matching the taps doesn't cost the line the capacitor that ended its collapse"
+    with scenarios {
+  in_manual_mode(() => {
+    raise_and_wait("group", times: 7)
+    for name in ["t1", "t2"] { raise_and_wait(name) }
+    for name in ["c1", "c2"] { expect select_and_operate(name, "close") == "ok" }
+    expect send("operator", "source 115\nload 30 0") == "ok\nok\n"
+    expect select_and_operate("controller", "automatic") == "ok"
+    settle()
+    expect poll("{capacitor_breakers} {taps}") == "closed closed closed 7 7 7"
+    expect poll("bus.kv incoming.kv incoming.state") == "33.20 120.34 healthy"
+  })
+}
+
+test "an operator can open a capacitor that the line needs" with scenarios {
+  on_a_weak_line(() => {
+    expect select_and_operate("controller", "manual") == "ok"
+    for name in ["c1", "c2"] { expect select_and_operate(name, "open") == "ok" }
+    expect poll("incoming.kv") == "117.56"
+  })
+}
+
 // ## The controller's wait
 
 // The second, point and value of each report so far that contains the words.
