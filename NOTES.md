@@ -28,6 +28,7 @@
 10. The band changes only by an operate from the caller who holds `controller`, and then to exactly what was asked.
 11. The band's low end is always under its high end, and both are from 30.00 to 36.00 kV.
 12. The controller moves just when it has wanted a move the same way for 10 full seconds: never sooner, and never later. A raise or a closed capacitor is a move up, and a lower or an opened capacitor is a move down.
+13. The controller never opens a capacitor that would leave the incoming voltage under 118.80 kV, at that second's load and source.
 
 ## Other rules that a user would notice
 - Selecting a device that you already hold starts its 10 seconds again, and still allows just one operate.

@@ -61,6 +61,10 @@ spec fn Situation.bus_with(self, more_mvar: i8) -> Reading {
   grid.solve(@source, @load, @capacitors.mvar() + more_mvar, @group.bank()).bus
 }
 
+spec fn Situation.incoming_with(self, more_mvar: i8) -> Reading {
+  grid.solve(@source, @load, @capacitors.mvar() + more_mvar, @group.bank()).incoming
+}
+
 spec fn Situation.has_means_to_lower(self) -> Bool {
   has_closed = any each: Capacitor { @capacitors.breaker(each) is :closed }
   (not @is_collapsing and has_closed and @bus_with(more_mvar: -5) >= @band.low)
@@ -80,6 +84,9 @@ pub fn Situation.best_command(self) -> Command? {
   claim if @is_collapsing and result is some(command) {
     command is :step(_, :lower) | :switch(_, :closed)
   }
+
+  // **Rule 13.** No capacitor is opened that would leave the line under 90%.
+  claim if result is some(:switch(_, :open)) { @incoming_with(more_mvar: -5) >= 118.80 }
 
   // **Rule 6.** It only pushes the bus toward its band. There it only matches the taps, or closes
   // a capacitor in a collapse.

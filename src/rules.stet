@@ -235,3 +235,12 @@ pub spec fn keeps_wait_with_mode(before: Station, after: Station) -> Bool {
   has_same_mode = after.controller.mode == before.controller.mode
   after.controller.wants == if has_same_mode { before.controller.wants } else { [] }
 }
+
+// **Rule 13.** If a capacitor was opened, the line wasn't collapsing, and still reads at least 90%.
+pub spec fn opens_only_spare_capacitors(before: Station, after: Station) -> Bool {
+  every each: Capacitor {
+    if before.capacitors.breaker(each) is :closed and after.capacitors.breaker(each) is :open {
+      not after.watch.is_collapsing() and after.voltages().incoming >= 118.80
+    }
+  }
+}

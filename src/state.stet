@@ -207,6 +207,9 @@ pub fn State.tick(edit self) {
   // **Rule 9.** The controller leaves alone what's out of service.
   claim rules.spares_those_out_of_service(old @station, @station)
 
+  // **Rule 13.** It opens no capacitor that the line needs.
+  claim rules.opens_only_spare_capacitors(old @station, @station)
+
   claim if (old @station).controller.mode is :manual { has_same_orders(old @station, @station) }
 
   // Each mechanism runs for a second, and then the controller may start one that's at rest.

@@ -135,6 +135,7 @@ pub fn Station.regulate(edit self) {
   claim rules.has_no_overshoot(old self, self)
   claim rules.has_no_harmful_raise(old self, self)
   claim rules.spares_those_out_of_service(old self, self)
+  claim rules.opens_only_spare_capacitors(old self, self)
 
   // The policy chooses from the station as it is, so it isn't held back by a false collapse.
   claim before Situation.best_command(seen) {
