@@ -1,6 +1,7 @@
 # Notes
 
 ## Open questions
+- **Should the controller hold back a lower that would leave the line under 118.80 kV?** Where the capacitors supply more than the load draws, lowering a tap lowers the line a little too. Send `source 115.25` and `load 20 0`, let it settle, and set the band to 30 to 31. It opens c1, which leaves 118.86 kV, and then lowers to tap 2. It rests with the bus in its band at 30.70, and the line collapsing at 118.62. I allow that, since the rules for when it may step were to stay as they are. Holding back would leave the bus over its band instead.
 - **Is it right to rest outside a band that's narrower than a tap?** A band may be 0.01 kV wide, and a tap moves the bus by about 0.4 kV, so stepping toward it could hunt, against rule 6. I accept every such band, and treat a step of the group that would cross it like a capacitor that would. With `load 40 10` and a band of 33.30 to 33.35, the bus rests at 33.02, though a raise would leave it nearer, at 33.40.
 - **In such a band, which comes first: matched taps or the voltage?** As before, the controller matches the taps even if that takes the bus out of its band, and now it may have no way back. Also as before, it never steps away from a band that it's outside. So with `load 40 10` and taps 0, 1 and 0, the bus is at 33.15. A band of 33.10 to 33.20 ends with the taps matched at 33.02. A band of 33.18 to 33.22 leaves them a tap apart, with 48 A circulating, since raising t1 would cross it and lowering t1 would cross back.
 
@@ -8,7 +9,6 @@
 - **The incoming voltage is "collapsing"** when it's under 90% of its rating, or has fallen by more than 5% of its rating within 10 seconds, and until neither has been so for 30 seconds. That's judged from one reading a second, so it misses a shorter dip, and a fall from a peak that lasted less than a second.
 - **In a collapse, the controller starts no raise of any tap.** A step that has begun still finishes, since stopping would leave it between taps, and so does a stuck one that's freed. The controller may still close capacitors, which relieve the line, and an operator may still raise taps by hand.
 - **The controller opens no capacitor in a collapse,** even if the bus then rests over its band. On one transformer that's stuck at tap 7.5, with all three capacitors closed, `source 112` and `load 0 0`, it rests with the bus at 33.98 kV and the line at 118.69 kV.
-- **The controller may open a capacitor after matching the taps,** even one that ended a collapse, and rest with the line collapsing again. From taps 8, 8 and 7 with c1 and c2 closed, `source 115` and `load 30 0` make it close c3, raise t3 and open c1, which leaves the line at 118.19 kV.
 - **A caller is one TCP connection.** There's no sign-in, so anyone who can reach the port can select and operate, and can keep a device for good by selecting it again.
 - **An operate that the plant refuses uses up the selection,** so that a repeated command can't take effect later by surprise.
 - **Making a mechanism stick or tripping a breaker needs no selection.** Like the load and the source voltage, it's something that happens to the plant, and not a command to it. So anyone can also free a mechanism that another caller holds, which lets it move.
@@ -21,7 +21,7 @@
 3. The current circulating between the transformers never passes its limit, whatever is opened, closed, tripped or stuck.
 4. The controller never starts to raise a tap while the incoming voltage is collapsing.
 5. I never miss a change without being told, even across a restart: reports are numbered in order with no gaps, and following them gives me what a poll would. A request that names another run gets no reports, and nor does a bare old number on a connection that hasn't been told the run.
-6. With any transformers in service, under a steady load the controller comes to rest, with the voltage in its band if it has the means. A raise that would lower the bus isn't a means, and nor is lowering a tap to lift it. Nor is a capacitor that would take the bus from under its band to over it, or the reverse, and it never switches one. The same goes for a step that would cross the band, unless it evens out mismatched taps. It never hunts. A capacitor that it closes with the bus in its band leaves the bus in its band.
+6. With any transformers in service, under a steady load the controller comes to rest, with the voltage in its band if it has the means. A raise that would lower the bus isn't a means, and nor is lowering a tap to lift it. Nor is a capacitor that would take the bus from under its band to over it, or the reverse, and it never switches one. The same goes for a step that would cross the band, unless it evens out mismatched taps. A capacitor that rule 13 keeps closed isn't a means either. It never hunts. A capacitor that it closes with the bus in its band leaves the bus in its band.
 7. The controller never starts a raise of the group that would lower the bus. Raising all that are in service, even just one, is a raise of the group.
 8. A transformer's breaker changes only by its holder's operate or by a trip, and no operate ever takes the last transformer out of service.
 9. The controller never steps a transformer that's out of service, and does nothing with none in service.

@@ -73,6 +73,7 @@ Numbers start again when the server does, so each start has a new run name, of u
 - **The band** is set in either mode, as in `operate controller band 31.5 32.5`, and lasts through changes of mode. Both ends are in kV from 30.00 to 36.00, with LOW under HIGH. Other numbers are `bad_number`, and too few or too many are `bad_arguments`, which both leave the selection in place. The present band is `already_so`. Setting it moves nothing by itself, and the controller's 10 seconds run on if it still wants a move the same way.
 - **One move can be wider than the band:** a capacitor on one transformer, or even a tap in a band of under about 0.5 kV. The controller switches no capacitor, and starts no step of the group, that would take `bus.kv` from under its band to over it, or the reverse. It uses the other means if it may, and otherwise rests outside the band. In a band of under about 0.15 kV, it can also rest with one transformer a tap from the other two. NOTES.md has examples.
 - **On an overloaded line, a raise can lower the bus.** The controller starts no raise of the group that would leave `bus.kv` reading lower, and closes a capacitor instead, or rests. Try `source 200` and `load 319 7`. It never lowers a tap to lift the bus, so if the taps are already past the peak, it can rest under a band that a lower tap would reach.
+- **A weak line can need its capacitors.** The controller opens none that would leave `incoming.kv` reading under 118.80. It lowers a tap instead if it may, and otherwise rests over its band. An operator may open any capacitor.
 - **The incoming voltage is collapsing** if it's under 118.8 kV or has fallen by over 6.6 kV in 10 seconds, and for 30 seconds afterward. The controller then starts no raise and opens no capacitor. With the bus in its band, it closes the first open capacitor if the bus would still be in the band, and does that before matching taps. Try `source 110`, or `load 145 10` to see the controller's own steps pull the line down.
 
 ## What's proved, and what's tested

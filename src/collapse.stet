@@ -1,7 +1,7 @@
 // Watches the incoming voltage for signs that the line is collapsing.
 import ./grid { Reading }
 
-const lowest_healthy: Reading = 118.80      // 90% of the line's rating
+pub const lowest_healthy: Reading = 118.80  // 90% of the line's rating
 const largest_healthy_fall: Reading = 6.60  // 5% of it
 const fall_seconds = 10
 const recovery_seconds = 30

@@ -854,6 +854,17 @@ test "matching the taps doesn't cost the line the capacitor that ended its colla
   })
 }
 
+// This is NOTES.md's open question.
+test "lowering the taps can take a line that's barely healthy under 118.80" with scenarios {
+  with_server(() => {
+    settle_after("source 115.25\nload 20 0")
+    set_band_and_settle("30 31")
+    expect changes_after(0).has("controller incoming.kv 118.86")
+    expect poll("{capacitor_breakers} {taps}") == "open closed closed 2 2 2"
+    expect poll("bus.kv incoming.kv incoming.state") == "30.70 118.62 collapsing"
+  })
+}
+
 test "an operator can open a capacitor that the line needs" with scenarios {
   on_a_weak_line(() => {
     expect select_and_operate("controller", "manual") == "ok"

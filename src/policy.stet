@@ -2,8 +2,9 @@
 import ./band { Band }
 import ./breaker { Breaker }
 import ./capacitors { Capacitor, Capacitors }
+import ./collapse
 import ./device { Command }
-import ./grid { Bank, Load, Reading, SourceKilovolts }
+import ./grid { Bank, Load, Reading, SourceKilovolts, Voltages }
 import ./group { Group, Movers, Unit }
 import ./mechanism { Direction, Drive, Tap }
 
@@ -67,8 +68,8 @@ spec fn Situation.incoming_with(self, more_mvar: i8) -> Reading {
 
 spec fn Situation.has_means_to_lower(self) -> Bool {
   has_closed = any each: Capacitor { @capacitors.breaker(each) is :closed }
-  (not @is_collapsing and has_closed and @bus_with(more_mvar: -5) >= @band.low)
-    or @has_useful_lower()
+  has_spare = has_closed and not @is_collapsing and @incoming_with(more_mvar: -5) >= 118.80
+  (has_spare and @bus_with(more_mvar: -5) >= @band.low) or @has_useful_lower()
 }
 
 pub spec fn Situation.can_carry_out(self, command: Command) -> Bool {
@@ -161,14 +162,16 @@ fn Situation.switch(self, to: Breaker) -> Command? {
   if to is :open and @is_collapsing { return none }
 
   capacitor = try Capacitor.all.first_where(each => @capacitors.breaker(each) != to)
+  switched = @voltages_if_switched(to)
+  if to is :open and switched.incoming < collapse.lowest_healthy { return none }
 
   // A capacitor can move the bus by more than the band's width. The controller would then switch it
   // back, and hunt.
-  if @band.is_crossed(@bus, @bus_if_switched(to)) { none } else { :switch(capacitor, to) }
+  if @band.is_crossed(@bus, switched.bus) { none } else { :switch(capacitor, to) }
 }
 
-fn Situation.bus_if_switched(self, to: Breaker) -> Reading {
-  grid.solve(@source, @load, @mvar_if_switched(to), @group.bank()).bus
+fn Situation.voltages_if_switched(self, to: Breaker) -> Voltages {
+  grid.solve(@source, @load, @mvar_if_switched(to), @group.bank())
 }
 
 fn Situation.mvar_if_switched(self, to: Breaker) -> Int {
@@ -227,7 +230,7 @@ fn Situation.line_support(self) -> Command? {
   if not @is_collapsing { return none }
 
   command = try @switch(:closed)
-  if @band.low <= @bus_if_switched(:closed) <= @band.high { command } else { none }
+  if @band.low <= @voltages_if_switched(:closed).bus <= @band.high { command } else { none }
 }
 
 // Brings the odd transformer toward the other two, or the higher of a pair down, to end the current

@@ -90,6 +90,20 @@ test "in a collapse, a capacitor that has room comes before matching the taps" {
   expect situation(33, taps: [0, 1, 0]).collapsing().best_command() == :step(:one(:t2), :lower)
 }
 
+test "a capacitor may leave the line at 118.80, and otherwise gives way to a tap, or to nothing" {
+  // With no load or capacitor, the line reads the same as its source.
+  spare = Situation { ..situation(33.30, closed: 1, taps: [8; 3]), source: 118.80 }.between(31, 32)
+  expect spare.best_command() == :switch(:c1, :open)
+
+  var needed = Situation { ..spare, source: 118.79 }
+  expect needed.best_command() == :step(:together, :lower)
+
+  needed.group.set_jammed(:t1, true)
+  needed.group.start(:one(:t1), :lower)
+  for _ in 0..2 { needed.group.advance() }
+  expect needed.best_command() is none
+}
+
 test "a moving mechanism is waited for, and a stuck one leaves just the capacitors" {
   var low = each(situation(32), situation(32.60).collapsing())
   low.group.set_jammed(:t1, true)

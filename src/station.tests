@@ -31,9 +31,11 @@ fn Station.bus_after_step(self, movers: Movers, direction: Direction) -> grid.Re
   trial.voltages().bus
 }
 
-fn Station.bus_with(self, more_mvar: Int) -> grid.Reading {
-  grid.solve(@source, @load(), @capacitors.mvar() + more_mvar, @group.bank()).bus
+fn Station.voltages_with(self, more_mvar: Int) -> Voltages {
+  grid.solve(@source, @load(), @capacitors.mvar() + more_mvar, @group.bank())
 }
+
+fn Station.bus_with(self, more_mvar: Int) -> grid.Reading { @voltages_with(more_mvar).bus }
 
 // One of three is a tap nearer the band than the others, and a second would take the bus across it.
 fn Station.is_caught_between_taps(self) -> Bool {
@@ -95,8 +97,9 @@ fn Station.expect_to_come_to_rest(edit self) {
   }
 
   if @voltages().bus > high {
-    may_not_open = @voltages().incoming < 118.80 or @bus_with(more_mvar: -5) < low
-    expect @capacitors.mvar() == 0 or (may_leave_capacitor and may_not_open)
+    opened = @voltages_with(more_mvar: -5)
+    may_not_open = opened.incoming < 118.80 or (may_leave_capacitor and opened.bus < low)
+    expect @capacitors.mvar() == 0 or may_not_open
     if not is_stuck and not is_caught and @taps_in_service() != Set.of([-8]) {
       expect not is_standard and @bus_after_step(:together, :lower) < low
     }
@@ -184,6 +187,26 @@ test "the controller comes to rest on a weak line, wherever it starts" {
   }
 }
 
+test "in a low band on a weak line, the controller opens only spare capacitors, and comes to rest" {
+  var start = station_at(each([4; 3], [8; 3], [8, 7, 7]), closed: 3)
+  start.take_out_first(each(0..=2))
+  start.group.set_jammed(:t3, each(true, false))
+  start.operate(:set_band(Band { low: 30, high: each(30.05, 31) }))
+  start.disturb(:load(:fixed(Load { mw: 20, mvar: 0 })))
+  for hundredths in 11_400..=12_000 by 50 {
+    // A new watch, so that the drop to this source doesn't count as a collapse.
+    var station = Station { ..start, source: grid.Kilovolts.units(hundredths), watch: Watch() }
+    var watched = copy station
+    for _ in 0..300 {
+      mvar = watched.capacitors.mvar()
+      watched.run(1)
+      expect watched.capacitors.mvar() >= mvar or watched.voltages().incoming >= 118.80
+    }
+
+    station.expect_to_come_to_rest()
+  }
+}
+
 // Steps of 0.25 kV are fine enough that some of these leave the bus just outside its band, where a
 // capacitor would carry it across.
 test "the controller comes to rest on one transformer, even if it's stuck" {
@@ -266,8 +289,7 @@ test "the wait to match the taps runs on when a new band calls for a capacitor i
   expect station.taps() == [1, 1, 0] and station.capacitors.mvar() == 5
 }
 
-// NOTES.md has this as a settled rule.
-test "the controller rests, even if matching the taps costs the line its spare capacitor" {
+test "the controller rests, even if matching the taps on a weak line takes the bus over its band" {
   var station = station_at([8, 8, 7], closed: 2)
   station.disturb(:source(115))
   station.disturb(:load(:fixed(Load { mw: 30, mvar: 0 })))
@@ -275,8 +297,8 @@ test "the controller rests, even if matching the taps costs the line its spare c
   expect station.capacitors.mvar() == 15 and not station.watch.is_collapsing()
 
   station.expect_to_come_to_rest()
-  expect station.taps() == [8, 8, 8] and station.capacitors.mvar() == 10
-  expect station.voltages() == Voltages { incoming: 118.19, bus: 32.81 }
+  expect station.taps() == [7, 7, 7] and station.capacitors.mvar() == 15
+  expect station.voltages() == Voltages { incoming: 120.34, bus: 33.20 }
 }
 
 test "on an overloaded line, no move of the controller's lowers a bus that's too low" {
