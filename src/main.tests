@@ -596,6 +596,21 @@ test "a stuck transformer is switched out, lined up and brought back" with scena
   })
 }
 
+test "a close and a step that could pass the current limit get the same reply" with scenarios {
+  refused = "error circulating_limit that could push circulating current past its limit\n"
+  with_steady_load(() => {
+    expect outcome("operator", "trip t2") == "ok"
+    raise_and_wait("t2", times: 3)
+    _ = select("operator", "t2")
+    expect send("operator", "operate t2 close") == refused
+
+    expect select_and_operate("controller", "manual") == "ok"
+    raise_and_wait("t1", times: 2)
+    _ = select("operator", "t1")
+    expect send("operator", "operate t1 raise") == refused
+  })
+}
+
 test "two in service have their own current limit, and are matched by lowering" with scenarios {
   with_steady_load(() => {
     expect select_and_operate("controller", "manual") == "ok"
