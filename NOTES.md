@@ -39,7 +39,7 @@
 - A group step starts all the mechanisms in service or none. A transformer that's closed during the step doesn't join it.
 - Holding `group` keeps others from a transformer's breaker, but to work it I have to select that transformer too.
 - A stuck transformer whose breaker is closed counts as in service, so the other two may both be opened.
-- A close that's refused with `circulating_limit` has the same explanation as a step.
+- A close and a step that are refused with `circulating_limit` have the same explanation: "that could push circulating current past its limit".
 - With none in service, the capacitors stay as they were, and `load.mw` and `load.mvar` still show what would be drawn. Picking the load up again can count as a collapse, and so can losing a transformer.
 - Switching a capacitor or the controller to the state that it's already in is refused. Sticking or freeing a mechanism twice isn't.
 - A jam doesn't show in any point until the mechanism sticks, and doesn't stop a close before then. It lasts until it's freed.

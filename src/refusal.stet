@@ -9,7 +9,7 @@ pub table Refusal   | explanation: Str {
   moving            | "a mechanism is still moving"
   stuck             | "a mechanism is stuck between taps"
   end_of_range      | "there's no further tap in that direction"
-  circulating_limit | "the step could push circulating current past its limit"
+  circulating_limit | "that could push circulating current past its limit"
   unknown_device    | "there's no such device"
   selected_by_other | "another caller has selected that equipment"
   not_selected      | "you hold no unexpired selection of that device"
