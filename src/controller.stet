@@ -81,6 +81,7 @@ pub fn Controller.consider(edit self, wanted: Command?) -> Command? {
   @wants = proof_only(@wants + [wanted])
   if @seconds_pending < delay_seconds { return none }
 
-  self = Controller { mode: @mode, band: @band }
+  @pending = none
+  @wants = proof_only([])
   wanted
 }

@@ -231,7 +231,7 @@ pub spec fn moved_just_when_due(wanted: Command?, before: Station, after: Statio
 }
 
 // **Rule 12.** The wait started again if the mode changed, and otherwise stands where it did.
-pub spec fn keeps_wait_with_mode(before: Station, after: Station) -> Bool {
+pub spec fn has_same_wait_unless_mode_changed(before: Station, after: Station) -> Bool {
   has_same_mode = after.controller.mode == before.controller.mode
   after.controller.wants == if has_same_mode { before.controller.wants } else { [] }
 }

@@ -47,7 +47,9 @@ pub type State {
   claim every pub method except [operate] { rules.has_same_band(old @station, @station) }
 
   // **Rule 12.** No request shortens the controller's wait, and only a change of mode restarts it.
-  claim every pub method except [tick] { rules.keeps_wait_with_mode(old @station, @station) }
+  claim every pub method except [tick] {
+    rules.has_same_wait_unless_mode_changed(old @station, @station)
+  }
 
   // **Rule 4.** No second goes unread, counting from second 0, so every fall has a reading before
   // it.

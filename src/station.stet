@@ -73,6 +73,8 @@ fn Station.needs_manual_mode(self, command: Command) -> Bool {
 }
 
 fn Station.carry_out(edit self, command: Command) {
+  claim if succeeds { rules.was_obeyed(command, old self, self) }
+
   match command {
     :step(movers, direction) => @group.start(movers, direction)
     :switch_transformer(unit, to) => @group.switch(unit, to)
@@ -86,6 +88,7 @@ fn Station.carry_out(edit self, command: Command) {
 pub fn Station.advance(edit self) {
   claim if @voltages().incoming < 118.80 { @watch.is_collapsing() }
   claim @watch.readings == old @watch.readings + [@voltages().incoming]
+  claim identical(@controller, old @controller)
 
   @seconds += 1
   @group.advance()
@@ -93,6 +96,9 @@ pub fn Station.advance(edit self) {
 }
 
 fn Station.wanted_move(self) -> Command? {
+  // Rule 12 is worded with this, so it mustn't hold back what the policy chose.
+  claim last Situation.best_command returned chosen and result == chosen
+
   situation = Situation {
     bus: @voltages().bus,
     band: @controller.band,
@@ -111,6 +117,7 @@ pub fn Station.regulate(edit self) {
   claim rules.moved_just_when_due((old self).wanted_move(), old self, self)
   claim rules.has_same_positions(old self, self)
   claim rules.has_same_service(old self, self)
+  claim rules.has_conditions(none, old self, self)
   claim @group.bank() == (old @group).bank()
   claim every unit: Unit {
     before = (old @group).mechanism(unit)
