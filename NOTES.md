@@ -2,13 +2,13 @@
 
 ## Open questions
 - **Should the controller hold back a lower that would leave the line under 118.80 kV?** Where the capacitors supply more than the load draws, lowering a tap lowers the line a little too. Send `source 115.25` and `load 20 0`, let it settle, and set the band to 30 to 31. It opens c1, which leaves 118.86 kV, and then lowers to tap 2. It rests with the bus in its band at 30.70, and the line collapsing at 118.62. I allow that, since the rules for when it may step were to stay as they are. Holding back would leave the bus over its band instead.
-- **Is it right to rest outside a band that's narrower than a tap?** A band may be 0.01 kV wide, and a tap moves the bus by about 0.4 kV, so stepping toward it could hunt, against rule 6. I accept every such band, and treat a step of the group that would cross it like a capacitor that would. With `load 40 10` and a band of 33.30 to 33.35, the bus rests at 33.02, though a raise would leave it nearer, at 33.40.
-- **In such a band, which comes first: matched taps or the voltage?** As before, the controller matches the taps even if that takes the bus out of its band, and now it may have no way back. Also as before, it never steps away from a band that it's outside. So with `load 40 10` and taps 0, 1 and 0, the bus is at 33.15. A band of 33.10 to 33.20 ends with the taps matched at 33.02. A band of 33.18 to 33.22 leaves them a tap apart, with 48 A circulating, since raising t1 would cross it and lowering t1 would cross back.
 
 ## Settled rules
-- **The incoming voltage is "collapsing"** when it's under 90% of its rating, or has fallen by more than 5% of its rating within 10 seconds, and until neither has been so for 30 seconds. That's judged from one reading a second, so it misses a shorter dip, and a fall from a peak that lasted less than a second.
+- **The incoming voltage is "collapsing"** when it's under 90% of its rating, or has fallen by more than 5% of its rating within 10 seconds, and until neither has been so for 30 seconds. That's judged from one reading a second, so it misses a shorter dip, and a fall from a peak that lasted less than a second. A slower slide, such as 0.6 kV a second, isn't a collapse until the line is under 90%, so the controller may raise the taps during it.
 - **In a collapse, the controller starts no raise of any tap.** A step that has begun still finishes, since stopping would leave it between taps, and so does a stuck one that's freed. The controller may still close capacitors, which relieve the line, and an operator may still raise taps by hand.
 - **The controller opens no capacitor in a collapse,** even if the bus then rests over its band. On one transformer that's stuck at tap 7.5, with all three capacitors closed, `source 112` and `load 0 0`, it rests with the bus at 33.98 kV and the line at 118.69 kV.
+- **The controller may rest outside a narrow band,** even where the far tap is nearer or two moves would reach it. With `load 40 10` and a band of 33.30 to 33.35, the bus rests at 33.02, though a raise would leave it at 33.40.
+- **Matching the taps may take the bus out of a narrow band for good,** and in a very narrow one the controller may rest with one transformer a tap apart. With `load 40 10` and taps 0, 1 and 0, the bus is at 33.15. A band of 33.10 to 33.20 ends with the taps matched at 33.02. A band of 33.18 to 33.22 leaves them as they are, with 48 A circulating.
 - **A caller is one TCP connection.** There's no sign-in, so anyone who can reach the port can select and operate, and can keep a device for good by selecting it again.
 - **An operate that the plant refuses uses up the selection,** so that a repeated command can't take effect later by surprise.
 - **Making a mechanism stick or tripping a breaker needs no selection.** Like the load and the source voltage, it's something that happens to the plant, and not a command to it. So anyone can also free a mechanism that another caller holds, which lets it move.
@@ -48,6 +48,7 @@
 - The controller matches taps in the direction that the bus needs, or if it needs neither, toward the majority of three or the lower of two. If that would take a raise, it waits until any collapse is over.
 - One transformer catching up evens out the taps, and so may take the bus across its band, unless it would only change which of three is a tap from the other two.
 - The controller looks at the band once a simulated second, so one that's set and set back within a second doesn't restart its 10 seconds.
-- The controller waits for a moving mechanism before it switches a capacitor, even in a collapse, but not for one that's stuck or out of service.
+- The controller wants nothing while a mechanism is moving, even a capacitor in a collapse, so its next wait can begin in the second that the step ends. One that's stuck or out of service doesn't hold it up.
+- Matching the taps and supporting a collapsing line have the same wait as any other move that way. So a collapse in the last second of a wait for a raise can close a capacitor at once.
 - The controller may raise the group if `bus.kv` would read the same. Holding back a raise doesn't mark the line as collapsing. One transformer catching up with the others, and an operator's raise, may lower the bus.
 - If the server is held up, the station runs as fast as it can until it has made up the seconds that it missed.

@@ -25,7 +25,7 @@ If the server has just started, the poll includes:
     t2.circulating_amps -24
 
 ## The protocol
-A request is one line of up to 256 bytes, in either case. The reply is `ok`, perhaps with `name=value` fields, or `error CODE explanation`. If it has `lines=N`, then N more lines follow. src/refusal.stet lists the codes. The connection closes after a line that's too long or doesn't begin with a command, or after a minute of silence.
+A request is one line of up to 256 bytes, in either case. The reply is `ok`, perhaps with `name=value` fields, or `error CODE explanation`. If it has `lines=N`, then N more lines follow. src/refusal.stet lists the codes. The connection closes after a line that's too long or doesn't begin with a command, or after a minute of silence. Its selections end with it, but a caller who reconnects at once may find its old selection still held for a moment, and should try again.
 
 | Request | What it does |
 |-|-|
@@ -108,23 +108,25 @@ These are proved, within the limits that follow the list. The numbers are those 
 - The points from before any change, with the reports since then applied in order, are the points after it.
 - A request that names another run gets no reports, and nor does a bare number above 0 on a connection where no `poll` or `reports` has yet succeeded. Any other gets its page, unless AFTER is past the latest report.
 
-**The controller (6, 7 and 9)**
+**The controller (6, 7, 9, 12 and 13)**
 - It never steps a transformer that's out of service, and does nothing with none in service. The taps, mechanisms and group below are those in service.
+- It has one turn each simulated second. It moves just when it has wanted a move the same way at that turn and the ten before, with no move or spell in manual mode among them. It then makes the move that it wants in that second. No request shortens that wait, and none but a change of mode restarts it by itself.
+- It opens no capacitor in a collapse, or that would leave the line under 118.80 kV.
 - While the bus is under its band, the controller lowers no tap and opens no capacitor, and the reverse while it's over. Inside the band, it closes a capacitor only in a collapse, and that leaves the bus in the band. With the taps matched, it does nothing else there.
 - It switches no capacitor that takes the bus from under its band to over it, or the reverse.
 - With the taps matched and at rest, it starts no move that would take the bus across its band or out of it. A step that matches the taps can do either.
 - In a collapse, with the bus in its band and each mechanism at rest or stuck, it chooses the first open capacitor whenever the band has room for it.
 - It starts no raise of the group that would leave the bus reading lower.
 - Whatever it chooses can be carried out.
-- With the bus out of its band and every mechanism at rest, it chooses a move toward the band if one is left. These don't count: a raise or an opened capacitor in a collapse, a raise of the group that would lower the bus, and a move that would cross the band without evening out the taps.
+- With the bus out of its band and every mechanism at rest, it chooses a move toward the band if one is left. These don't count: a raise or an opened capacitor in a collapse, an opened capacitor that would leave the line under 118.80 kV, a raise of the group that would lower the bus, and a move that would cross the band without evening out the taps.
 
-Each of the controller's rules is about one move, judged by where it would leave the bus at that second's load and source. They don't promise that the bus reaches its band, or that the controller's own moves keep the line out of a collapse. REVIEWS.md has examples of both.
+Each of the controller's rules is about one move, judged by where it would leave the voltages at that second's load and source. They don't promise that the bus reaches its band, or that the controller's own steps keep the line out of a collapse. NOTES.md has examples of both.
 
 The proofs begin at a parsed request and end at the values that a reply is written from. They take the circuit's voltages as given, and wouldn't see new code that replaced the whole state. These are only tested:
 - Reading requests and writing replies, including which code a refusal has, that each point shows the right value, and that a poll's points and its `latest` are from one moment. Three callers' replies are compared with a plain model.
 - The circuit's voltages, the daily load, and that 72 A a tap agrees with Ohm's law.
 - That the station's seconds keep to `--tick` without drifting, and that a step takes 4 of them.
-- That the controller acts on its choice after 10 seconds, even through a change of band, picks a capacitor just when the circuit shows that it relieves the line, matches the taps, and opens no capacitor in a collapse.
+- That the controller matches the taps, and that where it has a choice, it picks a capacitor just when the circuit shows that it relieves the line.
 - That it comes to rest and never hunts. From drawn histories, with any number in service, in narrow bands, and on weak and overloaded lines, it never returns to a setting that it has left.
 - That each start has a new run name, and that replies carry it. It's 128 random bits, so a repeat is only vanishingly unlikely. A display is followed through drawn restarts and reconnections.
 - Each report's time and cause, and that none repeats a point's value.

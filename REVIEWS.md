@@ -1,4 +1,5 @@
 # Reviews
+Each describes the program at the commit that it names. The bug below has since been fixed and the questions settled, and NOTES.md has today's rules.
 
 ## 2027-01-08, at e6bc46e
 **I found no bug.** I tried these on the built server:

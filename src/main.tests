@@ -796,7 +796,7 @@ test "callers who set bands at once never get their ends mixed" with scenarios {
   })
 }
 
-// This and the next are NOTES.md's open questions.
+// NOTES.md has this and the next as settled rules.
 test "the controller rests outside a band that lies between two taps" with scenarios {
   with_steady_load(() => {
     set_band_and_settle("33.30 33.35")

@@ -130,7 +130,10 @@ test "a raise that's about to begin is dropped when the line collapses" {
   healthy.run(1)
   expect healthy.taps() == [1, 1, 1]
 
+  // A capacitor is a move the same way, so it takes the raise's place with no new wait.
   station.disturb(:source(105))
+  station.run(1)
+  expect station.capacitors.mvar() == 5
   station.run(300)
   expect station.taps() == [0, 0, 0] and station.capacitors.mvar() == 15
 }
