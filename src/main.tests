@@ -796,7 +796,7 @@ test "callers who set bands at once never get their ends mixed" with scenarios {
   })
 }
 
-// NOTES.md has this and the next as settled rules.
+// NOTES.md has this and the next as known limits.
 test "the controller rests outside a band that lies between two taps" with scenarios {
   with_steady_load(() => {
     set_band_and_settle("33.30 33.35")
@@ -869,7 +869,7 @@ test "matching the taps doesn't cost the line the capacitor that ended its colla
   })
 }
 
-// This is NOTES.md's open question.
+// NOTES.md has this as a known limit.
 test "lowering the taps can take a line that's barely healthy under 118.80" with scenarios {
   with_server(() => {
     settle_after("source 115.25\nload 20 0")

@@ -224,7 +224,7 @@ test "the controller comes to rest on one transformer, even if it's stuck" {
   }
 }
 
-// NOTES.md has this as a settled rule.
+// NOTES.md has this as a known limit.
 test "a collapse keeps the capacitors closed, though one stuck transformer leaves the bus high" {
   var station = station_at([7; 3], closed: 3)
   station.take_out_first(2)
