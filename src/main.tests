@@ -3,75 +3,20 @@
 import sim
 import tasks
 import server/scenarios { checkpoint, close, move_clock, send_sigterm, wait, write_bytes }
-
-fn with_server(scenario: fn()) {
-  scenarios.run(main, settings: ["--listen", "127.0.0.1:8090"], scenario)
+import ./scenes/control_room {
+  Poll, band_ends, capacitor_breakers, changes_after, currents, is_by_controller, outcome, poll,
+  poll_on, raise_and_wait, read_reports, reports_after, select, select_and_operate, send, taps,
+  timeline, transformer_breakers, whole_poll, with_server, with_tick,
 }
 
 // No simulated second passes, so only callers change the station.
-fn with_stopped_clock(scenario: fn()) {
-  scenarios.run(main, settings: ["--listen", "127.0.0.1:8090", "--tick", "1h"], scenario)
-}
-
-// Sends lines on the named connection, which stays open, and returns the replies. It takes 100 ms.
-fn send(connection: Str, lines: Str) -> Text {
-  write_bytes(connection, "{lines}\n", 1s).bytes().utf8_lossy()
-}
-
-// Sends one request, and returns "ok" or the code of its error.
-fn outcome(connection: Str, request: Str) -> Text {
-  reply = send(connection, request)
-  match reply.words().list() {
-    ["ok", ..] => "ok"
-    ["error", code, ..] => code
-    else => panic("that isn't a reply")
-  }
-}
-
-// The value of a `name=value` field in a reply's first line.
-fn field(reply: Str, name: Str) -> Text? {
-  word = try reply.cut('\n').0.words().first_where(word => word.starts_with("{name}="))
-  word.trim_prefix("{name}=")
-}
-
-// Asks on a connection of its own, so that no other is told.
-fn run_name() -> Text {
-  reply = send("poller", "poll")
-  close("poller")
-  field(reply, "run") else panic("that isn't a poll")
-}
-
-// Returns the caller's number. The first isn't 1, since a scene connects to see if the server is
-// up.
-fn select(connection: Str, device: Str) -> Int {
-  reply = send(connection, "select {device}")
-  reply.trim_prefix("ok expires_ms=10000 caller=").trim_suffix("\n").to_int()
-    else panic("the select was refused")
-}
-
-fn select_and_operate(device: Str, action: Str) -> Text {
-  _ = select("operator", device)
-  outcome("operator", "operate {device} {action}")
-}
+fn with_stopped_clock(scenario: fn()) { with_tick(1h, scenario) }
 
 fn in_manual_mode(scenario: fn()) {
   with_server(() => {
     expect select_and_operate("controller", "manual") == "ok"
     scenario()
   })
-}
-
-// Polls once, and returns the values of the points whose names are given, with spaces between.
-fn poll(names: Str) -> Text {
-  reply = send("poller", "poll")
-  close("poller")
-  values = names.words().map(name => {
-    line =
-      reply.lines().first_where(line => line.starts_with("{name} ")) else panic("no such point")
-    "{line.trim_prefix("{name} ")}"
-  })
-
-  values.join(" ")
 }
 
 test "one caller's disturbance shows in another's poll" with scenarios {
@@ -86,7 +31,7 @@ test "a poll shows every point" with scenarios {
     expect send("a", "source 132\nload 0 0\npoll").lines() == [
       "ok",
       "ok",
-      "ok lines=25 time=0 latest=8 run={run_name()}",
+      "ok lines=25 time=0 latest=8 run={whole_poll().run}",
       "source.kv 132.00",
       "load.mode fixed",
       "load.mw 0",
@@ -166,31 +111,27 @@ test "a shutdown doesn't wait for an idle caller" with scenarios {
 
 // ## Time
 
-fn polled_time() -> Int {
-  field(send("a", "poll"), "time")?.to_int() else panic("that isn't a poll")
-}
-
 test "the station's seconds keep to --tick, though each sleep ends late" with scenarios {
   tick = each(20ms, 100ms)
-  scenarios.run(main, settings: ["--listen", "127.0.0.1:8090", "--tick", "{tick}"], () => {
+  with_tick(tick, () => {
     start = Clock.monotonic()
-    first = polled_time()
+    first = poll_on("a").time
     simulate(only: [], () => {
       sim.set_max_delay(5ms)
       wait(tick * 100)
     })
 
     due = first + (Clock.monotonic() - start).micros() / tick.micros()
-    expect due - 1 <= polled_time() <= due + 1
+    expect due - 1 <= poll_on("a").time <= due + 1
   })
 }
 
 test "the time in polls and reports runs on past the end of the daily curve" with scenarios {
   with_server(() => {
     for _ in 0..5 { wait(5m) }
-    expect polled_time() == 1500
+    expect poll_on("a").time == 1500
 
-    latest = poll_picture("a").latest
+    latest = poll_on("a").latest
     expect outcome("a", "source 140") == "ok"
     expect send("a", "reports {latest}").lines()[1].starts_with("{latest + 1} 1500 caller-")
   })
@@ -366,7 +307,7 @@ test "taps and capacitors obey either the controller or the operators" with scen
 
     expect select_and_operate("controller", "automatic") == "ok"
     wait(11s)
-    expect send("a", "reports 0").contains(" controller c1.breaker closed\n")
+    expect changes_after(0).has("controller c1.breaker closed")
   })
 }
 
@@ -401,14 +342,14 @@ fn settle_after(requests: Str) {
 test "a spare capacitor ends a collapse while the bus is in its band" with scenarios {
   with_server(() => {
     for request in ["load 43 0", "source 133", "source 127"] { settle_after(request) }
-    seen = poll_picture("a").latest
+    seen = poll_on("a").latest
     settle_after("source 121")
     expect poll("t1.tap c1.breaker c2.breaker c3.breaker") == "8 closed open open"
     expect poll("incoming.kv bus.kv incoming.state") == "120.88 33.38 healthy"
 
-    reports = send("b", "reports {seen} {run_name()}")
-    since_collapse = reports.cut_text(" incoming.state collapsing\n").1
-    expect since_collapse?.contains(" controller c1.breaker closed\n") == true
+    changes = changes_after(seen)
+    collapse = changes.find("plant incoming.state collapsing") else panic("there was no collapse")
+    expect changes[collapse..].has("controller c1.breaker closed")
   })
 }
 
@@ -455,10 +396,6 @@ test "an operator can raise taps in a collapse" with scenarios {
 
 // ## Transformers out of service
 
-const taps = "t1.tap t2.tap t3.tap"
-const currents = "t1.circulating_amps t2.circulating_amps t3.circulating_amps"
-const breakers = "t1.breaker t2.breaker t3.breaker"
-
 fn with_steady_load(scenario: fn()) {
   with_server(() => {
     expect outcome("disturber", "load 40 10") == "ok"
@@ -473,24 +410,10 @@ fn settle() {
   wait(5m)
 }
 
-fn raise_and_wait(device: Str, times: Size = 1) {
-  for _ in 0..times {
-    expect select_and_operate(device, "raise") == "ok"
-    wait(4s)
-  }
-}
-
-// The cause, point and value of each report after number `seen`.
-fn changes_after(seen: Int) -> List<Text> {
-  reply = send("reader", "reports {seen} {run_name()}")
-  close("reader")
-  reply.lines()[1..].map(line => line.words().list()[2..].join(" "))
-}
-
 test "an operator can open any transformer but the last, even in automatic mode" with scenarios {
   with_steady_load(() => {
-    start = poll_picture("operator")
-    expect start.values.size == 25 and poll("controller.mode bus.kv") == "automatic 33.02"
+    start = poll_on("operator")
+    expect start.points.size == 25 and poll("controller.mode bus.kv") == "automatic 33.02"
 
     caller = select("operator", "t2")
     expect outcome("operator", "operate t2 open") == "ok"
@@ -516,9 +439,9 @@ test "an operator can open any transformer but the last, even in automatic mode"
 test "tripping all three leaves a dead bus, which the controller leaves alone" with scenarios {
   with_steady_load(() => {
     for name in ["t1", "t2", "t3", "t1"] { expect outcome("a", "trip {name}") == "ok" }
-    expect poll("incoming.kv bus.kv {breakers}") == "139.00 0.00 open open open"
+    expect poll("incoming.kv bus.kv {transformer_breakers}") == "139.00 0.00 open open open"
 
-    seen = poll_picture("operator").latest
+    seen = poll_on("operator").latest
     settle()
     expect changes_after(seen).is_empty()
 
@@ -542,7 +465,7 @@ test "on one stuck transformer, the controller rests if a capacitor would oversh
     expect poll("bus.kv") == "32.48"
 
     expect select_and_operate("controller", "automatic") == "ok"
-    seen = poll_picture("operator").latest
+    seen = poll_on("operator").latest
     settle()
     expect changes_after(seen).is_empty()
 
@@ -642,7 +565,7 @@ test "a step that has begun holds off a close and an open, but goes on through a
     expect poll(taps) == "2 2 0"
 
     wait(4s)
-    expect poll("{taps} {breakers} bus.kv") == "3 3 0 closed open open 33.04"
+    expect poll("{taps} {transformer_breakers} bus.kv") == "3 3 0 closed open open 33.04"
   })
 }
 
@@ -654,7 +577,7 @@ test "of three callers who each open a transformer at once, one is refused" with
     })
 
     expect outcomes.sorted() == ["last_in_service", "ok", "ok"]
-    expect poll(breakers).words().map(state => state == "open")
+    expect poll(transformer_breakers).words().map(state => state == "open")
       == outcomes.map(each => each == "ok")
   })
 }
@@ -672,9 +595,6 @@ test "two callers can't close and step at once, if that's only safe one at a tim
 
 // ## Setting the band
 
-const band_ends = "controller.low_kv controller.high_kv"
-const capacitor_breakers = "c1.breaker c2.breaker c3.breaker"
-
 fn set_band_and_settle(ends: Str) {
   expect select_and_operate("controller", "band {ends}") == "ok"
   settle()
@@ -682,8 +602,8 @@ fn set_band_and_settle(ends: Str) {
 
 test "a new band is reported, and the controller follows it down and back up" with scenarios {
   with_steady_load(() => {
-    start = poll_picture("operator")
-    expect start.values.size == 25
+    start = poll_on("operator")
+    expect start.points.size == 25
 
     caller = select("operator", "controller")
     expect outcome("operator", "operate controller band 31.5 32.5") == "ok"
@@ -703,10 +623,10 @@ test "a wide band lets the bus sag, and moving one end gives one report" with sc
     expect select_and_operate("controller", "band 31 35") == "ok"
     expect outcome("operator", "load 60 20") == "ok"
     settle()
-    expect not changes_after(0).any(change => change.starts_with("controller "))
+    expect timeline(is_by_controller).is_empty()
     expect poll("bus.kv") == "31.41"
 
-    seen = poll_picture("operator").latest
+    seen = poll_on("operator").latest
     caller = select("operator", "controller")
     expect outcome("operator", "operate controller band 32.5 35") == "ok"
     expect changes_after(seen) == ["caller-{caller} controller.low_kv 32.50"]
@@ -746,7 +666,7 @@ test "a badly written band leaves the selection in place" with scenarios {
 
 test "asking for the present band is refused, and uses up the selection" with scenarios {
   with_steady_load(() => {
-    seen = poll_picture("operator").latest
+    seen = poll_on("operator").latest
     expect select_and_operate("controller", "band 32.50 33.5") == "already_so"
     expect changes_after(seen).is_empty()
     expect outcome("operator", "operate controller band 31 35") == "not_selected"
@@ -775,7 +695,7 @@ test "the controller follows a new band with just those in service" with scenari
 test "callers who set bands at once never get their ends mixed" with scenarios {
   with_steady_load(() => {
     bands: List<Text> = ["30.00 31.00", "32.00 33.00", "34.00 35.00"]
-    seen = poll_picture("operator").latest
+    seen = poll_on("operator").latest
     replies = simulate(only: [], () => {
       tasks.map_index(
         3,
@@ -790,7 +710,7 @@ test "callers who set bands at once never get their ends mixed" with scenarios {
       if reply.starts_with("ok ") { accepted.push(bands[at]) }
     }
 
-    values = changes_after(seen).map(change => "{change.words().list()[2]}")
+    values = reports_after(seen).map(report => report.value)
     reported = values.chunks(2).map(ends => ends.join(" "))
     expect reported.sorted() == accepted and reported.last() == poll(band_ends)
   })
@@ -800,7 +720,7 @@ test "callers who set bands at once never get their ends mixed" with scenarios {
 test "the controller rests outside a band that lies between two taps" with scenarios {
   with_steady_load(() => {
     set_band_and_settle("33.30 33.35")
-    expect not changes_after(0).any(change => change.starts_with("controller "))
+    expect timeline(is_by_controller).is_empty()
     expect poll("bus.kv") == "33.02"
 
     set_band_and_settle("33.30 33.40")
@@ -818,7 +738,7 @@ test "taps are matched at a narrow band's expense, but never by stepping away fr
     set_band_and_settle(ends)
     expect poll("{taps} t2.circulating_amps bus.kv") == rest
 
-    seen = poll_picture("operator").latest
+    seen = poll_on("operator").latest
     settle()
     expect changes_after(seen).is_empty()
   })
@@ -837,11 +757,11 @@ fn on_a_weak_line(scenario: fn()) {
 test "a lower band is reached by the taps, where a capacitor would collapse the line"
     with scenarios {
   on_a_weak_line(() => {
-    seen = poll_picture("operator").latest
+    seen = poll_on("operator").latest
     set_band_and_settle("31 32")
     expect poll("{capacitor_breakers} {taps}") == "open closed closed 4 4 4"
     expect poll("bus.kv incoming.kv") == "31.69 119.55"
-    expect not changes_after(seen).any(change => change.contains("incoming.state"))
+    expect not reports_after(seen).any(report => report.point == "incoming.state")
   })
 }
 
@@ -890,22 +810,12 @@ test "an operator can open a capacitor that the line needs" with scenarios {
 
 // ## The controller's wait
 
-// The second, point and value of each report so far that contains the words.
-fn timeline(words: Str) -> List<Text> {
-  reply = send("reader", "reports 0")
-  close("reader")
-  expect field(reply, "lines") == field(reply, "latest")
-  reply.lines()[1..].filter(line => line.contains(words)).map(line => {
-    [_, second, _, name, value] = line.words().list() else panic("that isn't a report")
-    "{second} {name} {value}"
-  })
-}
-
 test "a step starts ten seconds after the daily load takes the bus out of its band" with scenarios {
   with_server(() => {
     wait(90s)
-    expect timeline("bus.kv 33.51") == ["72 bus.kv 33.51"]
-    expect timeline(" controller ")
+    expect timeline(report => report.point == "bus.kv" and report.value == "33.51")
+      == ["72 bus.kv 33.51"]
+    expect timeline(is_by_controller)
       == ["82 t1.drive lowering", "82 t2.drive lowering", "82 t3.drive lowering"]
   })
 }
@@ -914,7 +824,7 @@ test "the wait for another step begins when the last one ends" with scenarios {
   with_steady_load(() => {
     expect outcome("a", "source 150") == "ok"
     wait(45s)
-    expect timeline("t1.drive") == [
+    expect timeline(report => report.point == "t1.drive") == [
       "11 t1.drive lowering",
       "15 t1.drive idle",
       "25 t1.drive lowering",
@@ -928,7 +838,8 @@ test "the wait for another step begins when the last one ends" with scenarios {
 test "two capacitors in a row are eleven seconds apart" with scenarios {
   with_server(() => {
     settle_after("load 60 20")
-    expect timeline(".breaker") == ["11 c1.breaker closed", "22 c2.breaker closed"]
+    expect timeline(report => report.point.ends_with(".breaker"))
+      == ["11 c1.breaker closed", "22 c2.breaker closed"]
   })
 }
 
@@ -942,7 +853,8 @@ fn alternate(first: Str, second: Str, seconds: Size) {
 }
 
 fn bus_readings() -> List<F64> {
-  timeline("bus.kv").map(line => line.words().last()?.to_float() else panic("that isn't a voltage"))
+  reports = reports_after(0).filter(report => report.point == "bus.kv")
+  reports.map(report => report.value.to_float() else panic("that isn't a voltage"))
 }
 
 test "a load that calls for a tap and a capacitor in turn doesn't stall the controller"
@@ -950,11 +862,11 @@ test "a load that calls for a tap and a capacitor in turn doesn't stall the cont
   with_server(() => {
     expect outcome("a", "source 129") == "ok"
     alternate("load 40 0", "load 40 1", seconds: 40)
-    (moves, seen) = (timeline(" controller "), bus_readings().size)
+    (moves, seen) = (timeline(is_by_controller), bus_readings().size)
     expect moves.count(line => line.contains("t1.drive") or line.contains(".breaker")) == 2
 
     alternate("load 40 0", "load 40 1", seconds: 560)
-    expect timeline(" controller ") == moves
+    expect timeline(is_by_controller) == moves
     expect bus_readings()[seen - 1..].min() == 32.48
   })
 }
@@ -965,7 +877,7 @@ test "a bus that's under and over its band in turn gets no move" with scenarios 
     readings = bus_readings()
     expect readings.size == 120
       and readings.chunks(2).all(pair => pair[0] < 32.5 and pair[1] > 33.5)
-    expect timeline(" controller ").is_empty()
+    expect timeline(is_by_controller).is_empty()
   })
 }
 
@@ -973,7 +885,7 @@ test "a bus that's under and over its band in turn gets no move" with scenarios 
 
 test "every caller can collect the same numbered reports" with scenarios {
   with_server(() => {
-    run = run_name()
+    run = whole_poll().run
     expect send("operator", "reports 0") == "ok lines=0 lost=0 latest=0 run={run}\n"
     expect select_and_operate("controller", "manual") == "ok"
     caller = select("operator", "t1")
@@ -995,30 +907,17 @@ test "every caller can collect the same numbered reports" with scenarios {
   })
 }
 
-// The number of the latest report, and each point's value.
-data Picture { latest: Int, values: Map<Text, Text> }
-
-fn poll_picture(connection: Str) -> Picture { read_picture(send(connection, "poll")) }
-
-fn read_picture(reply: Str) -> Picture {
-  latest = field(reply, "latest")?.to_int() else panic("that isn't a poll")
-  var values = Map<Text, Text>()
-  for line in reply.lines()[1..] {
-    [name, value] = line.words().list() else panic("that isn't a point")
-    values[name] = value
+// Applies a reply's reports, which have to be the next in order.
+fn Poll.follow(edit self, reply: Str) {
+  for report in read_reports(reply) {
+    @latest += 1
+    expect report.number == @latest
+    @points[report.point] = report.value
   }
-
-  Picture { latest, values }
 }
 
-// Applies a reply's reports, which have to be the next in order.
-fn Picture.follow(edit self, reply: Str) {
-  for line in reply.lines()[1..] {
-    [number, _, _, name, value] = line.words().list() else panic("that isn't a report")
-    @latest += 1
-    expect number.to_int() == @latest
-    @values[name] = value
-  }
+fn Poll.expect_to_match(self, fresh: Poll) {
+  expect (@latest, @points) == (fresh.latest, fresh.points)
 }
 
 test "a poll that's taken while others make changes leads on to every later one" with scenarios {
@@ -1028,20 +927,20 @@ test "a poll that's taken while others make changes leads on to every later one"
       "select c1\noperate c1 close\nsource 110",
       "stick t1\nload 70 25",
     ]
-    pictures = simulate(only: [], () => {
+    polls = simulate(only: [], () => {
       tasks.map_index(3, i => {
         expect send("caller-{i}", requests[i]).starts_with("ok")
-        poll_picture("caller-{i}")
+        poll_on("caller-{i}")
       })
     })
 
     wait(5s)
-    last = poll_picture("a")
+    last = poll_on("a")
     expect poll("t1.tap t1.drive c1.breaker incoming.state") == "0.5 stuck closed collapsing"
-    for picture in pictures {
-      var followed = copy picture
-      followed.follow(send("a", "reports {picture.latest}"))
-      expect followed == last
+    for earlier in polls {
+      var followed = copy earlier
+      followed.follow(send("a", "reports {earlier.latest}"))
+      followed.expect_to_match(last)
     }
   })
 }
@@ -1058,9 +957,8 @@ fn restart(connections: [Str]) {
 // Follows the reports up to number 3 on connection "a", and returns the run's name.
 fn follow_three_reports() -> Text {
   expect outcome("a", "source 130") == "ok"
-  reply = send("a", "poll")
-  run = field(reply, "run") else panic("that isn't a poll")
-  expect reply.lines()[0] == "ok lines=25 time=0 latest=3 run={run}"
+  run = whole_poll().run
+  expect send("a", "poll").lines()[0] == "ok lines=25 time=0 latest=3 run={run}"
   expect send("a", "reports 3") == "ok lines=0 lost=0 latest=3 run={run}\n"
   run
 }
@@ -1069,7 +967,7 @@ test "each start has a new name of up to 32 lowercase letters and digits" with s
   with_server(() => {
     var names = Set<Text>()
     for _ in 0..10 {
-      name = run_name()
+      name = whole_poll().run
       expect 1 <= name.size <= 32 and name.bytes.all(byte => byte is 'a'..='z' | '0'..='9')
       expect names.add(name)
       restart([])
@@ -1095,7 +993,7 @@ test "a bare report number is refused until that connection has been told the ru
 
 test "a request for reports is read before its run is checked" with scenarios {
   with_stopped_clock(() => {
-    run = run_name()
+    run = whole_poll().run
     expect outcome("a", "select c1") == "ok"
     expect outcome("a", "reports x y") == "bad_number"
     expect outcome("a", "reports 1 a b") == "bad_arguments"
@@ -1118,26 +1016,19 @@ test "a report number from before a restart is refused" with scenarios {
 
     expect outcome("a", "reports 3") == "run_needed"
 
-    run = run_name()
+    run = whole_poll().run
     reply = send("a", "reports 0")
     expect run != old_run and reply.lines()[0] == "ok lines=4 lost=0 latest=4 run={run}"
     expect reply.lines()[1].ends_with(" controller.mode manual")
   })
 }
 
-// A control room's screen, which follows the reports and polls only when it's refused.
-data Display { picture: Picture, run: Text }
-
-fn Display.new() -> Display {
-  reply = send("display", "poll")
-  Display { picture: read_picture(reply), run: field(reply, "run") else panic("that isn't a poll") }
-}
-
-fn Display.refresh(edit self, names_run: Bool) {
-  var request = "reports {@picture.latest}"
-  if names_run { request += " {@run}" }
+// A control room's display follows the reports, and polls only when it's refused.
+fn refresh(edit display: Poll, names_run: Bool) {
+  var request = "reports {display.latest}"
+  if names_run { request += " {display.run}" }
   reply = send("display", request)
-  if reply.starts_with("ok") { @picture.follow(reply) } else { self = Display() }
+  if reply.starts_with("ok") { display.follow(reply) } else { display = poll_on("display") }
 }
 
 type Outage = nothing | reconnect | restart
@@ -1151,7 +1042,7 @@ type Gaps = List<Gap> where it.size <= 6
 test "a display is never silently out of date, whatever it missed" (gaps: Gaps) with scenarios {
   with_stopped_clock(() => {
     expect outcome("operator", "source 130") == "ok"
-    var display = Display()
+    var display = poll_on("display")
     for gap in gaps {
       match gap.outage {
         :nothing => {}
@@ -1166,8 +1057,8 @@ test "a display is never silently out of date, whatever it missed" (gaps: Gaps) 
         }
       }
 
-      display.refresh(gap.names_run)
-      expect display.picture == poll_picture("operator")
+      refresh(edit display, gap.names_run)
+      display.expect_to_match(poll_on("operator"))
     }
   })
 }
