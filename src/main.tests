@@ -4,24 +4,18 @@ import sim
 import tasks
 import server/scenarios { checkpoint, close, move_clock, send_sigterm, wait, write_bytes }
 import ./scenes/control_room {
-  Poll, band_ends, capacitor_breakers, changes_after, currents, is_by_controller, outcome, poll,
-  poll_on, raise_and_wait, read_reports, reports_after, select, select_and_operate, send, taps,
-  timeline, transformer_breakers, whole_poll, with_server, with_tick,
+  Poll, band_ends, capacitor_breakers, changes_after, currents, disturb, expect_to_stay_at_rest,
+  hold_load_steady, is_by_controller, outcome, poll, poll_on, raise_and_wait, read_reports,
+  reports_after, select, select_and_operate, send, set_band, set_mode, settle, taps, timeline,
+  transformer_breakers, whole_poll, with_server, with_tick,
 }
 
 // No simulated second passes, so only callers change the station.
-fn with_stopped_clock(scenario: fn()) { with_tick(1h, scenario) }
-
-fn in_manual_mode(scenario: fn()) {
-  with_server(() => {
-    expect select_and_operate("controller", "manual") == "ok"
-    scenario()
-  })
-}
+fn with_stopped_clock(scene: fn()) { with_tick(1h, scene) }
 
 test "one caller's disturbance shows in another's poll" with scenarios {
   with_server(() => {
-    expect send("a", "source 140\r\nload 0 100") == "ok\nok\n"
+    disturb("source 140\r\nload 0 100")
     expect poll("source.kv load.mw load.mvar incoming.kv bus.kv") == "140.00 0 100 110.00 25.00"
   })
 }
@@ -58,7 +52,7 @@ test "a poll shows every point" with scenarios {
       "c2.breaker open",
       "c3.breaker open",
     ]
-    expect outcome("a", "load daily") == "ok"
+    disturb("load daily")
     expect poll("load.mode load.mw load.mvar") == "daily 40 10"
   })
 }
@@ -132,7 +126,7 @@ test "the time in polls and reports runs on past the end of the daily curve" wit
     expect poll_on("a").time == 1500
 
     latest = poll_on("a").latest
-    expect outcome("a", "source 140") == "ok"
+    disturb("source 140")
     expect send("a", "reports {latest}").lines()[1].starts_with("{latest + 1} 1500 caller-")
   })
 }
@@ -190,7 +184,8 @@ test "of callers who select at once, exactly one wins" with scenarios {
 // ## Operating
 
 test "an operate works once, and only for the holder of that device" with scenarios {
-  in_manual_mode(() => {
+  with_server(() => {
+    set_mode("manual")
     expect outcome("a", "operate t1 raise") == "not_selected"
     expect outcome("a", "select t1") == "ok"
     expect outcome("b", "operate t1 raise") == "not_selected"
@@ -201,12 +196,13 @@ test "an operate works once, and only for the holder of that device" with scenar
     wait(5s)
     expect outcome("a", "operate t1 raise") == "not_selected"
     wait(5s)
-    expect poll("t1.tap t2.tap t3.tap") == "1 0 0"
+    expect poll(taps) == "1 0 0"
   })
 }
 
 test "a misspelling that isn't UTF-8 leaves the connection and the selection" with scenarios {
-  in_manual_mode(() => {
+  with_server(() => {
+    set_mode("manual")
     expect outcome("a", "select t1") == "ok"
     typo = write_bytes("a", concat(["operate t1 rais", [0xe9], "\n"]), 1s)
     expect typo.bytes().starts_with("error unknown_action") and not typo.is_closed()
@@ -215,7 +211,8 @@ test "a misspelling that isn't UTF-8 leaves the connection and the selection" wi
 }
 
 test "an operate that comes too late does nothing" with scenarios {
-  in_manual_mode(() => {
+  with_server(() => {
+    set_mode("manual")
     expect outcome("a", "select t1") == "ok"
     wait(10s)
     expect outcome("a", "operate t1 raise") == "not_selected"
@@ -224,7 +221,8 @@ test "an operate that comes too late does nothing" with scenarios {
 }
 
 test "a step past the current limit is refused, and uses up the selection" with scenarios {
-  in_manual_mode(() => {
+  with_server(() => {
+    set_mode("manual")
     for _ in 0..2 {
       expect select_and_operate("t3", "lower") == "ok"
       wait(4s)
@@ -237,9 +235,9 @@ test "a step past the current limit is refused, and uses up the selection" with 
 }
 
 test "two callers can't take steps at once that are only safe one at a time" with scenarios {
-  in_manual_mode(() => {
-    expect select_and_operate("t1", "raise") == "ok"
-    wait(4s)
+  with_server(() => {
+    set_mode("manual")
+    raise_and_wait("t1")
     expect outcome("caller-0", "select t1") == "ok" and outcome("caller-1", "select t2") == "ok"
     requests = ["operate t1 raise", "operate t2 lower"]
     outcomes = simulate(only: [], () => tasks.map_index(2, i => outcome("caller-{i}", requests[i])))
@@ -248,22 +246,24 @@ test "two callers can't take steps at once that are only safe one at a time" wit
 }
 
 test "a mechanism sticks halfway until it's freed" with scenarios {
-  in_manual_mode(() => {
-    expect outcome("a", "stick t2") == "ok"
+  with_server(() => {
+    set_mode("manual")
+    disturb("stick t2")
     expect select_and_operate("group", "lower") == "ok"
     wait(20s)
-    expect poll("t1.tap t2.tap t3.tap t2.drive t2.circulating_amps") == "-1 -0.5 -1 stuck 24"
+    expect poll("{taps} t2.drive t2.circulating_amps") == "-1 -0.5 -1 stuck 24"
     expect select_and_operate("group", "lower") == "stuck"
 
-    expect outcome("a", "free t2") == "ok"
+    disturb("free t2")
     wait(2s)
     expect poll("t2.tap t2.drive t2.circulating_amps") == "-1 idle 0"
   })
 }
 
 test "a capacitor lifts the voltage while it's closed" with scenarios {
-  in_manual_mode(() => {
-    expect send("a", "source 132\nload 0 5") == "ok\nok\n"
+  with_server(() => {
+    set_mode("manual")
+    disturb("source 132\nload 0 5")
     expect select_and_operate("c2", "close") == "ok"
     expect poll("c1.breaker c2.breaker bus.kv") == "open closed 33.00"
     expect select_and_operate("c2", "close") == "already_so"
@@ -276,9 +276,9 @@ test "a capacitor lifts the voltage while it's closed" with scenarios {
 
 test "a dip in the source shows as a collapse until thirty seconds after it" with scenarios {
   with_server(() => {
-    expect outcome("a", "source 110") == "ok"
+    disturb("source 110")
     wait(1s)
-    expect outcome("a", "source 139") == "ok"
+    disturb("source 139")
     wait(29s)
     expect poll("incoming.state") == "collapsing"
     wait(1s)
@@ -289,7 +289,7 @@ test "a dip in the source shows as a collapse until thirty seconds after it" wit
 test "a fall as soon as the server has started is a collapse, and holds off raising"
     with scenarios {
   with_server(() => {
-    expect outcome("a", "source 128") == "ok"
+    disturb("source 128")
     wait(35s)
     expect poll("incoming.state t1.tap t1.drive") == "collapsing 0 idle"
   })
@@ -300,12 +300,12 @@ test "taps and capacitors obey either the controller or the operators" with scen
     expect select_and_operate("t1", "raise") == "automatic_mode"
     expect select_and_operate("c1", "close") == "automatic_mode"
     expect outcome("a", "operate controller manual") == "not_selected"
-    expect select_and_operate("controller", "manual") == "ok"
-    expect outcome("a", "load 70 25") == "ok"
+    set_mode("manual")
+    disturb("load 70 25")
     wait(30s)
     expect poll("t1.tap c1.breaker") == "0 open"
 
-    expect select_and_operate("controller", "automatic") == "ok"
+    set_mode("automatic")
     wait(11s)
     expect changes_after(0).has("controller c1.breaker closed")
   })
@@ -313,38 +313,37 @@ test "taps and capacitors obey either the controller or the operators" with scen
 
 test "automatic raising stops for a collapse, and resumes after it" with scenarios {
   with_server(() => {
-    expect send("a", "load 70 25\nsource 115") == "ok\nok\n"
-    wait(2m)
+    disturb("load 70 25\nsource 115")
+    settle(2m)
     expect poll("incoming.state t1.tap c3.breaker") == "collapsing 0 closed"
-    expect outcome("b", "source 135") == "ok"
-    wait(2m)
-    expect poll("incoming.state t1.tap t2.tap t3.tap") == "healthy 4 4 4"
+    disturb("source 135")
+    settle(2m)
+    expect poll("incoming.state {taps}") == "healthy 4 4 4"
   })
 }
 
 test "a heavy load with few Mvar gets the capacitors before the taps" with scenarios {
-  in_manual_mode(() => {
-    expect send("a", "source 132\nload 111 3") == "ok\nok\n"
+  with_server(() => {
+    set_mode("manual")
+    disturb("source 132\nload 111 3")
     wait(45s)  // The sudden fall counts as a collapse, which would leave the controller no choice.
-    expect select_and_operate("controller", "automatic") == "ok"
-    wait(5m)
-    expect poll("incoming.state c1.breaker c2.breaker c3.breaker") == "healthy closed closed closed"
+    set_mode("automatic")
+    settle()
+    expect poll("incoming.state {capacitor_breakers}") == "healthy closed closed closed"
   })
-}
-
-// Sends the requests, and gives the controller 300 seconds to come to rest.
-fn settle_after(requests: Str) {
-  expect send("disturber", requests).lines().all(line => line == "ok")
-  close("disturber")
-  wait(5m)
 }
 
 test "a spare capacitor ends a collapse while the bus is in its band" with scenarios {
   with_server(() => {
-    for request in ["load 43 0", "source 133", "source 127"] { settle_after(request) }
+    for request in ["load 43 0", "source 133", "source 127"] {
+      disturb(request)
+      settle()
+    }
+
     seen = poll_on("a").latest
-    settle_after("source 121")
-    expect poll("t1.tap c1.breaker c2.breaker c3.breaker") == "8 closed open open"
+    disturb("source 121")
+    settle()
+    expect poll("t1.tap {capacitor_breakers}") == "8 closed open open"
     expect poll("incoming.kv bus.kv incoming.state") == "120.88 33.38 healthy"
 
     changes = changes_after(seen)
@@ -354,40 +353,39 @@ test "a spare capacitor ends a collapse while the bus is in its band" with scena
 }
 
 test "a spare capacitor stays open until the band has room for it" with scenarios {
-  in_manual_mode(() => {
-    for _ in 0..8 {
-      expect select_and_operate("group", "raise") == "ok"
-      wait(4s)
-    }
-
+  with_server(() => {
+    set_mode("manual")
+    raise_and_wait("group", times: 8)
     for name in ["c1", "c2"] { expect select_and_operate(name, "close") == "ok" }
-    expect send("a", "source 118\nload 29 6") == "ok\nok\n"
-    expect select_and_operate("controller", "automatic") == "ok"
-    wait(5m)
+    disturb("source 118\nload 29 6")
+    set_mode("automatic")
+    settle()
     expect poll("c3.breaker bus.kv incoming.state incoming.kv") == "open 32.76 collapsing 118.69"
 
-    settle_after("load 37 5")
+    disturb("load 37 5")
+    settle()
     expect poll("c3.breaker bus.kv incoming.state incoming.kv") == "closed 33.49 healthy 120.65"
   })
 }
 
 test "on an overloaded line, the controller stops raising where the bus peaks" with scenarios {
   with_server(() => {
-    settle_after("source 200\nload 319 7")
-    expect poll("c1.breaker c2.breaker c3.breaker") == "closed closed closed"
-    expect poll("t1.tap t2.tap t3.tap") == "4 4 4"
+    disturb("source 200\nload 319 7")
+    settle()
+    expect poll(capacitor_breakers) == "closed closed closed"
+    expect poll(taps) == "4 4 4"
     expect poll("bus.kv incoming.kv incoming.state") == "31.26 124.10 healthy"
 
-    expect select_and_operate("controller", "manual") == "ok"
-    expect select_and_operate("group", "raise") == "ok"
-    wait(4s)
+    set_mode("manual")
+    raise_and_wait("group")
     expect poll("t1.tap bus.kv") == "5 31.25"
   })
 }
 
 test "an operator can raise taps in a collapse" with scenarios {
-  in_manual_mode(() => {
-    expect outcome("a", "source 100") == "ok"
+  with_server(() => {
+    set_mode("manual")
+    disturb("source 100")
     wait(1s)
     expect select_and_operate("group", "raise") == "ok"
     expect poll("incoming.state t1.drive") == "collapsing raising"
@@ -396,22 +394,9 @@ test "an operator can raise taps in a collapse" with scenarios {
 
 // ## Transformers out of service
 
-fn with_steady_load(scenario: fn()) {
-  with_server(() => {
-    expect outcome("disturber", "load 40 10") == "ok"
-    close("disturber")
-    scenario()
-  })
-}
-
-// The operator hangs up first, or it would be cut off for its silence.
-fn settle() {
-  close("operator")
-  wait(5m)
-}
-
 test "an operator can open any transformer but the last, even in automatic mode" with scenarios {
-  with_steady_load(() => {
+  with_server(() => {
+    hold_load_steady()
     start = poll_on("operator")
     expect start.points.size == 25 and poll("controller.mode bus.kv") == "automatic 33.02"
 
@@ -437,16 +422,15 @@ test "an operator can open any transformer but the last, even in automatic mode"
 }
 
 test "tripping all three leaves a dead bus, which the controller leaves alone" with scenarios {
-  with_steady_load(() => {
-    for name in ["t1", "t2", "t3", "t1"] { expect outcome("a", "trip {name}") == "ok" }
+  with_server(() => {
+    hold_load_steady()
+    for name in ["t1", "t2", "t3", "t1"] { disturb("trip {name}") }
     expect poll("incoming.kv bus.kv {transformer_breakers}") == "139.00 0.00 open open open"
 
-    seen = poll_on("operator").latest
-    settle()
-    expect changes_after(seen).is_empty()
+    expect_to_stay_at_rest()
 
     expect select_and_operate("group", "raise") == "automatic_mode"
-    expect select_and_operate("controller", "manual") == "ok"
+    set_mode("manual")
     expect select_and_operate("group", "raise") == "none_in_service"
     expect select_and_operate("t3", "close") == "ok"
     expect poll("incoming.kv bus.kv") == "132.62 31.97"
@@ -455,31 +439,32 @@ test "tripping all three leaves a dead bus, which the controller leaves alone" w
 
 test "on one stuck transformer, the controller rests if a capacitor would overshoot"
     with scenarios {
-  with_steady_load(() => {
-    expect select_and_operate("controller", "manual") == "ok"
-    expect send("a", "trip t2\ntrip t3\nstick t1") == "ok\nok\nok\n"
+  with_server(() => {
+    hold_load_steady()
+    set_mode("manual")
+    disturb("trip t2\ntrip t3\nstick t1")
     raise_and_wait("t1")
-    expect send("a", "load 0 0\nsource 125.2") == "ok\nok\n"
+    disturb("load 0 0\nsource 125.2")
     expect select_and_operate("c1", "close") == "ok"
     settle()
     expect poll("bus.kv") == "32.48"
 
-    expect select_and_operate("controller", "automatic") == "ok"
-    seen = poll_on("operator").latest
-    settle()
-    expect changes_after(seen).is_empty()
+    set_mode("automatic")
+    expect_to_stay_at_rest()
 
-    settle_after("free t1")
+    disturb("free t1")
+    settle()
     expect poll("bus.kv") == "32.68"
   })
 }
 
 test "a trip needs no selection and ends none, and the group steps without it" with scenarios {
-  with_steady_load(() => {
+  with_server(() => {
+    hold_load_steady()
     expect outcome("a", "select group") == "ok"
-    expect outcome("operator", "trip t2") == "ok"
+    disturb("trip t2")
     expect outcome("operator", "select t2") == "selected_by_other"
-    expect select_and_operate("controller", "manual") == "ok"
+    set_mode("manual")
     expect outcome("a", "operate group raise") == "ok"
     wait(4s)
     expect poll(taps) == "1 0 1"
@@ -487,21 +472,22 @@ test "a trip needs no selection and ends none, and the group steps without it" w
 }
 
 test "a stuck transformer is switched out, lined up and brought back" with scenarios {
-  with_steady_load(() => {
-    expect select_and_operate("controller", "manual") == "ok"
-    expect outcome("operator", "stick t2") == "ok"
+  with_server(() => {
+    hold_load_steady()
+    set_mode("manual")
+    disturb("stick t2")
     raise_and_wait("group")
     expect select_and_operate("t2", "open") == "ok"
     expect poll("t2.tap t2.drive {currents} bus.kv") == "0.5 stuck 0 0 0 33.14"
 
-    expect select_and_operate("controller", "automatic") == "ok"
-    expect outcome("operator", "load 80 30") == "ok"
+    set_mode("automatic")
+    disturb("load 80 30")
     settle()
-    expect poll("c1.breaker c2.breaker c3.breaker") == "closed closed closed"
+    expect poll(capacitor_breakers) == "closed closed closed"
     expect poll("{taps} incoming.kv bus.kv") == "6 0.5 6 124.91 32.61"
     expect select_and_operate("t2", "close") == "stuck"
 
-    expect outcome("operator", "free t2") == "ok"
+    disturb("free t2")
     wait(2s)
     expect poll("t2.tap") == "1"
     raise_and_wait("t2", times: 2)
@@ -521,13 +507,14 @@ test "a stuck transformer is switched out, lined up and brought back" with scena
 
 test "a close and a step that could pass the current limit get the same reply" with scenarios {
   refused = "error circulating_limit that could push circulating current past its limit\n"
-  with_steady_load(() => {
-    expect outcome("operator", "trip t2") == "ok"
+  with_server(() => {
+    hold_load_steady()
+    disturb("trip t2")
     raise_and_wait("t2", times: 3)
     _ = select("operator", "t2")
     expect send("operator", "operate t2 close") == refused
 
-    expect select_and_operate("controller", "manual") == "ok"
+    set_mode("manual")
     raise_and_wait("t1", times: 2)
     _ = select("operator", "t1")
     expect send("operator", "operate t1 raise") == refused
@@ -535,8 +522,9 @@ test "a close and a step that could pass the current limit get the same reply" w
 }
 
 test "two in service have their own current limit, and are matched by lowering" with scenarios {
-  with_steady_load(() => {
-    expect select_and_operate("controller", "manual") == "ok"
+  with_server(() => {
+    hold_load_steady()
+    set_mode("manual")
     expect select_and_operate("t3", "open") == "ok"
     raise_and_wait("t1", times: 2)
     expect poll("{currents} bus.kv") == "72 -72 0 33.14"
@@ -544,7 +532,7 @@ test "two in service have their own current limit, and are matched by lowering" 
       expect select_and_operate(name, "raise") == "circulating_limit"
     }
 
-    expect select_and_operate("controller", "automatic") == "ok"
+    set_mode("automatic")
     settle()
     expect changes_after(0).filter(change => change.starts_with("controller "))
       == ["controller t1.drive lowering", "controller t1.drive lowering"]
@@ -554,14 +542,15 @@ test "two in service have their own current limit, and are matched by lowering" 
 
 test "a step that has begun holds off a close and an open, but goes on through a trip"
     with scenarios {
-  with_steady_load(() => {
-    expect select_and_operate("controller", "manual") == "ok"
+  with_server(() => {
+    hold_load_steady()
+    set_mode("manual")
     expect select_and_operate("t3", "open") == "ok"
     raise_and_wait("group", times: 2)
     expect select_and_operate("group", "raise") == "ok"
     expect select_and_operate("t3", "close") == "circulating_limit"
     expect select_and_operate("t2", "open") == "moving"
-    expect outcome("operator", "trip t2") == "ok"
+    disturb("trip t2")
     expect poll(taps) == "2 2 0"
 
     wait(4s)
@@ -570,7 +559,8 @@ test "a step that has begun holds off a close and an open, but goes on through a
 }
 
 test "of three callers who each open a transformer at once, one is refused" with scenarios {
-  with_steady_load(() => {
+  with_server(() => {
+    hold_load_steady()
     for i in 0..3 { expect outcome("caller-{i}", "select t{i + 1}") == "ok" }
     outcomes = simulate(only: [], () => {
       tasks.map_index(3, i => outcome("caller-{i}", "operate t{i + 1} open"))
@@ -583,7 +573,8 @@ test "of three callers who each open a transformer at once, one is refused" with
 }
 
 test "two callers can't close and step at once, if that's only safe one at a time" with scenarios {
-  in_manual_mode(() => {
+  with_server(() => {
+    set_mode("manual")
     expect select_and_operate("t3", "open") == "ok"
     raise_and_wait("group", times: 2)
     expect outcome("caller-0", "select t1") == "ok" and outcome("caller-1", "select t3") == "ok"
@@ -595,13 +586,9 @@ test "two callers can't close and step at once, if that's only safe one at a tim
 
 // ## Setting the band
 
-fn set_band_and_settle(ends: Str) {
-  expect select_and_operate("controller", "band {ends}") == "ok"
-  settle()
-}
-
 test "a new band is reported, and the controller follows it down and back up" with scenarios {
-  with_steady_load(() => {
+  with_server(() => {
+    hold_load_steady()
     start = poll_on("operator")
     expect start.points.size == 25
 
@@ -612,16 +599,18 @@ test "a new band is reported, and the controller follows it down and back up" wi
     settle()
     expect poll("{taps} bus.kv") == "-2 -2 -2 32.27"
 
-    set_band_and_settle("32.5 33.5")
+    set_band("32.5 33.5")
+    settle()
     expect poll("{capacitor_breakers} bus.kv") == "closed open open 32.87"
     expect changes_after(start.latest).has("controller c1.breaker closed")
   })
 }
 
 test "a wide band lets the bus sag, and moving one end gives one report" with scenarios {
-  with_steady_load(() => {
-    expect select_and_operate("controller", "band 31 35") == "ok"
-    expect outcome("operator", "load 60 20") == "ok"
+  with_server(() => {
+    hold_load_steady()
+    set_band("31 35")
+    disturb("load 60 20")
     settle()
     expect timeline(is_by_controller).is_empty()
     expect poll("bus.kv") == "31.41"
@@ -636,19 +625,22 @@ test "a wide band lets the bus sag, and moving one end gives one report" with sc
 }
 
 test "a band that's set in manual mode waits for automatic mode" with scenarios {
-  with_steady_load(() => {
-    expect select_and_operate("controller", "manual") == "ok"
-    set_band_and_settle("31 32")
+  with_server(() => {
+    hold_load_steady()
+    set_mode("manual")
+    set_band("31 32")
+    settle()
     expect poll("controller.mode bus.kv") == "manual 33.02"
 
-    expect select_and_operate("controller", "automatic") == "ok"
+    set_mode("automatic")
     settle()
     expect poll("{band_ends} {taps} bus.kv") == "31.00 32.00 -3 -3 -3 31.89"
   })
 }
 
 test "a badly written band leaves the selection in place" with scenarios {
-  with_steady_load(() => {
+  with_server(() => {
+    hold_load_steady()
     expect outcome("a", "select controller") == "ok"
     for ends in ["29.99 33", "33 36.01", "34 32", "low 34"] {
       expect outcome("a", "operate controller band {ends}") == "bad_number"
@@ -665,7 +657,8 @@ test "a badly written band leaves the selection in place" with scenarios {
 }
 
 test "asking for the present band is refused, and uses up the selection" with scenarios {
-  with_steady_load(() => {
+  with_server(() => {
+    hold_load_steady()
     seen = poll_on("operator").latest
     expect select_and_operate("controller", "band 32.50 33.5") == "already_so"
     expect changes_after(seen).is_empty()
@@ -674,7 +667,8 @@ test "asking for the present band is refused, and uses up the selection" with sc
 }
 
 test "only the controller's holder can set the band" with scenarios {
-  with_steady_load(() => {
+  with_server(() => {
+    hold_load_steady()
     expect outcome("operator", "select controller") == "ok"
     expect outcome("b", "select controller") == "selected_by_other"
     expect outcome("b", "operate controller band 31 32") == "not_selected"
@@ -685,15 +679,18 @@ test "only the controller's holder can set the band" with scenarios {
 }
 
 test "the controller follows a new band with just those in service" with scenarios {
-  with_steady_load(() => {
-    expect outcome("operator", "trip t2") == "ok"
-    set_band_and_settle("31 32")
+  with_server(() => {
+    hold_load_steady()
+    disturb("trip t2")
+    set_band("31 32")
+    settle()
     expect poll("{taps} bus.kv") == "-3 0 -3 31.65"
   })
 }
 
 test "callers who set bands at once never get their ends mixed" with scenarios {
-  with_steady_load(() => {
+  with_server(() => {
+    hold_load_steady()
     bands: List<Text> = ["30.00 31.00", "32.00 33.00", "34.00 35.00"]
     seen = poll_on("operator").latest
     replies = simulate(only: [], () => {
@@ -718,12 +715,15 @@ test "callers who set bands at once never get their ends mixed" with scenarios {
 
 // NOTES.md has this and the next as known limits.
 test "the controller rests outside a band that lies between two taps" with scenarios {
-  with_steady_load(() => {
-    set_band_and_settle("33.30 33.35")
+  with_server(() => {
+    hold_load_steady()
+    set_band("33.30 33.35")
+    settle()
     expect timeline(is_by_controller).is_empty()
     expect poll("bus.kv") == "33.02"
 
-    set_band_and_settle("33.30 33.40")
+    set_band("33.30 33.40")
+    settle()
     expect poll("{taps} bus.kv") == "1 1 1 33.40"
   })
 }
@@ -731,26 +731,27 @@ test "the controller rests outside a band that lies between two taps" with scena
 test "taps are matched at a narrow band's expense, but never by stepping away from it"
     with scenarios {
   (ends, rest) = each(("33.10 33.20", "0 0 0 0 33.02"), ("33.18 33.22", "0 1 0 48 33.15"))
-  with_steady_load(() => {
-    expect select_and_operate("controller", "manual") == "ok"
+  with_server(() => {
+    hold_load_steady()
+    set_mode("manual")
     raise_and_wait("t2")
-    expect select_and_operate("controller", "automatic") == "ok"
-    set_band_and_settle(ends)
+    set_mode("automatic")
+    set_band(ends)
+    settle()
     expect poll("{taps} t2.circulating_amps bus.kv") == rest
 
-    seen = poll_on("operator").latest
-    settle()
-    expect changes_after(seen).is_empty()
+    expect_to_stay_at_rest()
   })
 }
 
 // ## Capacitors that the line needs
 
-fn on_a_weak_line(scenario: fn()) {
+fn on_a_weak_line(scene: fn()) {
   with_server(() => {
-    settle_after("source 116\nload 20 0")
+    disturb("source 116\nload 20 0")
+    settle()
     expect poll("incoming.kv incoming.state") == "121.80 healthy"
-    scenario()
+    scene()
   })
 }
 
@@ -758,7 +759,8 @@ test "a lower band is reached by the taps, where a capacitor would collapse the 
     with scenarios {
   on_a_weak_line(() => {
     seen = poll_on("operator").latest
-    set_band_and_settle("31 32")
+    set_band("31 32")
+    settle()
     expect poll("{capacitor_breakers} {taps}") == "open closed closed 4 4 4"
     expect poll("bus.kv incoming.kv") == "31.69 119.55"
     expect not reports_after(seen).any(report => report.point == "incoming.state")
@@ -768,8 +770,9 @@ test "a lower band is reached by the taps, where a capacitor would collapse the 
 test "with the taps stuck, the controller rests over its band and keeps the line healthy"
     with scenarios {
   on_a_weak_line(() => {
-    expect outcome("operator", "stick t2") == "ok"
-    set_band_and_settle("30 31")
+    disturb("stick t2")
+    set_band("30 31")
+    settle()
     expect poll("{capacitor_breakers} {taps}") == "open closed closed 4 4.5 4"
     expect poll("bus.kv incoming.kv incoming.state") == "31.76 119.56 healthy"
   })
@@ -777,12 +780,13 @@ test "with the taps stuck, the controller rests over its band and keeps the line
 
 test "matching the taps doesn't cost the line the capacitor that ended its collapse"
     with scenarios {
-  in_manual_mode(() => {
+  with_server(() => {
+    set_mode("manual")
     raise_and_wait("group", times: 7)
     for name in ["t1", "t2"] { raise_and_wait(name) }
     for name in ["c1", "c2"] { expect select_and_operate(name, "close") == "ok" }
-    expect send("operator", "source 115\nload 30 0") == "ok\nok\n"
-    expect select_and_operate("controller", "automatic") == "ok"
+    disturb("source 115\nload 30 0")
+    set_mode("automatic")
     settle()
     expect poll("{capacitor_breakers} {taps}") == "closed closed closed 7 7 7"
     expect poll("bus.kv incoming.kv incoming.state") == "33.20 120.34 healthy"
@@ -792,8 +796,10 @@ test "matching the taps doesn't cost the line the capacitor that ended its colla
 // NOTES.md has this as a known limit.
 test "lowering the taps can take a line that's barely healthy under 118.80" with scenarios {
   with_server(() => {
-    settle_after("source 115.25\nload 20 0")
-    set_band_and_settle("30 31")
+    disturb("source 115.25\nload 20 0")
+    settle()
+    set_band("30 31")
+    settle()
     expect changes_after(0).has("controller incoming.kv 118.86")
     expect poll("{capacitor_breakers} {taps}") == "open closed closed 2 2 2"
     expect poll("bus.kv incoming.kv incoming.state") == "30.70 118.62 collapsing"
@@ -802,7 +808,7 @@ test "lowering the taps can take a line that's barely healthy under 118.80" with
 
 test "an operator can open a capacitor that the line needs" with scenarios {
   on_a_weak_line(() => {
-    expect select_and_operate("controller", "manual") == "ok"
+    set_mode("manual")
     for name in ["c1", "c2"] { expect select_and_operate(name, "open") == "ok" }
     expect poll("incoming.kv") == "117.56"
   })
@@ -821,8 +827,9 @@ test "a step starts ten seconds after the daily load takes the bus out of its ba
 }
 
 test "the wait for another step begins when the last one ends" with scenarios {
-  with_steady_load(() => {
-    expect outcome("a", "source 150") == "ok"
+  with_server(() => {
+    hold_load_steady()
+    disturb("source 150")
     wait(45s)
     expect timeline(report => report.point == "t1.drive") == [
       "11 t1.drive lowering",
@@ -837,7 +844,8 @@ test "the wait for another step begins when the last one ends" with scenarios {
 
 test "two capacitors in a row are eleven seconds apart" with scenarios {
   with_server(() => {
-    settle_after("load 60 20")
+    disturb("load 60 20")
+    settle()
     expect timeline(report => report.point.ends_with(".breaker"))
       == ["11 c1.breaker closed", "22 c2.breaker closed"]
   })
@@ -847,7 +855,7 @@ test "two capacitors in a row are eleven seconds apart" with scenarios {
 fn alternate(first: Str, second: Str, seconds: Size) {
   for turn in 0..seconds / 5 {
     due = Clock.monotonic() + 5s
-    expect outcome("a", if turn % 2 == 0 { first } else { second }) == "ok"
+    disturb(if turn % 2 == 0 { first } else { second })
     wait(due - Clock.monotonic())
   }
 }
@@ -860,7 +868,7 @@ fn bus_readings() -> List<F64> {
 test "a load that calls for a tap and a capacitor in turn doesn't stall the controller"
     with scenarios {
   with_server(() => {
-    expect outcome("a", "source 129") == "ok"
+    disturb("source 129")
     alternate("load 40 0", "load 40 1", seconds: 40)
     (moves, seen) = (timeline(is_by_controller), bus_readings().size)
     expect moves.count(line => line.contains("t1.drive") or line.contains(".breaker")) == 2
@@ -872,7 +880,8 @@ test "a load that calls for a tap and a capacitor in turn doesn't stall the cont
 }
 
 test "a bus that's under and over its band in turn gets no move" with scenarios {
-  with_steady_load(() => {
+  with_server(() => {
+    hold_load_steady()
     alternate("source 136.5", "source 141.5", seconds: 600)
     readings = bus_readings()
     expect readings.size == 120
@@ -887,7 +896,7 @@ test "every caller can collect the same numbered reports" with scenarios {
   with_server(() => {
     run = whole_poll().run
     expect send("operator", "reports 0") == "ok lines=0 lost=0 latest=0 run={run}\n"
-    expect select_and_operate("controller", "manual") == "ok"
+    set_mode("manual")
     caller = select("operator", "t1")
     expect outcome("operator", "operate t1 raise") == "ok"
     for reader in ["a", "b", "a"] {
@@ -921,7 +930,8 @@ fn Poll.expect_to_match(self, fresh: Poll) {
 }
 
 test "a poll that's taken while others make changes leads on to every later one" with scenarios {
-  in_manual_mode(() => {
+  with_server(() => {
+    set_mode("manual")
     requests = [
       "select t1\noperate t1 raise\noperate t1 raise",
       "select c1\noperate c1 close\nsource 110",
@@ -1008,7 +1018,7 @@ test "a report number from before a restart is refused" with scenarios {
   with_stopped_clock(() => {
     old_run = follow_three_reports()
     restart(["a"])
-    expect select_and_operate("controller", "manual") == "ok"
+    set_mode("manual")
     expect select_and_operate("c1", "close") == "ok"
     for after in [0, 3, 99] {
       expect outcome("a", "reports {after} {old_run}") == "other_run"
@@ -1041,7 +1051,7 @@ type Gaps = List<Gap> where it.size <= 6
 
 test "a display is never silently out of date, whatever it missed" (gaps: Gaps) with scenarios {
   with_stopped_clock(() => {
-    expect outcome("operator", "source 130") == "ok"
+    disturb("source 130")
     var display = poll_on("display")
     for gap in gaps {
       match gap.outage {

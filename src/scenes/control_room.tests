@@ -124,9 +124,37 @@ pub fn select_and_operate(device: Str, action: Str) -> Text {
   outcome("operator", "operate {device} {action}")
 }
 
+pub fn set_mode(mode: Str) { expect select_and_operate("controller", mode) == "ok" }
+
+pub fn set_band(ends: Str) {
+  expect select_and_operate("controller", "band {ends}") == "ok"
+}
+
 pub fn raise_and_wait(device: Str, times: Size = 1) {
   for _ in 0..times {
     expect select_and_operate(device, "raise") == "ok"
     wait(4s)
   }
+}
+
+// Sends requests that need no selection, one to a line, and expects each to be accepted.
+pub fn disturb(requests: Str) {
+  expect send("operator", requests) == "ok\n".repeat(requests.lines().size)
+}
+
+// Holds the load where the day begins, which leaves the bus in its band at 33.02.
+pub fn hold_load_steady() { disturb("load 40 10") }
+
+// Gives the controller time to come to rest. The operator, who has to be connected, hangs up first,
+// or it would be cut off for its silence.
+pub fn settle(time: Duration = 5m) {
+  close("operator")
+  wait(time)
+}
+
+// No point changes for five minutes.
+pub fn expect_to_stay_at_rest() {
+  seen = poll_on("operator").latest
+  settle()
+  expect changes_after(seen).is_empty()
 }
