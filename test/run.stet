@@ -82,9 +82,26 @@ fn check_a_crowd(port: net.Port) {
   if operated != selected { panic("it wasn't just the holder who could operate") }
 }
 
-fn with_server<E>(port: net.Port, check: fn(net.Conn) fails E) {
+fn server_command(port: net.Port, tick: Duration) -> exec.Command {
   program = Env.get("PROGRAM") else panic("PROGRAM isn't set")
-  command = exec.any_program(program, ["--listen", "127.0.0.1:{port}", "--tick", "2ms"])
+  exec.any_program(program, ["--listen", "127.0.0.1:{port}", "--tick", "{tick}"])
+}
+
+// The server that `socket` reaches already has the port.
+fn check_failed_starts(port: net.Port, socket: net.Conn) {
+  bad_tick = exec.run(server_command(port, tick: 0s), timeout: 30s)
+  if bad_tick.code() != 2
+      or not bad_tick.error.starts_with("error: --tick: has to be more than 0s") {
+    panic("a tick of 0s wasn't refused")
+  }
+
+  second_server = exec.run(server_command(port, tick: 1s), timeout: 30s)
+  if second_server.code() != 1 { panic("a port that's in use wasn't refused") }
+  if not ask(socket, "poll").header.starts_with("ok") { panic("the first server didn't answer") }
+}
+
+fn with_server<E>(port: net.Port, check: fn(net.Conn) fails E) {
+  command = server_command(port, tick: 2ms)
   :started(server) = exec.start(command, exec.Start { output: :pipe, error: :inherit })
     else panic("the server didn't start")
   if Exec.stream(server, :output)?.next() is none { panic("the server didn't start") }
@@ -115,6 +132,7 @@ fn main() {
     check_the_controller_runs(socket)
     check_a_full_log(socket)
     check_a_crowd(port)
+    check_failed_starts(port, socket)
   })
 
   check_quick_restarts(port)

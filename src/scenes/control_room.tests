@@ -79,6 +79,11 @@ pub fn poll(names: Str) -> Text {
   names.words().map(name => "{points.get(name) else panic("no such point")}").join(" ")
 }
 
+// Keeps polling until the station has reached that simulated second.
+pub fn wait_until(second: Int) {
+  while whole_poll().time < second {}
+}
+
 // ## Reports
 
 pub data Report { number: Int, second: Int, cause: Text, point: Text, value: Text }

@@ -2,7 +2,8 @@
 import tasks
 import server/scenarios { close, move_clock, wait, write_bytes }
 import ./control_room {
-  disturb, outcome, poll, raise_and_wait, select, select_and_operate, set_mode, taps, with_server,
+  currents, disturb, outcome, poll, raise_and_wait, select, select_and_operate, set_mode, taps,
+  with_server,
 }
 
 // ## Selections
@@ -105,6 +106,17 @@ test "a step past the current limit is refused, and uses up the selection" with 
     expect select_and_operate("t3", "lower") == "circulating_limit"
     expect outcome("operator", "operate t3 raise") == "not_selected"
     expect poll("t3.tap t3.drive t3.circulating_amps") == "-2 idle -96"
+  })
+}
+
+test "circulating current depends on the taps, and not on the source" with scenarios {
+  with_server(() => {
+    set_mode("manual")
+    raise_and_wait("t1", times: 2)
+    for kv in [0, 200] {
+      disturb("source {kv}")
+      expect poll(currents) == "96 -48 -48"
+    }
   })
 }
 

@@ -4,7 +4,7 @@ import server/scenarios { wait }
 import ./control_room {
   capacitor_breakers, changes_after, currents, disturb, expect_to_stay_at_rest, hold_load_steady,
   outcome, poll, poll_on, raise_and_wait, select, select_and_operate, send, set_mode, settle, taps,
-  transformer_breakers, with_server,
+  timeline, transformer_breakers, wait_until, with_server,
 }
 
 test "an operator can open any transformer but the last, even in automatic mode" with scenarios {
@@ -34,6 +34,17 @@ test "an operator can open any transformer but the last, even in automatic mode"
   })
 }
 
+test "a stuck transformer counts as in service, so it can be left as the last" with scenarios {
+  with_server(() => {
+    set_mode("manual")
+    disturb("load 40 10\nstick t1")
+    raise_and_wait("t1")
+    for name in ["t2", "t3"] { expect select_and_operate(name, "open") == "ok" }
+    expect select_and_operate("t1", "open") == "last_in_service"
+    expect poll("t1.drive t1.tap bus.kv") == "stuck 0.5 32.15"
+  })
+}
+
 test "tripping all three leaves a dead bus, which the controller leaves alone" with scenarios {
   with_server(() => {
     hold_load_steady()
@@ -47,6 +58,20 @@ test "tripping all three leaves a dead bus, which the controller leaves alone" w
     expect select_and_operate("group", "raise") == "none_in_service"
     expect select_and_operate("t3", "close") == "ok"
     expect poll("incoming.kv bus.kv") == "132.62 31.97"
+  })
+}
+
+test "picking the load up again can count as a collapse" with scenarios {
+  with_server(() => {
+    set_mode("manual")
+    disturb("load 60 20\ntrip t1\ntrip t2\ntrip t3")
+    wait_until(20)
+    expect poll("incoming.state incoming.kv") == "healthy 139.00"
+    expect select_and_operate("t1", "close") == "ok"
+    expect poll("incoming.kv") == "127.04"
+    settle()
+    expect timeline(report => report.point == "incoming.state")
+      == ["21 incoming.state collapsing", "60 incoming.state healthy"]
   })
 }
 
@@ -168,6 +193,17 @@ test "a step that has begun holds off a close and an open, but goes on through a
 
     wait(4s)
     expect poll("{taps} {transformer_breakers} bus.kv") == "3 3 0 closed open open 33.04"
+  })
+}
+
+test "a transformer that's closed during a group step doesn't join it" with scenarios {
+  with_server(() => {
+    set_mode("manual")
+    disturb("load 40 10\ntrip t3")
+    expect select_and_operate("group", "raise") == "ok"
+    expect select_and_operate("t3", "close") == "ok"
+    wait(4s)
+    expect poll("{taps} {currents} bus.kv") == "1 1 0 24 24 -48 33.27"
   })
 }
 

@@ -2,7 +2,7 @@
 import server/scenarios { wait }
 import ./control_room {
   capacitor_breakers, changes_after, disturb, outcome, poll, poll_on, raise_and_wait, reports_after,
-  select_and_operate, set_band, set_mode, settle, taps, with_server,
+  select_and_operate, set_band, set_mode, settle, taps, timeline, wait_until, with_server,
 }
 
 // ## Voltage control
@@ -52,6 +52,22 @@ test "automatic raising stops for a collapse, and resumes after it" with scenari
     disturb("source 135")
     settle(2m)
     expect poll("incoming.state {taps}") == "healthy 4 4 4"
+  })
+}
+
+test "in a collapse, a freed mechanism finishes its raise, and no other begins" with scenarios {
+  with_server(() => {
+    disturb("load 40 0\nsource 129\nstick t2")
+    wait_until(20)
+    expect poll(taps) == "1 0.5 1"
+    disturb("source 110")
+    wait_until(25)
+    disturb("free t2")
+    expect poll("incoming.state") == "collapsing"
+
+    settle(95s)
+    expect timeline(report => report.point == "t2.tap").last() == "27 t2.tap 1"
+    expect poll("{taps} {capacitor_breakers} bus.kv") == "1 1 1 closed closed closed 29.22"
   })
 }
 

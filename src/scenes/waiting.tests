@@ -1,7 +1,8 @@
 // Scenes that time the controller's wait.
 import server/scenarios { wait }
 import ./control_room {
-  disturb, hold_load_steady, is_by_controller, reports_after, settle, timeline, with_server,
+  disturb, hold_load_steady, is_by_controller, reports_after, set_band, settle, timeline,
+  wait_until, with_server,
 }
 
 test "a step starts ten seconds after the daily load takes the bus out of its band" with scenarios {
@@ -36,6 +37,19 @@ test "two capacitors in a row are eleven seconds apart" with scenarios {
     settle()
     expect timeline(report => report.point.ends_with(".breaker"))
       == ["11 c1.breaker closed", "22 c2.breaker closed"]
+  })
+}
+
+test "a band that's set and set back restarts the wait only if a turn came between" with scenarios {
+  (set_back_at, step_at) = each((5, 11), (6, 17))
+  with_server(() => {
+    disturb("load 40 10\nsource 150")
+    wait_until(5)
+    set_band("30 36")
+    wait_until(set_back_at)
+    set_band("32.5 33.5")
+    wait_until(20)
+    expect timeline(is_by_controller).first() == "{step_at} t1.drive lowering"
   })
 }
 
