@@ -1,18 +1,18 @@
-// The automatic controller's mode, band and delay. policy.stet decides what it should do.
+// The automatic controller's mode, band and wait. policy.stet decides what it should do.
 import ./band { Band }
 import ./device { Command, Mode }
 import ./refusal { Refusal }
 
 // A brief swing in voltage isn't worth the wear on a mechanism.
-const delay_seconds = 10
+const wait_seconds = 10
 
 // Which way a move is meant to push the bus.
 type Way = up | down
 
 fn way_of(command: Command?) -> Way? {
   match try command {
-    :step(_, :raise) | :switch(_, :closed) => :up
-    :step(_, :lower) | :switch(_, :open) => :down
+    :step(_, :raise) | :switch_capacitor(_, :closed) => :up
+    :step(_, :lower) | :switch_capacitor(_, :open) => :down
     :switch_transformer(_, _) | :set_mode(_) | :set_band(_) => none
   }
 }
@@ -20,8 +20,8 @@ fn way_of(command: Command?) -> Way? {
 pub type Controller {
   pub readonly mode: Mode = :automatic,
   pub readonly band: Band = band.standard,
-  pending: Way? = none,       // Not the move itself, which a wavering load can keep changing.
-  seconds_pending: Size = 0,  // Since the turn at which the wait began.
+  waiting_to_go: Way? = none,  // Not the move itself, which a wavering load can keep changing.
+  seconds_waited: Size = 0,    // Since the turn at which the wait began.
 
   // What it wanted at each of its turns since it last moved or was in manual mode.
   pub readonly wants: ProofOnly<List<Command?>> = proof_only([]),
@@ -29,17 +29,22 @@ pub type Controller {
   claim if @mode is :manual { @wants.is_empty() }
 
   // The wait began at the first of the latest turns that all wanted a move the same way.
-  claim if @pending is none {
+  claim if @waiting_to_go is none {
     @wants.is_empty() or way_of(@wants[@wants.size - 1]) is none
   } else {
-    first = @wants.size - 1 - @seconds_pending
+    first = @wants.size - 1 - @seconds_waited
     first >= 0
-      and (first == 0 or way_of(@wants[first - 1]) != @pending)
-      and every at in first..@wants.size { way_of(@wants[at]) == @pending }
+      and (first == 0 or way_of(@wants[first - 1]) != @waiting_to_go)
+      and every at in first..@wants.size { way_of(@wants[at]) == @waiting_to_go }
   }
 
-spec fn is_up(want: Command?) -> Bool { want is some(:step(_, :raise) | :switch(_, :closed)) }
-spec fn is_down(want: Command?) -> Bool { want is some(:step(_, :lower) | :switch(_, :open)) }
+spec fn is_up(want: Command?) -> Bool {
+  want is some(:step(_, :raise) | :switch_capacitor(_, :closed))
+}
+
+spec fn is_down(want: Command?) -> Bool {
+  want is some(:step(_, :lower) | :switch_capacitor(_, :open))
+}
 
 spec fn are_same_way(a: Command?, b: Command?) -> Bool {
   (is_up(a) and is_up(b)) or (is_down(a) and is_down(b))
@@ -58,7 +63,7 @@ pub fn Controller.set_mode(edit self, mode: Mode) {
   self = Controller { mode, band: @band }
 }
 
-// The delay runs on, since a move the same way may still be wanted.
+// The wait runs on, since a move the same way may still be wanted.
 pub fn Controller.set_band(edit self, to: Band) {
   if to == @band { fail Refusal.already_so }
   @band = to
@@ -76,12 +81,13 @@ pub fn Controller.consider(edit self, wanted: Command?) -> Command? {
   if @mode is :manual { return none }
 
   way = way_of(wanted)
-  if way is not none and way == @pending { @seconds_pending += 1 } else { @seconds_pending = 0 }
-  @pending = way
-  @wants = proof_only(@wants + [wanted])
-  if @seconds_pending < delay_seconds { return none }
+  if way is not none and way == @waiting_to_go { @seconds_waited += 1 } else { @seconds_waited = 0 }
 
-  @pending = none
+  @waiting_to_go = way
+  @wants = proof_only(@wants + [wanted])
+  if @seconds_waited < wait_seconds { return none }
+
+  @waiting_to_go = none
   @wants = proof_only([])
   wanted
 }

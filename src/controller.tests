@@ -8,7 +8,7 @@ fn Controller.seconds_until(edit self, command: Command) -> Int {
   seconds
 }
 
-test "a new band lasts through changes of mode, and doesn't start the delay again" {
+test "a new band lasts through changes of mode, and doesn't start the wait again" {
   var controller = Controller()
   for _ in 0..6 { expect controller.consider(raise) is none }
   controller.set_band(Band { low: 34, high: 35 })
@@ -19,7 +19,7 @@ test "a new band lasts through changes of mode, and doesn't start the delay agai
   expect controller.band == Band { low: 34, high: 35 }
 }
 
-test "the delay starts again after a move, a change of mind or a spell in manual mode" {
+test "the wait starts again after a move, a change of mind or a spell in manual mode" {
   var controller = Controller()
   expect controller.seconds_until(raise) == 10
   expect controller.seconds_until(raise) == 10
@@ -33,9 +33,9 @@ test "the delay starts again after a move, a change of mind or a spell in manual
   expect controller.seconds_until(raise) == 10
 }
 
-test "the delay runs on through any moves the same way, and gives the one that's wanted last" {
-  ups: List<Command> = [raise, :step(:one(:t2), :raise), :switch(:c1, :closed)]
-  downs: List<Command> = [lower, :step(:one(:t2), :lower), :switch(:c1, :open)]
+test "the wait runs on through any moves the same way, and gives the one that's wanted last" {
+  ups: List<Command> = [raise, :step(:one(:t2), :raise), :switch_capacitor(:c1, :closed)]
+  downs: List<Command> = [lower, :step(:one(:t2), :lower), :switch_capacitor(:c1, :open)]
   moves = each(ups, downs)
   var controller = Controller()
   for second in 0..10 { expect controller.consider(moves[second % 3]) is none }

@@ -15,7 +15,7 @@ pub table Unit {
   t3
 }
 
-// The transformers that take a step. `together` is all that are in service.
+// One transformer, or the group. A step of `together` moves all that are in service.
 pub type Movers = one(Unit) | together
 
 data Transformer { mechanism: Mechanism = Mechanism(), breaker: Breaker = :closed }
@@ -233,7 +233,7 @@ pub spec fn Group.taps_asked(self, movers: Movers, direction: Direction, unit: U
 
 // There's a mover, every mover is free to step, and every mix of where the mechanisms are and where
 // they would be going is within the limit.
-pub spec fn Group.allows(self, movers: Movers, direction: Direction) -> Bool {
+pub spec fn Group.allows_step(self, movers: Movers, direction: Direction) -> Bool {
   has_mover = movers is :one(_) or @has_any_in_service()
   are_free = every unit: Unit {
     @taps_asked(movers, direction, unit) == 0 or @mechanism(unit).can_step(direction)
@@ -262,7 +262,7 @@ fn Group.is_mover(self, movers: Movers, unit: Unit) -> Bool {
 
 // Starts all of the movers, or none of them.
 pub fn Group.start(edit self, movers: Movers, direction: Direction) {
-  claim succeeds == (old self).allows(movers, direction)
+  claim succeeds == (old self).allows_step(movers, direction)
   claim if fails { self == old self }
   claim every unit: Unit {
     @mechanism(unit).is_jammed == (old self).mechanism(unit).is_jammed
@@ -291,7 +291,7 @@ pub fn Group.start(edit self, movers: Movers, direction: Direction) {
 }
 
 pub fn Group.can_start(self, movers: Movers, direction: Direction) -> Bool {
-  claim result == @allows(movers, direction)
+  claim result == @allows_step(movers, direction)
 
   var trial = copy self
   trial.start(movers, direction) catch _ { return false }

@@ -74,8 +74,8 @@ spec fn Situation.has_means_to_lower(self) -> Bool {
 
 pub spec fn Situation.can_carry_out(self, command: Command) -> Bool {
   match command {
-    :step(movers, direction) => @group.allows(movers, direction)
-    :switch(capacitor, to) => @capacitors.breaker(capacitor) != to
+    :step(movers, direction) => @group.allows_step(movers, direction)
+    :switch_capacitor(capacitor, to) => @capacitors.breaker(capacitor) != to
     :switch_transformer(_, _) | :set_mode(_) | :set_band(_) => false
   }
 }
@@ -83,20 +83,20 @@ pub spec fn Situation.can_carry_out(self, command: Command) -> Bool {
 pub fn Situation.best_command(self) -> Command? {
   // Nothing is chosen that would draw more from a collapsing line.
   claim if @is_collapsing and result is some(command) {
-    command is :step(_, :lower) | :switch(_, :closed)
+    command is :step(_, :lower) | :switch_capacitor(_, :closed)
   }
 
   // **Rule 13.** No capacitor is opened that would leave the line under 90%.
-  claim if result is some(:switch(_, :open)) { @incoming_with(more_mvar: -5) >= 118.80 }
+  claim if result is some(:switch_capacitor(_, :open)) { @incoming_with(more_mvar: -5) >= 118.80 }
 
   // **Rule 6.** It only pushes the bus toward its band. There it only matches the taps, or closes
   // a capacitor in a collapse.
   claim if result is some(command) {
     if @bus < @band.low {
-      command is :step(_, :raise) | :switch(_, :closed)
+      command is :step(_, :raise) | :switch_capacitor(_, :closed)
     } else if @bus > @band.high {
-      command is :step(_, :lower) | :switch(_, :open)
-    } else if command is :switch(_, :closed) {
+      command is :step(_, :lower) | :switch_capacitor(_, :open)
+    } else if command is :switch_capacitor(_, :closed) {
       @is_collapsing
     } else {
       command is :step(:one(_), _) and @group.is_mismatched()
@@ -104,11 +104,11 @@ pub fn Situation.best_command(self) -> Command? {
   }
 
   // No capacitor carries the bus right across its band.
-  claim if @bus < @band.low and result is some(:switch(_, _)) {
+  claim if @bus < @band.low and result is some(:switch_capacitor(_, _)) {
     @bus_with(more_mvar: 5) <= @band.high
   }
 
-  claim if @bus > @band.high and result is some(:switch(_, _)) {
+  claim if @bus > @band.high and result is some(:switch_capacitor(_, _)) {
     @bus_with(more_mvar: -5) >= @band.low
   }
 
@@ -167,7 +167,7 @@ fn Situation.switch(self, to: Breaker) -> Command? {
 
   // A capacitor can move the bus by more than the band's width. The controller would then switch it
   // back, and hunt.
-  if @band.is_crossed(@bus, switched.bus) { none } else { :switch(capacitor, to) }
+  if @band.is_crossed(@bus, switched.bus) { none } else { :switch_capacitor(capacitor, to) }
 }
 
 fn Situation.voltages_if_switched(self, to: Breaker) -> Voltages {
@@ -193,7 +193,7 @@ fn Situation.step(self, direction: Direction) -> Command? {
   movers: Movers = if @are_taps_matched() { :together } else { :one(@furthest_behind(direction)) }
 
   // Catching up never passes the current limit.
-  prove if @group.is_idle() and @group.is_mismatched() { @group.allows(movers, direction) }
+  prove if @group.is_idle() and @group.is_mismatched() { @group.allows_step(movers, direction) }
   if not @group.can_start(movers, direction) { return none }
 
   // On an overloaded line, the current that a raise draws can cost more voltage than the tap gives.

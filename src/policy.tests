@@ -43,16 +43,16 @@ test "nothing moves while the bus is in its band" {
 }
 
 test "a capacitor is preferred just when it leaves the line less reactive power to carry" {
-  expect situation(32, load_mvar: 8, closed: 1).best_command() == :switch(:c2, :closed)
+  expect situation(32, load_mvar: 8, closed: 1).best_command() == :switch_capacitor(:c2, :closed)
   expect situation(32, load_mvar: 7, closed: 1).best_command() == :step(:together, :raise)
-  expect situation(34, load_mvar: 2, closed: 1).best_command() == :switch(:c1, :open)
+  expect situation(34, load_mvar: 2, closed: 1).best_command() == :switch_capacitor(:c1, :open)
   expect situation(34, load_mvar: 3, closed: 1).best_command() == :step(:together, :lower)
 }
 
 test "when the preferred means has run out, the other is used" {
   expect situation(32, load_mvar: 30, closed: 3).best_command() == :step(:together, :raise)
-  expect situation(32, taps: [8; 3]).best_command() == :switch(:c1, :closed)
-  expect situation(34, 30, closed: 1, taps: [-8; 3]).best_command() == :switch(:c1, :open)
+  expect situation(32, taps: [8; 3]).best_command() == :switch_capacitor(:c1, :closed)
+  expect situation(34, 30, closed: 1, taps: [-8; 3]).best_command() == :switch_capacitor(:c1, :open)
   expect situation(32, closed: 3, taps: [8; 3]).best_command() is none
 }
 
@@ -64,7 +64,7 @@ test "mismatched taps are brought together, in the direction that the bus needs"
 }
 
 test "in a collapse, taps only go down and capacitors only close" {
-  expect situation(32).collapsing().best_command() == :switch(:c1, :closed)
+  expect situation(32).collapsing().best_command() == :switch_capacitor(:c1, :closed)
   expect situation(32, closed: 3).collapsing().best_command() is none
   expect situation(33, taps: [1, 1, 0]).collapsing().best_command() is none
   expect situation(34, closed: 3).collapsing().best_command() == :step(:together, :lower)
@@ -74,26 +74,27 @@ test "in a collapse, the first open capacitor closes if the band has room, up to
   (fits, too_high) = (Situation { ..situation(32.83), source: 131.32 }, situation(32.84))
   expect grid.solve(fits.source, fits.load, 5, fits.group.bank()).bus == 33.50
   expect grid.solve(too_high.source, too_high.load, 5, too_high.group.bank()).bus == 33.51
-  expect fits.collapsing().best_command() == :switch(:c1, :closed)
+  expect fits.collapsing().best_command() == :switch_capacitor(:c1, :closed)
   expect too_high.collapsing().best_command() is none
   expect fits.best_command() is none
 
   var gapped = situation(32.50, closed: 1).collapsing()
-  expect gapped.best_command() == :switch(:c2, :closed)
+  expect gapped.best_command() == :switch_capacitor(:c2, :closed)
   gapped.capacitors.switch(:c1, :open)
   gapped.capacitors.switch(:c2, :closed)
-  expect gapped.best_command() == :switch(:c1, :closed)
+  expect gapped.best_command() == :switch_capacitor(:c1, :closed)
 }
 
 test "in a collapse, a capacitor that has room comes before matching the taps" {
-  expect situation(32.60, taps: [0, 1, 0]).collapsing().best_command() == :switch(:c1, :closed)
+  expect situation(32.60, taps: [0, 1, 0]).collapsing().best_command()
+    == :switch_capacitor(:c1, :closed)
   expect situation(33, taps: [0, 1, 0]).collapsing().best_command() == :step(:one(:t2), :lower)
 }
 
 test "a capacitor may leave the line at 118.80, and otherwise gives way to a tap, or to nothing" {
   // With no load or capacitor, the line reads the same as its source.
   spare = Situation { ..situation(33.30, closed: 1, taps: [8; 3]), source: 118.80 }.between(31, 32)
-  expect spare.best_command() == :switch(:c1, :open)
+  expect spare.best_command() == :switch_capacitor(:c1, :open)
 
   var needed = Situation { ..spare, source: 118.79 }
   expect needed.best_command() == :step(:together, :lower)
@@ -110,7 +111,7 @@ test "a moving mechanism is waited for, and a stuck one leaves just the capacito
   low.group.start(:one(:t1), :raise)
   expect low.best_command() is none
   for _ in 0..2 { low.group.advance() }
-  expect low.best_command() == :switch(:c1, :closed)
+  expect low.best_command() == :switch_capacitor(:c1, :closed)
 }
 
 fn overloaded(mw: grid.Power, closed: Size, taps: [Int; 3]) -> Situation {
@@ -121,7 +122,7 @@ fn overloaded(mw: grid.Power, closed: Size, taps: [Int; 3]) -> Situation {
 }
 
 test "a raise that would lower the bus gives way to a capacitor, or to nothing" {
-  expect overloaded(319, closed: 2, taps: [4; 3]).best_command() == :switch(:c3, :closed)
+  expect overloaded(319, closed: 2, taps: [4; 3]).best_command() == :switch_capacitor(:c3, :closed)
   expect overloaded(319, closed: 3, taps: [each(4..=8); 3]).best_command() is none
 }
 
@@ -211,12 +212,12 @@ fn on_one(bus: Reading, load_mvar: grid.Power, closed: Size, tap: Int) -> Situat
 }
 
 test "a capacitor that would carry the bus across its band gives way to a tap, or to nothing" {
-  expect on_one(32.40, 10, closed: 1, tap: 7).best_command() == :switch(:c2, :closed)
+  expect on_one(32.40, 10, closed: 1, tap: 7).best_command() == :switch_capacitor(:c2, :closed)
   expect on_one(32.49, 10, closed: 1, tap: 7).best_command() == :step(:together, :raise)
   expect on_one(32.49, 10, closed: 1, tap: 7).collapsing().best_command() is none
   expect on_one(32.49, 10, closed: 1, tap: 8).best_command() is none
 
-  expect on_one(33.70, 0, closed: 1, tap: 7).best_command() == :switch(:c1, :open)
+  expect on_one(33.70, 0, closed: 1, tap: 7).best_command() == :switch_capacitor(:c1, :open)
   expect on_one(33.51, 0, closed: 1, tap: 7).best_command() == :step(:together, :lower)
 }
 
@@ -232,11 +233,11 @@ test "a capacitor may carry the bus to the far edge of its band, and no further"
     // Either switch leaves the bus with no net load.
     switched = grid.solve(source, high.load, 0, high.group.bank()).bus
     if switched >= 33 {
-      expect (low.best_command() == :switch(:c2, :closed)) == (switched <= 33.50)
+      expect (low.best_command() == :switch_capacitor(:c2, :closed)) == (switched <= 33.50)
     }
 
     if switched <= 33 {
-      expect (high.best_command() == :switch(:c1, :open)) == (switched >= 32.50)
+      expect (high.best_command() == :switch_capacitor(:c1, :open)) == (switched >= 32.50)
     }
 
     reached.add(switched)
@@ -259,7 +260,7 @@ test "any band includes both of its ends" {
 
 test "in a collapse, it's the present band that has to have room for a capacitor" {
   weak = situation(32.84).collapsing()
-  expect weak.between(32.50, 33.51).best_command() == :switch(:c1, :closed)
+  expect weak.between(32.50, 33.51).best_command() == :switch_capacitor(:c1, :closed)
   expect weak.between(30, 33.50).best_command() is none
 }
 

@@ -11,8 +11,8 @@ test "a number that's malformed or out of range is refused" {
   expect parse(each("source {number}", "load {number} 0", "load 0 {number}")) fails :bad_number
 }
 
-expect parse("select T3") == :select(:taps(:one(:t3)))
-expect parse("cancel group") == :cancel(:taps(:together))
+expect parse("select T3") == :select(:transformers(:one(:t3)))
+expect parse("cancel group") == :cancel(:transformers(:together))
 expect parse("select t4") fails :unknown_device
 expect parse("operate t2 lower") == :operate(:step(:one(:t2), :lower))
 expect parse("operate t2 close") == :operate(:switch_transformer(:t2, :closed))

@@ -35,8 +35,8 @@ pub spec fn has_same_orders(before: Station, after: Station) -> Bool {
 // None of this device's equipment was given a command between the two.
 pub spec fn is_left_alone(device: Device, before: Station, after: Station) -> Bool {
   match device {
-    :taps(:one(unit)) => is_unit_left_alone(unit, before, after)
-    :taps(:together) => every unit: Unit { is_unit_left_alone(unit, before, after) }
+    :transformers(:one(unit)) => is_unit_left_alone(unit, before, after)
+    :transformers(:together) => every unit: Unit { is_unit_left_alone(unit, before, after) }
     :capacitor(one) => after.capacitors.breaker(one) == before.capacitors.breaker(one)
     :controller => after.controller.mode == before.controller.mode and has_same_band(before, after)
   }
@@ -53,10 +53,10 @@ pub spec fn is_allowed(command: Command, station: Station) -> Bool {
   match command {
     :step(movers, direction) => {
       is_out_of_service = movers is :one(unit) and station.group.breaker(unit) is :open
-      (is_manual or is_out_of_service) and station.group.allows(movers, direction)
+      (is_manual or is_out_of_service) and station.group.allows_step(movers, direction)
     }
     :switch_transformer(unit, to) => station.group.allows_switch(unit, to)
-    :switch(capacitor, to) => is_manual and station.capacitors.breaker(capacitor) != to
+    :switch_capacitor(capacitor, to) => is_manual and station.capacitors.breaker(capacitor) != to
     :set_mode(to) => station.controller.mode != to
     :set_band(to) => station.controller.band != to
   }
@@ -84,7 +84,7 @@ pub spec fn was_obeyed(command: Command, before: Station, after: Station) -> Boo
 
   capacitors_agree = every each: Capacitor {
     after.capacitors.breaker(each)
-      == if command is :switch(one, to) and one == each {
+      == if command is :switch_capacitor(one, to) and one == each {
         to
       } else {
         before.capacitors.breaker(each)
@@ -138,7 +138,7 @@ pub spec fn is_toward_band(before: Station, after: Station) -> Bool {
   if after.capacitors != before.capacitors {
     return before.watch.is_collapsing()
       and band.low <= after.voltages().bus <= band.high
-      and any each: Capacitor { was_obeyed(:switch(each, :closed), before, after) }
+      and any each: Capacitor { was_obeyed(:switch_capacitor(each, :closed), before, after) }
   }
 
   before.group.is_mismatched() or has_same_orders(before, after)

@@ -31,7 +31,8 @@ pub proof fn one_holder(selections: Selections, a: Caller, b: Caller, now: Monot
   }
 
   claim every unit: Unit {
-    if selections.holds(a, :taps(:together), now) and selections.holds(b, :taps(:one(unit)), now) {
+    if selections.holds(a, :transformers(:together), now)
+        and selections.holds(b, :transformers(:one(unit)), now) {
       a == b
     }
   }
@@ -43,8 +44,8 @@ pub spec fn Selections.is_taken(self, caller: Caller, device: Device, now: Monot
     other != caller
       and @holds(other, what, now)
       and (what == device
-        or (what is :taps(:together) and device is :taps(_))
-        or (what is :taps(_) and device is :taps(:together)))
+        or (what is :transformers(:together) and device is :transformers(_))
+        or (what is :transformers(_) and device is :transformers(:together)))
   }
 }
 

@@ -1,8 +1,8 @@
 const ann = Caller(1)
 const bob = Caller(2)
-const t1: Device = :taps(:one(:t1))
-const t2: Device = :taps(:one(:t2))
-const all_taps: Device = :taps(:together)
+const t1: Device = :transformers(:one(:t1))
+const t2: Device = :transformers(:one(:t2))
+const whole_group: Device = :transformers(:together)
 
 test "a selection passes to another caller at the very moment that it expires" {
   start = Clock.monotonic()
@@ -19,10 +19,10 @@ test "the group and its transformers exclude each other, but only between caller
   var selections = Selections()
   selections.select(ann, t1, now)
   selections.select(bob, t2, now)
-  expect selections.select(each(ann, bob), all_taps, now) fails :selected_by_other
+  expect selections.select(each(ann, bob), whole_group, now) fails :selected_by_other
 
   selections.release_all(bob)
-  selections.select(ann, all_taps, now)
+  selections.select(ann, whole_group, now)
   expect selections.select(bob, t2, now) fails :selected_by_other
   expect selections.use_up(ann, t2, now) fails :not_selected
 }

@@ -67,7 +67,7 @@ pub fn Station.operate(edit self, command: Command) {
 fn Station.needs_manual_mode(self, command: Command) -> Bool {
   match command {
     :step(:one(unit), _) => @group.is_in_service(unit)
-    :step(:together, _) | :switch(_, _) => true
+    :step(:together, _) | :switch_capacitor(_, _) => true
     :switch_transformer(_, _) | :set_mode(_) | :set_band(_) => false
   }
 }
@@ -78,7 +78,7 @@ fn Station.carry_out(edit self, command: Command) {
   match command {
     :step(movers, direction) => @group.start(movers, direction)
     :switch_transformer(unit, to) => @group.switch(unit, to)
-    :switch(capacitor, to) => @capacitors.switch(capacitor, to)
+    :switch_capacitor(capacitor, to) => @capacitors.switch(capacitor, to)
     :set_mode(mode) => @controller.set_mode(mode)
     :set_band(band) => @controller.set_band(band)
   }
@@ -158,7 +158,9 @@ pub fn Station.regulate(edit self) {
   // A collapsing line isn't left without a capacitor that the band has room for.
   claim before Controller.consider(_, wanted) {
     every capacitor: Capacitor {
-      if rules.should_support_line(old self, capacitor) { wanted == :switch(capacitor, :closed) }
+      if rules.should_support_line(old self, capacitor) {
+        wanted == :switch_capacitor(capacitor, :closed)
+      }
     }
   }
 

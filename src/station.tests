@@ -157,7 +157,10 @@ test "the controller comes to rest across the ordinary range of sources and load
 // A station whose taps have been raised, and whose first capacitors have been closed, by hand.
 fn station_at(taps: [Int; 3], closed: Size) -> Station {
   var station = Station()
-  for capacitor in Capacitor.all[..closed] { station.carry_out(:switch(capacitor, :closed)) }
+  for capacitor in Capacitor.all[..closed] {
+    station.carry_out(:switch_capacitor(capacitor, :closed))
+  }
+
   for tap in 0..8 {
     for unit in Unit.all {
       if tap < taps[Int(unit)] { station.carry_out(:step(:one(unit), :raise)) }
@@ -169,7 +172,7 @@ fn station_at(taps: [Int; 3], closed: Size) -> Station {
   station
 }
 
-test "a capacitor for a collapsing line has the usual delay" {
+test "a capacitor for a collapsing line has the usual wait" {
   var station = station_at([8; 3], closed: 0)
   station.disturb(:source(121))
   station.disturb(:load(:fixed(Load { mw: 43, mvar: 0 })))
