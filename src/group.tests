@@ -9,6 +9,23 @@ fn Group.step(edit self, movers: Movers, direction: Direction) {
 
 fn Group.currents(self) -> List<Int> { Unit.all.map(unit => @circulating_amps(unit)) }
 
+// For other modules' tests. The three step side by side, to stay within the current limit.
+pub fn at_taps(taps: [Int; 3]) -> Group {
+  var group = Group()
+  for _ in 0..8 {
+    for unit in Unit.all {
+      distance = taps[Int(unit)] - group.mechanism(unit).destination()
+      if distance != 0 {
+        group.start(:one(unit), if distance > 0 { :raise } else { :lower })
+      }
+    }
+
+    group.settle()
+  }
+
+  group
+}
+
 test "a transformer can get two taps from the others, but not three" {
   direction = each(Direction.all)
   var group = Group()

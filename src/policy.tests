@@ -1,19 +1,36 @@
-fn group_at(taps: [Int; 3]) -> Group {
-  var group = Group()
-  for _ in 0..8 {
-    for unit in Unit.all {
-      distance = taps[Int(unit)] - group.mechanism(unit).destination()
-      if distance != 0 {
-        group.start(:one(unit), if distance > 0 { :raise } else { :lower })
-      }
-    }
+const no_load = Load { mw: 0, mvar: 0 }
 
-    for _ in 0..4 { group.advance() }
-  }
-
-  group
+// Brings `bus` up to date, which a test has to do after any change to the circuit.
+fn Situation.solved(self) -> Situation {
+  Situation { ..self, bus: grid.solve(@source, @load, @capacitors.mvar(), @group.bank()).bus }
 }
 
+fn Situation.with_source(self, source: SourceKilovolts) -> Situation {
+  Situation { ..self, source }.solved()
+}
+
+fn circuit(
+  source: SourceKilovolts,
+  load: Load,
+  closed: Size = 0,
+  taps: [Int; 3] = [0; 3],
+  out: [Unit] = [],
+) -> Situation {
+  var unsolved = Situation {
+    bus: 0,
+    band: band.standard,
+    is_collapsing: false,
+    source,
+    load,
+    group: group.at_taps(taps),
+    capacitors: capacitors.with_first_closed(closed),
+  }
+
+  for unit in out { unsolved.group.trip(unit) }
+  unsolved.solved()
+}
+
+// It has the lowest source that gives this bus voltage.
 fn situation(
   bus: Reading,
   load_mvar: grid.Power = 0,
@@ -21,20 +38,32 @@ fn situation(
   taps: [Int; 3] = [0; 3],
   out: [Unit] = [],
 ) -> Situation {
-  var capacitors = Capacitors()
-  for capacitor in Capacitor.all[..closed] { capacitors.switch(capacitor, :closed) }
-  load = Load { mw: 0, mvar: load_mvar }
-  var group = group_at(taps)
-  for unit in out { group.trip(unit) }
+  var found = circuit(100, Load { mw: 0, mvar: load_mvar }, closed, taps, out)
+  while found.bus < bus { found = found.with_source(found.source + 0.01) }
+  expect found.bus == bus
+  found
+}
 
-  // The lowest source that gives this bus voltage.
-  var source: SourceKilovolts = 100
-  while grid.solve(source, load, capacitors.mvar(), group.bank()).bus < bus { source += 0.01 }
+fn on_one(bus: Reading, load_mvar: grid.Power, closed: Size, tap: Int) -> Situation {
+  situation(bus, load_mvar, closed, [tap; 3], out: [:t1, :t2])
+}
 
-  Situation { bus, band: band.standard, is_collapsing: false, source, load, group, capacitors }
+fn overloaded(mw: grid.Power, closed: Size, taps: [Int; 3], out: [Unit] = []) -> Situation {
+  circuit(200, Load { mw, mvar: 7 }, closed, taps, out)
+}
+
+fn Situation.advance(edit self, seconds: Size) {
+  for _ in 0..seconds { @group.advance() }
+  self = @solved()
 }
 
 fn Situation.collapsing(self) -> Situation { Situation { ..self, is_collapsing: true } }
+
+fn Situation.between(self, low: band.Setpoint, high: band.Setpoint) -> Situation {
+  Situation { ..self, band: Band { low, high } }
+}
+
+// ## With all three in service
 
 test "nothing moves while the bus is in its band" {
   expect situation(each(32.50, 33.50), load_mvar: 30).best_command() is none
@@ -71,7 +100,7 @@ test "in a collapse, taps only go down and capacitors only close" {
 }
 
 test "in a collapse, the first open capacitor closes if the band has room, up to its very edge" {
-  (fits, too_high) = (Situation { ..situation(32.83), source: 131.32 }, situation(32.84))
+  (fits, too_high) = (circuit(131.32, no_load), situation(32.84))
   expect grid.solve(fits.source, fits.load, 5, fits.group.bank()).bus == 33.50
   expect grid.solve(too_high.source, too_high.load, 5, too_high.group.bank()).bus == 33.51
   expect fits.collapsing().best_command() == :switch_capacitor(:c1, :closed)
@@ -93,15 +122,15 @@ test "in a collapse, a capacitor that has room comes before matching the taps" {
 
 test "a capacitor may leave the line at 118.80, and otherwise gives way to a tap, or to nothing" {
   // With no load or capacitor, the line reads the same as its source.
-  spare = Situation { ..situation(33.30, closed: 1, taps: [8; 3]), source: 118.80 }.between(31, 32)
+  spare = circuit(118.80, no_load, closed: 1, taps: [8; 3]).between(31, 32)
   expect spare.best_command() == :switch_capacitor(:c1, :open)
 
-  var needed = Situation { ..spare, source: 118.79 }
+  var needed = spare.with_source(118.79)
   expect needed.best_command() == :step(:together, :lower)
 
   needed.group.set_jammed(:t1, true)
   needed.group.start(:one(:t1), :lower)
-  for _ in 0..2 { needed.group.advance() }
+  needed.advance(seconds: 2)
   expect needed.best_command() is none
 }
 
@@ -110,15 +139,8 @@ test "a moving mechanism is waited for, and a stuck one leaves just the capacito
   low.group.set_jammed(:t1, true)
   low.group.start(:one(:t1), :raise)
   expect low.best_command() is none
-  for _ in 0..2 { low.group.advance() }
+  low.advance(seconds: 2)
   expect low.best_command() == :switch_capacitor(:c1, :closed)
-}
-
-fn overloaded(mw: grid.Power, closed: Size, taps: [Int; 3]) -> Situation {
-  Situation { group, capacitors, .. } = situation(33, closed: closed, taps: taps)
-  load = Load { mw, mvar: 7 }
-  bus = grid.solve(200, load, capacitors.mvar(), group.bank()).bus
-  Situation { bus, band: band.standard, is_collapsing: false, source: 200, load, group, capacitors }
 }
 
 test "a raise that would lower the bus gives way to a capacitor, or to nothing" {
@@ -168,7 +190,7 @@ test "one that's out of service isn't matched or waited for, even if it's stuck"
   low.group.start(:one(:t1), :lower)
   for _ in 0..4 {
     expect low.best_command() == :step(:together, :raise)
-    low.group.advance()
+    low.advance(seconds: 1)
   }
 }
 
@@ -179,24 +201,19 @@ test "a mismatched pair is matched by lowering the higher, unless the bus is too
 }
 
 test "with none in service, nothing is done about the dead bus" {
-  var dead = Situation { ..situation(33, load_mvar: 30), bus: 0, is_collapsing: each(true, false) }
-  for unit in Unit.all { dead.group.trip(unit) }
+  var dead = circuit(139, Load { mw: 0, mvar: 30 }, out: Unit.all)
+  dead.is_collapsing = each(true, false)
   expect dead.best_command() is none
 }
 
 // On one transformer the fall is so slight that only some sources show it in the reading.
 test "raising all that are in service, even just one, is held back if it would lower the bus" {
-  var weak = overloaded(500, closed: 3, taps: [7; 3]), raised = group_at([8; 3])
-  for unit in Unit.all[..each(1, 2)] {
-    weak.group.trip(unit)
-    raised.trip(unit)
-  }
-
+  out = Unit.all[..each(1, 2)]
   var held_back = 0
   for kv in 100..=200 {
-    weak.source = grid.Kilovolts(kv)
-    weak.bus = grid.solve(weak.source, weak.load, 15, weak.group.bank()).bus
-    if grid.solve(weak.source, weak.load, 15, raised.bank()).bus < weak.bus {
+    weak = overloaded(500, closed: 3, taps: [7; 3], out: out).with_source(grid.Kilovolts(kv))
+    raised = overloaded(500, closed: 3, taps: [8; 3], out: out).with_source(weak.source)
+    if raised.bus < weak.bus {
       expect weak.best_command() is none
       held_back += 1
     } else {
@@ -205,10 +222,6 @@ test "raising all that are in service, even just one, is held back if it would l
   }
 
   expect held_back > 0
-}
-
-fn on_one(bus: Reading, load_mvar: grid.Power, closed: Size, tap: Int) -> Situation {
-  situation(bus, load_mvar, closed, [tap; 3], out: [:t1, :t2])
 }
 
 test "a capacitor that would carry the bus across its band gives way to a tap, or to nothing" {
@@ -226,9 +239,7 @@ test "a capacitor may carry the bus to the far edge of its band, and no further"
   var reached = Set<Reading>()
   for hundredths in 11_950..=12_330 {
     source = grid.Kilovolts.units(hundredths)
-    (low.source, high.source) = (source, source)
-    low.bus = grid.solve(source, low.load, 5, low.group.bank()).bus
-    high.bus = grid.solve(source, high.load, 5, high.group.bank()).bus
+    (low, high) = (low.with_source(source), high.with_source(source))
 
     // Either switch leaves the bus with no net load.
     switched = grid.solve(source, high.load, 0, high.group.bank()).bus
@@ -248,10 +259,6 @@ test "a capacitor may carry the bus to the far edge of its band, and no further"
 
 // ## In other bands
 
-fn Situation.between(self, low: band.Setpoint, high: band.Setpoint) -> Situation {
-  Situation { ..self, band: Band { low, high } }
-}
-
 test "any band includes both of its ends" {
   expect situation(each(31, 32)).between(31, 32).best_command() is none
   expect situation(30.99).between(31, 32).best_command() == :step(:together, :raise)
@@ -265,7 +272,7 @@ test "in a collapse, it's the present band that has to have room for a capacitor
 }
 
 test "the group may step to the far edge of a narrow band, and no further" {
-  rated = Situation { ..situation(33), source: 132 }  // A tap is 0.4125 kV.
+  rated = circuit(132, no_load)  // A tap is 0.4125 kV.
   expect rated.between(33.10, 33.41).best_command() == :step(:together, :raise)
   expect rated.between(33.10, 33.40).best_command() is none
   expect rated.between(32.59, 32.90).best_command() == :step(:together, :lower)

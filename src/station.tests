@@ -2,6 +2,17 @@ import ./band { Band }
 import ./group { Movers }
 import ./mechanism { Direction }
 
+// A station that has stood at these settings for a while, so a drop in its source is a fall.
+fn station_at(taps: [Int; 3], closed: Size) -> Station {
+  var station = Station {
+    group: group.at_taps(taps),
+    capacitors: capacitors.with_first_closed(closed),
+  }
+
+  for _ in 0..10 { station.advance() }
+  station
+}
+
 fn Station.run(edit self, seconds: Size) {
   for _ in 0..seconds {
     @advance()
@@ -152,24 +163,6 @@ test "the controller comes to rest across the ordinary range of sources and load
   station.disturb(:source(each(120, 126, 132, 139, 150)))
   station.disturb(:load(:fixed(Load { mw: each(0, 40, 100), mvar: each(0, 8, 15, 40) })))
   station.expect_to_come_to_rest()
-}
-
-// A station whose taps have been raised, and whose first capacitors have been closed, by hand.
-fn station_at(taps: [Int; 3], closed: Size) -> Station {
-  var station = Station()
-  for capacitor in Capacitor.all[..closed] {
-    station.carry_out(:switch_capacitor(capacitor, :closed))
-  }
-
-  for tap in 0..8 {
-    for unit in Unit.all {
-      if tap < taps[Int(unit)] { station.carry_out(:step(:one(unit), :raise)) }
-    }
-
-    for _ in 0..4 { station.advance() }
-  }
-
-  station
 }
 
 test "a capacitor for a collapsing line has the usual wait" {
@@ -374,10 +367,7 @@ test "the controller switches a capacitor just when the circuit shows that it re
   for mw in 0..=160 by 10 {
     for mvar in 0..=25 {
       var station = Station { source, demand: :fixed(Load { mw, mvar }) }
-      for capacitor in capacitors.Capacitor.all[..closed] {
-        station.capacitors.switch(capacitor, :closed)
-      }
-
+      station.capacitors = capacitors.with_first_closed(closed)
       station.take_out_first(out_of_service)
       station.expect_the_better_move()
     }
