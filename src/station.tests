@@ -32,94 +32,7 @@ fn Station.take_out_first(edit self, count: Size) {
   for unit in Unit.all[..count] { @disturb(:trip(unit)) }
 }
 
-// Tries it on a copy, so that it shares no forecast with the policy. The copy has no jams, since
-// the controller can't know of one until it sticks.
-fn Station.bus_after_step(self, movers: Movers, direction: Direction) -> grid.Reading {
-  var trial = copy self
-  for unit in Unit.all { trial.disturb(:free(unit)) }
-  trial.carry_out(:step(movers, direction))
-  for _ in 0..4 { trial.advance() }
-  trial.voltages().bus
-}
-
-fn Station.voltages_with(self, more_mvar: Int) -> Voltages {
-  grid.solve(@source, @load(), @capacitors.mvar() + more_mvar, @group.bank())
-}
-
-fn Station.bus_with(self, more_mvar: Int) -> grid.Reading { @voltages_with(more_mvar).bus }
-
-// One of three is a tap nearer the band than the others, and a second would take the bus across it.
-fn Station.is_caught_between_taps(self) -> Bool {
-  [lowest, middle, highest] =
-    @group.in_service().sorted_by(unit => @taps()[Int(unit)]) else return false
-  taps = @taps()
-  if taps[Int(highest)] - taps[Int(lowest)] != 1 { return false }
-
-  Band { low, high } = @controller.band
-  if taps[Int(middle)] == taps[Int(lowest)] {
-    @voltages().bus < low and @bus_after_step(:one(middle), :raise) > high
-  } else {
-    @voltages().bus > high and @bus_after_step(:one(middle), :lower) < low
-  }
-}
-
-fn Station.expect_to_come_to_rest(edit self) {
-  var settings = List<(List<Int>, Int)>()
-  for _ in 0..600 {
-    settings.push((@taps(), @capacitors.mvar()))
-    @run(1)
-  }
-
-  // It never goes back to a setting that it has left.
-  settings.dedup()
-  expect Set.of(settings).size == settings.size
-
-  equipment = (@group, @capacitors)
-  for _ in 0..60 {
-    @run(1)
-    expect (@group, @capacitors) == equipment
-  }
-
-  // It has stepped none that's out of service, and with none in service it has done nothing.
-  for at, unit in Unit.all {
-    expect @group.is_in_service(unit) or @taps()[at] == settings[0].0[at]
-  }
-
-  if @group.in_service().is_empty() {
-    expect settings.size == 1
-    return
-  }
-
-  is_stuck = @group.in_service().any(unit => @group.mechanism(unit).drive() is :stuck)
-  is_blocked = is_stuck or @voltages().incoming < 118.80
-
-  // No step crosses the standard band, and it leaves a capacitor unused only on one transformer.
-  Band { low, high } = @controller.band
-  is_standard = @controller.band == band.standard
-  may_leave_capacitor = not is_standard or @group.in_service().size == 1
-  is_caught = not is_standard and not is_stuck and @is_caught_between_taps()
-
-  if @voltages().bus < low {
-    expect @capacitors.mvar() == 15 or (may_leave_capacitor and @bus_with(more_mvar: 5) > high)
-    if not is_blocked and not is_caught and @taps_in_service() != Set.of([8]) {
-      raised = @bus_after_step(:together, :raise)
-      expect raised < @voltages().bus or (not is_standard and raised > high)
-    }
-  }
-
-  if @voltages().bus > high {
-    opened = @voltages_with(more_mvar: -5)
-    may_not_open = opened.incoming < 118.80 or (may_leave_capacitor and opened.bus < low)
-    expect @capacitors.mvar() == 0 or may_not_open
-    if not is_stuck and not is_caught and @taps_in_service() != Set.of([-8]) {
-      expect not is_standard and @bus_after_step(:together, :lower) < low
-    }
-  }
-
-  if @watch.is_collapsing() and @capacitors.mvar() < 15 { expect @bus_with(more_mvar: 5) > high }
-
-  expect is_blocked or is_caught or @taps_in_service().size == 1
-}
+// ## The wait
 
 test "the controller waits ten seconds, and starts again if the voltage comes back" {
   var station = Station()
@@ -149,6 +62,204 @@ test "a raise that's about to begin is dropped when the line collapses" {
   expect station.taps() == [0, 0, 0] and station.capacitors.mvar() == 15
 }
 
+test "a capacitor for a collapsing line has the usual wait" {
+  var station = station_at([8; 3], closed: 0)
+  station.disturb(:source(121))
+  station.disturb(:load(:fixed(Load { mw: 43, mvar: 0 })))
+  station.run(10)
+  expect station.watch.is_collapsing() and station.capacitors.mvar() == 0
+  station.run(1)
+  expect station.capacitors.breaker(:c1) is :closed
+}
+
+test "a new band starts the ten seconds again only if it changes which way the bus should go" {
+  var station = Station { demand: :fixed(Load { mw: 40, mvar: 10 }) }
+  station.operate(:set_band(Band { low: 31, high: 32 }))
+  station.run(10)
+
+  var same = copy station
+  same.operate(:set_band(Band { low: 30, high: 31 }))
+  expect same.taps() == [0, 0, 0]
+  same.run(1)
+  expect same.taps() == [-1, -1, -1]
+
+  station.operate(:set_band(Band { low: 34, high: 35 }))
+  station.run(10)
+  expect station.taps() == [0, 0, 0] and station.capacitors.mvar() == 0
+  station.run(1)
+  expect station.capacitors.mvar() == 5
+}
+
+test "the wait to match the taps runs on when a new band calls for a capacitor instead" {
+  var station = station_at([1, 1, 0], closed: 0)
+  station.disturb(:load(:fixed(Load { mw: 40, mvar: 10 })))
+  station.run(10)
+  expect station.wanted_move() == :step(:one(:t3), :raise)
+
+  station.operate(:set_band(Band { low: 34, high: 35 }))
+  station.run(1)
+  expect station.taps() == [1, 1, 0] and station.capacitors.mvar() == 5
+}
+
+// ## What it means to come to rest
+
+// Rule 6, for a station whose load and source are steady.
+fn Station.expect_to_come_to_rest(edit self) {
+  start = @setting()
+  @expect_no_hunting(seconds: 600)
+  @expect_no_movement(seconds: 60)
+  @expect_those_out_of_service_at(start)
+  if @group.in_service().is_empty() { expect @setting() == start } else { @expect_no_means_left() }
+}
+
+data Setting { taps: List<Int>, capacitor_mvar: Int }
+
+fn Station.setting(self) -> Setting {
+  Setting { taps: @taps(), capacitor_mvar: @capacitors.mvar() }
+}
+
+// It never goes back to a setting that it has left.
+fn Station.expect_no_hunting(edit self, seconds: Size) {
+  var settings: List<Setting> = [@setting()]
+  for _ in 0..seconds {
+    @run(1)
+    settings.push(@setting())
+  }
+
+  settings.dedup()
+  expect Set.of(settings).size == settings.size
+}
+
+fn Station.expect_no_movement(edit self, seconds: Size) {
+  equipment = (@group, @capacitors)
+  for _ in 0..seconds {
+    @run(1)
+    expect (@group, @capacitors) == equipment
+  }
+}
+
+fn Station.expect_those_out_of_service_at(self, start: Setting) {
+  for at, unit in Unit.all {
+    expect @group.is_in_service(unit) or @taps()[at] == start.taps[at]
+  }
+}
+
+// Each move that's called for needs an excuse.
+fn Station.expect_no_means_left(self) {
+  Band { low, high } = @controller.band
+  if @voltages().bus < low {
+    @expect_excused(@excuse_not_to_close())
+    @expect_excused(@excuse_not_to_raise())
+  }
+
+  if @voltages().bus > high {
+    @expect_excused(@excuse_not_to_open())
+    @expect_excused(@excuse_not_to_lower())
+  }
+
+  if @taps_in_service().size > 1 { @expect_excused(@excuse_not_to_match()) }
+
+  // A collapsing line gets every capacitor that the band has room for.
+  if @watch.is_collapsing() and @capacitors.mvar() < 15 {
+    expect @voltages_with(more_mvar: 5).bus > high
+  }
+}
+
+type Excuse =
+  | none_left
+  | stuck
+  | weak_line
+  | would_lower_bus
+  | step_would_cross_band
+  | capacitor_would_cross_band
+
+fn Station.expect_excused(self, excuse: Excuse?) {
+  expect excuse is not none
+
+  // The standard band is wider than any step, and than a capacitor on two transformers or three.
+  if @controller.band == band.standard {
+    expect excuse != :step_would_cross_band
+    expect excuse != :capacitor_would_cross_band or @group.in_service().size == 1
+  }
+}
+
+fn Station.excuse_not_to_close(self) -> Excuse? {
+  if @capacitors.mvar() == 15 { return :none_left }
+  if @voltages_with(more_mvar: 5).bus > @controller.band.high { return :capacitor_would_cross_band }
+  none
+}
+
+fn Station.excuse_not_to_open(self) -> Excuse? {
+  if @capacitors.mvar() == 0 { return :none_left }
+
+  opened = @voltages_with(more_mvar: -5)
+  if opened.incoming < 118.80 { return :weak_line }
+  if opened.bus < @controller.band.low { return :capacitor_would_cross_band }
+  none
+}
+
+fn Station.excuse_not_to_raise(self) -> Excuse? {
+  if @taps_in_service() == Set.of([8]) { return :none_left }
+  if @is_stuck() { return :stuck }
+  if @voltages().incoming < 118.80 { return :weak_line }
+  if @is_caught_between_taps() { return :step_would_cross_band }
+
+  raised = @bus_after_step(:together, :raise)
+  if raised < @voltages().bus { return :would_lower_bus }
+  if raised > @controller.band.high { return :step_would_cross_band }
+  none
+}
+
+fn Station.excuse_not_to_lower(self) -> Excuse? {
+  if @taps_in_service() == Set.of([-8]) { return :none_left }
+  if @is_stuck() { return :stuck }
+  if @is_caught_between_taps() { return :step_would_cross_band }
+  if @bus_after_step(:together, :lower) < @controller.band.low { return :step_would_cross_band }
+  none
+}
+
+fn Station.excuse_not_to_match(self) -> Excuse? {
+  if @is_stuck() { return :stuck }
+  if @voltages().incoming < 118.80 { return :weak_line }
+  if @is_caught_between_taps() { return :step_would_cross_band }
+  none
+}
+
+fn Station.is_stuck(self) -> Bool {
+  @group.in_service().any(unit => @group.mechanism(unit).drive() is :stuck)
+}
+
+// One of three is a tap nearer the band than the others, and a second would take the bus across it.
+fn Station.is_caught_between_taps(self) -> Bool {
+  [lowest, middle, highest] =
+    @group.in_service().sorted_by(unit => @taps()[Int(unit)]) else return false
+  taps = @taps()
+  if taps[Int(highest)] - taps[Int(lowest)] != 1 { return false }
+
+  Band { low, high } = @controller.band
+  if taps[Int(middle)] == taps[Int(lowest)] {
+    @voltages().bus < low and @bus_after_step(:one(middle), :raise) > high
+  } else {
+    @voltages().bus > high and @bus_after_step(:one(middle), :lower) < low
+  }
+}
+
+// Tries it on a copy, so that it shares no forecast with the policy. The copy has no jams, since
+// the controller can't know of one until it sticks.
+fn Station.bus_after_step(self, movers: Movers, direction: Direction) -> grid.Reading {
+  var trial = copy self
+  for unit in Unit.all { trial.disturb(:free(unit)) }
+  trial.carry_out(:step(movers, direction))
+  for _ in 0..4 { trial.advance() }
+  trial.voltages().bus
+}
+
+fn Station.voltages_with(self, more_mvar: Int) -> Voltages {
+  grid.solve(@source, @load(), @capacitors.mvar() + more_mvar, @group.bank())
+}
+
+// ## Where it comes to rest
+
 test "the controller stops raising when its own steps have pulled the line down" {
   // With every capacitor closed, this leaves the line 119.2 kV at tap 6, and 118.6 kV at tap 7.
   var station = Station { demand: :fixed(Load { mw: 145, mvar: 10 }) }
@@ -163,16 +274,6 @@ test "the controller comes to rest across the ordinary range of sources and load
   station.disturb(:source(each(120, 126, 132, 139, 150)))
   station.disturb(:load(:fixed(Load { mw: each(0, 40, 100), mvar: each(0, 8, 15, 40) })))
   station.expect_to_come_to_rest()
-}
-
-test "a capacitor for a collapsing line has the usual wait" {
-  var station = station_at([8; 3], closed: 0)
-  station.disturb(:source(121))
-  station.disturb(:load(:fixed(Load { mw: 43, mvar: 0 })))
-  station.run(10)
-  expect station.watch.is_collapsing() and station.capacitors.mvar() == 0
-  station.run(1)
-  expect station.capacitors.breaker(:c1) is :closed
 }
 
 // Few random runs have the line at the edge of a collapse and the bus near its band.
@@ -259,35 +360,6 @@ test "the controller comes to rest in a narrow band, wherever that lies" {
   }
 }
 
-test "a new band starts the ten seconds again only if it changes which way the bus should go" {
-  var station = Station { demand: :fixed(Load { mw: 40, mvar: 10 }) }
-  station.operate(:set_band(Band { low: 31, high: 32 }))
-  station.run(10)
-
-  var same = copy station
-  same.operate(:set_band(Band { low: 30, high: 31 }))
-  expect same.taps() == [0, 0, 0]
-  same.run(1)
-  expect same.taps() == [-1, -1, -1]
-
-  station.operate(:set_band(Band { low: 34, high: 35 }))
-  station.run(10)
-  expect station.taps() == [0, 0, 0] and station.capacitors.mvar() == 0
-  station.run(1)
-  expect station.capacitors.mvar() == 5
-}
-
-test "the wait to match the taps runs on when a new band calls for a capacitor instead" {
-  var station = station_at([1, 1, 0], closed: 0)
-  station.disturb(:load(:fixed(Load { mw: 40, mvar: 10 })))
-  station.run(10)
-  expect station.wanted_move() == :step(:one(:t3), :raise)
-
-  station.operate(:set_band(Band { low: 34, high: 35 }))
-  station.run(1)
-  expect station.taps() == [1, 1, 0] and station.capacitors.mvar() == 5
-}
-
 test "the controller rests, even if matching the taps on a weak line takes the bus over its band" {
   var station = station_at([8, 8, 7], closed: 2)
   station.disturb(:source(115))
@@ -333,6 +405,36 @@ test "under a steady load, the controller never undoes its own move" {
   }
 }
 
+type Seconds = Int where 0 <= it <= 120
+type Event = by_hand(Command) | disturb(Disturbance) | wait(Seconds)
+
+fn expect_rest_after(events: [Event]) {
+  var station = Station()
+  for event in events {
+    match event {
+      :by_hand(command) => station.carry_out(command) catch _ {}
+      :disturb(disturbance) => station.disturb(disturbance)
+      :wait(seconds) => station.run(seconds)
+    }
+  }
+
+  station.disturb(:load(:fixed(station.load())))
+  if station.controller.mode is :manual { station.operate(:set_mode(:automatic)) }
+  station.expect_to_come_to_rest()
+}
+
+test "the controller comes to rest, whatever happened before" (drawn: List<Event>) {
+  events = each(drawn, drawn.filter(event => event is not :by_hand(:set_band(_))))
+  expect_rest_after(events)
+
+  // Most random runs soon lose a transformer, so try this one with all three too.
+  expect_rest_after(events.filter(event => {
+    event is not :disturb(:trip(_)) | :by_hand(:switch_transformer(_, _))
+  }))
+}
+
+// ## Choosing between taps and capacitors
+
 // The Mvar that reach the line's near end, either way. This comes from the measured voltages and
 // the power flow equation for a reactance of 0.3 per unit, so it shares nothing with the policy.
 fn Station.mvar_on_line(self, capacitor_mvar: Int) -> F64 {
@@ -372,34 +474,6 @@ test "the controller switches a capacitor just when the circuit shows that it re
       station.expect_the_better_move()
     }
   }
-}
-
-type Seconds = Int where 0 <= it <= 120
-type Event = by_hand(Command) | disturb(Disturbance) | wait(Seconds)
-
-fn expect_rest_after(events: [Event]) {
-  var station = Station()
-  for event in events {
-    match event {
-      :by_hand(command) => station.carry_out(command) catch _ {}
-      :disturb(disturbance) => station.disturb(disturbance)
-      :wait(seconds) => station.run(seconds)
-    }
-  }
-
-  station.disturb(:load(:fixed(station.load())))
-  if station.controller.mode is :manual { station.operate(:set_mode(:automatic)) }
-  station.expect_to_come_to_rest()
-}
-
-test "the controller comes to rest, whatever happened before" (drawn: List<Event>) {
-  events = each(drawn, drawn.filter(event => event is not :by_hand(:set_band(_))))
-  expect_rest_after(events)
-
-  // Most random runs soon lose a transformer, so try this one with all three too.
-  expect_rest_after(events.filter(event => {
-    event is not :disturb(:trip(_)) | :by_hand(:switch_transformer(_, _))
-  }))
 }
 
 test "over two days, the controller uses both taps and capacitors to keep the bus within 3%" {
