@@ -2,20 +2,10 @@
 import ./band { Band }
 import ./device { Command, Mode }
 import ./refusal { Refusal }
+import ./way { Way, way_of }
 
 // A brief swing in voltage isn't worth the wear on a mechanism.
 const wait_seconds = 10
-
-// Which way a move is meant to push the bus.
-type Way = up | down
-
-fn way_of(command: Command?) -> Way? {
-  match try command {
-    :step(_, :raise) | :switch_capacitor(_, :closed) => :up
-    :step(_, :lower) | :switch_capacitor(_, :open) => :down
-    :switch_transformer(_, _) | :set_mode(_) | :set_band(_) => none
-  }
-}
 
 pub type Controller {
   pub readonly mode: Mode = :automatic,
@@ -82,7 +72,6 @@ pub fn Controller.consider(edit self, wanted: Command?) -> Command? {
 
   way = way_of(wanted)
   if way is not none and way == @waiting_to_go { @seconds_waited += 1 } else { @seconds_waited = 0 }
-
   @waiting_to_go = way
   @wants = proof_only(@wants + [wanted])
   if @seconds_waited < wait_seconds { return none }

@@ -1,12 +1,12 @@
 // Chooses between moving taps and switching capacitors, to hold the bus voltage in its band.
 import ./band { Band }
-import ./breaker { Breaker }
 import ./capacitors { Capacitor, Capacitors }
 import ./collapse
 import ./device { Command }
 import ./grid { Bank, Load, Reading, SourceKilovolts, Voltages }
 import ./group { Group, Movers, Unit }
-import ./mechanism { Direction, Drive, Tap }
+import ./mechanism { Drive, Tap }
+import ./way { Way }
 
 pub data Situation {
   bus: Reading,
@@ -136,83 +136,88 @@ pub fn Situation.best_command(self) -> Command? {
   if @has_drive(:raising) or @has_drive(:lowering) { return none }
 
   if @bus < @band.low {
-    @correction(:raise, :closed)
+    @propose_correction(:up)
   } else if @bus > @band.high {
-    @correction(:lower, :open)
+    @propose_correction(:down)
   } else {
-    @line_support() else @matching_step()
+    @propose_line_support() else @propose_matching_step()
   }
 }
 
-fn Situation.correction(self, direction: Direction, to: Breaker) -> Command? {
-  if @would_relieve_line(to) {
-    @switch(to) else @step(direction)
+fn Situation.propose_correction(self, way: Way) -> Command? {
+  if @would_relieve_line(way) {
+    @propose_capacitor(way) else @propose_step(way)
   } else {
-    @step(direction) else @switch(to)
+    @propose_step(way) else @propose_capacitor(way)
   }
 }
 
 // Whether switching a capacitor would bring the reactive power on the line closer to nothing.
-fn Situation.would_relieve_line(self, to: Breaker) -> Bool {
+fn Situation.would_relieve_line(self, way: Way) -> Bool {
   now = grid.line_mvar(@load, @capacitors.mvar(), @group.bank())
-  grid.line_mvar(@load, @mvar_if_switched(to), @group.bank()).abs() < now.abs()
+  grid.line_mvar(@load, @mvar_if_switched(way), @group.bank()).abs() < now.abs()
 }
 
-fn Situation.switch(self, to: Breaker) -> Command? {
-  if to is :open and @is_collapsing { return none }
+fn Situation.propose_capacitor(self, way: Way) -> Command? {
+  if way is :down and @is_collapsing { return none }
 
-  capacitor = try Capacitor.all.first_where(each => @capacitors.breaker(each) != to)
-  switched = @voltages_if_switched(to)
-  if to is :open and switched.incoming < collapse.lowest_healthy { return none }
+  capacitor = try Capacitor.all.first_where(each => @capacitors.breaker(each) != way.breaker)
+  switched = @voltages_if_switched(way)
+  if way is :down and switched.incoming < collapse.lowest_healthy { return none }
 
   // A capacitor can move the bus by more than the band's width. The controller would then switch it
   // back, and hunt.
-  if @band.is_crossed(@bus, switched.bus) { none } else { :switch_capacitor(capacitor, to) }
+  if @band.is_crossed(@bus, switched.bus) {
+    none
+  } else {
+    :switch_capacitor(capacitor, way.breaker)
+  }
 }
 
-fn Situation.voltages_if_switched(self, to: Breaker) -> Voltages {
-  grid.solve(@source, @load, @mvar_if_switched(to), @group.bank())
+fn Situation.voltages_if_switched(self, way: Way) -> Voltages {
+  grid.solve(@source, @load, @mvar_if_switched(way), @group.bank())
 }
 
-fn Situation.mvar_if_switched(self, to: Breaker) -> Int {
-  @capacitors.mvar() + if to is :closed { capacitors.mvar_each } else { -capacitors.mvar_each }
+fn Situation.mvar_if_switched(self, way: Way) -> Int {
+  @capacitors.mvar() + if way is :up { capacitors.mvar_each } else { -capacitors.mvar_each }
 }
 
 // Matched taps move together. Otherwise the one that's furthest behind catches up.
-fn Situation.step(self, direction: Direction) -> Command? {
+fn Situation.propose_step(self, way: Way) -> Command? {
   claim if @group.has_any_in_service() and @group.is_idle() {
-    if direction is :raise and @bus < @band.low and not @is_collapsing and @has_useful_raise()
-        or direction is :lower and @bus > @band.high and @has_useful_lower() {
+    if way is :up and @bus < @band.low and not @is_collapsing and @has_useful_raise()
+        or way is :down and @bus > @band.high and @has_useful_lower() {
       result is not none
     }
   }
 
-  if direction is :raise and @is_collapsing { return none }
+  if way is :up and @is_collapsing { return none }
   if @has_drive(:stuck) { return none }
 
-  movers: Movers = if @are_taps_matched() { :together } else { :one(@furthest_behind(direction)) }
+  movers: Movers = if @are_taps_matched() { :together } else { :one(@furthest_behind(way)) }
 
   // Catching up never passes the current limit.
-  prove if @group.is_idle() and @group.is_mismatched() { @group.allows_step(movers, direction) }
-  if not @group.can_start(movers, direction) { return none }
+  prove if @group.is_idle() and @group.is_mismatched() { @group.allows_step(movers, way.direction) }
+  if not @group.can_start(movers, way.direction) { return none }
 
   // On an overloaded line, the current that a raise draws can cost more voltage than the tap gives.
-  stepped = @bus_if_stepped(movers, direction)
-  if movers is :together and direction is :raise and stepped < @bus { return none }
+  stepped = @bus_if_stepped(movers, way)
+  if movers is :together and way is :up and stepped < @bus { return none }
 
   // Catching up evens out the taps, unless it only changes which is the odd one.
   prove if @group.is_idle() {
-    @would_even_out_taps(movers) == (@group.is_mismatched() and not @has_odd_one(direction.sign))
+    @would_even_out_taps(movers)
+      == (@group.is_mismatched() and not @has_odd_one(way.direction.sign))
   }
 
   // A step across a narrow band would be taken back, and the controller would hunt. One that evens
   // out the taps is safe, since no step of the controller's spreads them again.
   if @band.is_crossed(@bus, stepped) and not @would_even_out_taps(movers) { return none }
-  :step(movers, direction)
+  :step(movers, way.direction)
 }
 
-fn Situation.bus_if_stepped(self, movers: Movers, direction: Direction) -> Reading {
-  grid.solve(@source, @load, @capacitors.mvar(), @group.bank_if_stepped(movers, direction)).bus
+fn Situation.bus_if_stepped(self, movers: Movers, way: Way) -> Reading {
+  grid.solve(@source, @load, @capacitors.mvar(), @group.bank_if_stepped(movers, way.direction)).bus
 }
 
 // Whether one is catching up from at least a tap behind the mean of the others. From taps 0, 1 and
@@ -226,21 +231,21 @@ fn Situation.would_even_out_taps(self, movers: Movers) -> Bool {
 
 // A capacitor relieves a collapsing line. One that took the bus out of its band could be opened
 // again as soon as the line recovered, and the controller would hunt.
-fn Situation.line_support(self) -> Command? {
+fn Situation.propose_line_support(self) -> Command? {
   if not @is_collapsing { return none }
 
-  command = try @switch(:closed)
-  if @band.low <= @voltages_if_switched(:closed).bus <= @band.high { command } else { none }
+  command = try @propose_capacitor(:up)
+  if @band.low <= @voltages_if_switched(:up).bus <= @band.high { command } else { none }
 }
 
 // Brings the odd transformer toward the other two, or the higher of a pair down, to end the current
 // that circulates.
-fn Situation.matching_step(self) -> Command? {
+fn Situation.propose_matching_step(self) -> Command? {
   if @are_taps_matched() { return none }
 
-  highest = @tap(@furthest_behind(:lower))
+  highest = @tap(@furthest_behind(:down))
   is_odd_one_low = @group.in_service().count(unit => @tap(unit) == highest) == 2
-  @step(if is_odd_one_low { :raise } else { :lower })
+  @propose_step(if is_odd_one_low { :up } else { :down })
 }
 
 fn Situation.tap(self, unit: Unit) -> Tap { @group.mechanism(unit).destination() }
@@ -258,14 +263,14 @@ fn Situation.are_taps_matched(self) -> Bool {
   units.all(unit => @tap(unit) == @tap(units[0]))
 }
 
-fn Situation.furthest_behind(self, direction: Direction) -> Unit {
+fn Situation.furthest_behind(self, way: Way) -> Unit {
   claim @group.is_in_service(result)
   claim every unit: Unit {
     if @group.is_in_service(unit) {
-      if direction is :raise { @tap(result) <= @tap(unit) } else { @tap(result) >= @tap(unit) }
+      if way is :up { @tap(result) <= @tap(unit) } else { @tap(result) >= @tap(unit) }
     }
   }
 
-  @group.in_service().min_by(unit => @tap(unit) * direction.sign)
+  @group.in_service().min_by(unit => @tap(unit) * way.direction.sign)
     else panic("the controller does nothing with none in service")
 }
