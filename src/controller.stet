@@ -62,6 +62,7 @@ pub fn Controller.set_band(edit self, to: Band) {
 // Takes the move that's wanted this second, and returns it once moves that way have been wanted for
 // long enough.
 pub fn Controller.consider(edit self, wanted: Command?) -> Command? {
+  // **Rule 12.** The move comes just when the wait is over, and only in automatic mode.
   claim result is none or (result == wanted and @mode is :automatic)
   claim result == if (old self).has_waited_for(wanted) { wanted } else { none }
   claim if @mode is :automatic {

@@ -58,6 +58,9 @@ pub fn Situation.best_command(self) -> Command? {
   // **Rule 7.** The group is never raised to a tap where the bus would read lower.
   claim if result == :step(:together, :raise) { @bus_with_all_moved(taps: 1) >= @bus }
 
+  // Nor can the last one in service get around that by stepping alone.
+  claim if result is some(:step(:one(_), _)) { @group.is_mismatched() }
+
   // **Rule 9.** It steps only those in service, and with none it does nothing.
   claim if result is some(:step(:one(unit), _)) { @group.is_in_service(unit) }
   claim if not @group.has_any_in_service() { result is none }

@@ -1,12 +1,16 @@
 // The terms in which claims describe a change to the station. None of this is built into the
-// server.
+// server. The rules' numbers are those in NOTES.md.
 import ./capacitors { Capacitor }
 import ./device { Command, Device }
 import ./grid { Bank, Reading }
 import ./group { Unit }
 import ./mechanism { Mechanism }
+import ./policy { Situation }
 import ./station { Disturbance, Station }
 
+// ## What stayed as it was
+
+// The tap that it's on, or has been sent to.
 pub spec fn tap_ordered(station: Station, unit: Unit) -> Int {
   station.group.mechanism(unit).destination()
 }
@@ -46,6 +50,8 @@ spec fn is_unit_left_alone(unit: Unit, before: Station, after: Station) -> Bool 
   tap_ordered(after, unit) == tap_ordered(before, unit)
     and after.group.breaker(unit) == before.group.breaker(unit)
 }
+
+// ## Commands and disturbances
 
 // The station has no reason to refuse this command from an operator.
 pub spec fn is_allowed(command: Command, station: Station) -> Bool {
@@ -97,23 +103,6 @@ pub spec fn was_obeyed(command: Command, before: Station, after: Station) -> Boo
   taps_agree and service_agrees and capacitors_agree and controller_agrees
 }
 
-pub spec fn moved_in_a_tick(before: Mechanism, after: Mechanism) -> Bool {
-  match before.drive() {
-    :stuck => after == before
-    :idle => after.position() == before.position()
-    :raising | :lowering => if before.seconds_left() == 1 {
-      after.position() == 2 * before.destination()
-    } else {
-      mechanism.ran_a_second(before, after)
-    }
-  }
-}
-
-// The incoming voltage at the end of a tick, but for any capacitor that the controller switched.
-pub spec fn incoming_before_switching(before: Station, after: Station) -> Reading {
-  grid.solve(after.source, after.load(), before.capacitors.mvar(), after.group.bank()).incoming
-}
-
 // A disturbance sets the one thing that it names, and each lasts until another replaces it.
 pub spec fn has_conditions(disturbance: Disturbance?, before: Station, after: Station) -> Bool {
   jams_agree = every unit: Unit {
@@ -127,13 +116,74 @@ pub spec fn has_conditions(disturbance: Disturbance?, before: Station, after: St
   jams_agree and after.source == source and after.demand == demand
 }
 
+// ## The passing of time
+
+// It ran for a second. If that left it at rest, it may also have been given a new step.
+pub spec fn moved_in_a_tick(before: Mechanism, after: Mechanism) -> Bool {
+  match before.drive() {
+    :stuck => after == before
+    :idle => after.position() == before.position()
+    :raising | :lowering => if before.seconds_left() == 1 {
+      after.position() == 2 * before.destination()
+    } else {
+      mechanism.ran_a_second(before, after)
+    }
+  }
+}
+
+// Each is where it was. One that was at rest may have been given a step.
+pub spec fn has_moved_no_mechanism(before: Station, after: Station) -> Bool {
+  has_same_positions(before, after) and every unit: Unit {
+    earlier = before.group.mechanism(unit)
+    if earlier.drive() is not :idle { after.group.mechanism(unit) == earlier }
+  }
+}
+
+// The incoming voltage at the end of a tick, but for any capacitor that the controller switched.
+pub spec fn incoming_before_switching(before: Station, after: Station) -> Reading {
+  grid.solve(after.source, after.load(), before.capacitors.mvar(), after.group.bank()).incoming
+}
+
+// ## The controller's turn and its wait
+
+// The policy was shown the station as it is.
+pub spec fn is_true_picture(seen: Situation, station: Station) -> Bool {
+  seen.is_collapsing == station.watch.is_collapsing()
+    and seen.source == station.source
+    and seen.load == station.load()
+    and seen.group == station.group
+    and seen.capacitors == station.capacitors
+    and seen.bus == station.voltages().bus
+    and seen.band == station.controller.band
+}
+
+// **Rule 12.** If its wait is over, the controller makes the move that it wants now, and has to
+// wait afresh. Otherwise it orders nothing, and in automatic mode this turn counts toward the wait.
+pub spec fn moved_just_when_due(wanted: Command?, before: Station, after: Station) -> Bool {
+  if wanted is some(command) and before.controller.has_waited_for(wanted) {
+    return was_obeyed(command, before, after) and after.controller.wants.is_empty()
+  }
+
+  has_same_orders(before, after)
+    and (before.controller.mode is :manual
+      or after.controller.wants == before.controller.wants + [wanted])
+}
+
+// **Rule 12.** The wait started again if the mode changed, and otherwise stands where it did.
+pub spec fn has_same_wait_unless_mode_changed(before: Station, after: Station) -> Bool {
+  has_same_mode = after.controller.mode == before.controller.mode
+  after.controller.wants == if has_same_mode { before.controller.wants } else { [] }
+}
+
+// ## The controller and its band
+
 // **Rule 6.** Nothing was ordered that works against the band. Inside it, a capacitor was closed
 // only in a collapse, and left the bus there. With the taps matched, nothing else was ordered.
 pub spec fn is_toward_band(before: Station, after: Station) -> Bool {
   bus = before.voltages().bus
   band = before.controller.band
-  if bus < band.low { return has_no_cut(before, after) }
-  if bus > band.high { return has_no_cut(after, before) }
+  if bus < band.low { return has_no_move_down(before, after) }
+  if bus > band.high { return has_no_move_up(before, after) }
 
   if after.capacitors != before.capacitors {
     return before.watch.is_collapsing()
@@ -144,9 +194,32 @@ pub spec fn is_toward_band(before: Station, after: Station) -> Bool {
   before.group.is_mismatched() or has_same_orders(before, after)
 }
 
-// **Rule 6.** The bus went from under its band to over it.
-pub spec fn rose_across_band(from: Station, to: Station) -> Bool {
-  from.voltages().bus < from.controller.band.low and to.voltages().bus > to.controller.band.high
+// No tap was sent lower, and no capacitor was opened.
+spec fn has_no_move_down(before: Station, after: Station) -> Bool {
+  (every unit: Unit { tap_ordered(after, unit) >= tap_ordered(before, unit) })
+    and every each: Capacitor {
+      if before.capacitors.breaker(each) is :closed { after.capacitors.breaker(each) is :closed }
+    }
+}
+
+// No tap was sent higher, and no capacitor was closed.
+spec fn has_no_move_up(before: Station, after: Station) -> Bool {
+  has_no_raise(before, after) and every each: Capacitor {
+    if before.capacitors.breaker(each) is :open { after.capacitors.breaker(each) is :open }
+  }
+}
+
+// **Rule 6.** The bus went from under its band to over it, or the reverse.
+pub spec fn crossed_band(before: Station, after: Station) -> Bool {
+  (is_under_band(before) and is_over_band(after)) or (is_over_band(before) and is_under_band(after))
+}
+
+spec fn is_under_band(station: Station) -> Bool {
+  station.voltages().bus < station.controller.band.low
+}
+
+spec fn is_over_band(station: Station) -> Bool {
+  station.voltages().bus > station.controller.band.high
 }
 
 // **Rule 6.** From matched taps at rest, nothing was ordered that will leave the bus on the far
@@ -159,12 +232,33 @@ pub spec fn has_no_overshoot(before: Station, after: Station) -> Bool {
   (bus < band.low or finished >= band.low) and (bus > band.high or finished <= band.high)
 }
 
-// From one to the other, no tap is sent lower and no capacitor opens.
-spec fn has_no_cut(from: Station, to: Station) -> Bool {
-  (every unit: Unit { tap_ordered(to, unit) >= tap_ordered(from, unit) })
-    and every each: Capacitor {
-      if from.capacitors.breaker(each) is :closed { to.capacitors.breaker(each) is :closed }
+// ## The controller on a weak or overloaded line
+
+// **Rule 4.** In a collapse, no tap was sent any higher than it was already going.
+pub spec fn has_no_raise_in_collapse(before: Station, after: Station) -> Bool {
+  not after.watch.is_collapsing() or has_no_raise(before, after)
+}
+
+spec fn has_no_raise(before: Station, after: Station) -> Bool {
+  every unit: Unit { tap_ordered(after, unit) <= tap_ordered(before, unit) }
+}
+
+// **Rule 7.** If all in service were sent higher, the bus will read no lower once they get there.
+pub spec fn has_no_harmful_raise(before: Station, after: Station) -> Bool {
+  was_raised = every unit: Unit {
+    if before.group.is_in_service(unit) { tap_ordered(after, unit) > tap_ordered(before, unit) }
+  }
+
+  not was_raised or bus_once_finished(after) >= after.voltages().bus
+}
+
+// **Rule 13.** If a capacitor was opened, the line wasn't collapsing, and still reads at least 90%.
+pub spec fn opens_only_spare_capacitors(before: Station, after: Station) -> Bool {
+  every each: Capacitor {
+    if before.capacitors.breaker(each) is :closed and after.capacitors.breaker(each) is :open {
+      not after.watch.is_collapsing() and after.voltages().incoming >= 118.80
     }
+  }
 }
 
 // The line is collapsing, nothing in service is moving, and the band has room for this capacitor,
@@ -188,14 +282,18 @@ pub spec fn should_support_line(station: Station, capacitor: Capacitor) -> Bool 
       <= band.high
 }
 
-// **Rule 7.** If all in service were sent higher, the bus will read no lower once they get there.
-pub spec fn has_no_harmful_raise(before: Station, after: Station) -> Bool {
-  was_raised = every unit: Unit {
-    if before.group.is_in_service(unit) { tap_ordered(after, unit) > tap_ordered(before, unit) }
-  }
+// ## The controller and what's out of service
 
-  not was_raised or bus_once_finished(after) >= after.voltages().bus
+// **Rule 9.** No transformer that's out of service was stepped. With none in service, nothing was
+// ordered at all.
+pub spec fn spares_those_out_of_service(before: Station, after: Station) -> Bool {
+  if not before.group.has_any_in_service() { return has_same_orders(before, after) }
+  every unit: Unit {
+    before.group.is_in_service(unit) or tap_ordered(after, unit) == tap_ordered(before, unit)
+  }
 }
+
+// ## What the bus would read
 
 spec fn bus_once_finished(station: Station) -> Reading {
   // With nothing left to finish, this is what a poll shows.
@@ -207,40 +305,4 @@ spec fn bus_once_finished(station: Station) -> Reading {
 // What the bus would read with other settings, at the present source and load.
 spec fn bus_with(station: Station, capacitor_mvar: Int, bank: Bank) -> Reading {
   grid.solve(station.source, station.load(), capacitor_mvar, bank).bus
-}
-
-// **Rule 9.** No transformer that's out of service was stepped. With none in service, nothing was
-// ordered at all.
-pub spec fn spares_those_out_of_service(before: Station, after: Station) -> Bool {
-  if not before.group.has_any_in_service() { return has_same_orders(before, after) }
-  every unit: Unit {
-    before.group.is_in_service(unit) or tap_ordered(after, unit) == tap_ordered(before, unit)
-  }
-}
-
-// **Rule 12.** If its wait is over, the controller makes the move that it wants now, and has to
-// wait afresh. Otherwise it orders nothing, and in automatic mode this turn counts toward the wait.
-pub spec fn moved_just_when_due(wanted: Command?, before: Station, after: Station) -> Bool {
-  if wanted is some(command) and before.controller.has_waited_for(wanted) {
-    return was_obeyed(command, before, after) and after.controller.wants.is_empty()
-  }
-
-  has_same_orders(before, after)
-    and (before.controller.mode is :manual
-      or after.controller.wants == before.controller.wants + [wanted])
-}
-
-// **Rule 12.** The wait started again if the mode changed, and otherwise stands where it did.
-pub spec fn has_same_wait_unless_mode_changed(before: Station, after: Station) -> Bool {
-  has_same_mode = after.controller.mode == before.controller.mode
-  after.controller.wants == if has_same_mode { before.controller.wants } else { [] }
-}
-
-// **Rule 13.** If a capacitor was opened, the line wasn't collapsing, and still reads at least 90%.
-pub spec fn opens_only_spare_capacitors(before: Station, after: Station) -> Bool {
-  every each: Capacitor {
-    if before.capacitors.breaker(each) is :closed and after.capacitors.breaker(each) is :open {
-      not after.watch.is_collapsing() and after.voltages().incoming >= 118.80
-    }
-  }
 }

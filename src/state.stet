@@ -184,12 +184,8 @@ pub fn State.tick(edit self) {
   // **Rule 12.** The controller's turns are a second apart.
   claim Station.regulate.calls.size == 1
 
-  // **Rule 4.** In a collapse, no tap is sent any higher than it was already going.
-  claim if @station.watch.is_collapsing() {
-    every unit: Unit {
-      tap_ordered(@station, unit) <= tap_ordered(old @station, unit)
-    }
-  }
+  // **Rule 4.** No raise begins in a collapse.
+  claim rules.has_no_raise_in_collapse(old @station, @station)
 
   // A collapse is declared just when the readings show one, and this second's is among them.
   claim @station.watch.is_collapsing() == collapse.show_a_collapse(@station.watch.readings)

@@ -74,6 +74,7 @@ fn Station.needs_manual_mode(self, command: Command) -> Bool {
 
 fn Station.carry_out(edit self, command: Command) {
   claim if succeeds { rules.was_obeyed(command, old self, self) }
+  claim rules.has_moved_no_mechanism(old self, self)
 
   match command {
     :step(movers, direction) => @group.start(movers, direction)
@@ -114,46 +115,35 @@ fn Station.wanted_move(self) -> Command? {
 
 // Gives the controller its turn, once a second.
 pub fn Station.regulate(edit self) {
+  // **Rule 12.** It makes the move that it wants just when its wait is over.
   claim rules.moved_just_when_due((old self).wanted_move(), old self, self)
-  claim rules.has_same_positions(old self, self)
+
+  // **Rule 6.** It moves only toward the band, and never so far that it would have to come back.
+  claim rules.is_toward_band(old self, self)
+  claim not rules.crossed_band(old self, self)
+  claim rules.has_no_overshoot(old self, self)
+
+  // **Rules 4, 7 and 13,** in that order. It makes no move that a weak line can't bear.
+  claim rules.has_no_raise_in_collapse(old self, self)
+  claim rules.has_no_harmful_raise(old self, self)
+  claim rules.opens_only_spare_capacitors(old self, self)
+
+  // **Rules 8 and 9.** It works no transformer's breaker, and steps none that's out of service.
   claim rules.has_same_service(old self, self)
-  claim rules.has_conditions(none, old self, self)
-  claim @group.bank() == (old @group).bank()
-  claim every unit: Unit {
-    before = (old @group).mechanism(unit)
-    if before.drive() is not :idle { @group.mechanism(unit) == before }
-  }
+  claim rules.spares_those_out_of_service(old self, self)
 
-  claim if @watch.is_collapsing() {
-    every unit: Unit {
-      rules.tap_ordered(self, unit) <= rules.tap_ordered(old self, unit)
-    }
-  }
+  // It only gives orders. Time moves the mechanisms, and callers set the jams, load and source.
+  claim rules.has_moved_no_mechanism(old self, self) and rules.has_conditions(none, old self, self)
 
-  // Starting a step changes no voltage yet.
-  claim every unit: Unit {
+  // Starting a step changes no voltage yet, so rule 4 can be judged by this second's reading.
+  claim @group.bank() == (old @group).bank() and every unit: Unit {
     if rules.tap_ordered(self, unit) != rules.tap_ordered(old self, unit) {
       @voltages() == (old self).voltages()
     }
   }
 
-  claim rules.is_toward_band(old self, self)
-  claim not rules.rose_across_band(old self, self) and not rules.rose_across_band(self, old self)
-  claim rules.has_no_overshoot(old self, self)
-  claim rules.has_no_harmful_raise(old self, self)
-  claim rules.spares_those_out_of_service(old self, self)
-  claim rules.opens_only_spare_capacitors(old self, self)
-
-  // The policy chooses from the station as it is, so it isn't held back by a false collapse.
-  claim before Situation.best_command(seen) {
-    seen.is_collapsing == (old @watch).is_collapsing()
-      and seen.source == old @source
-      and seen.load == (old self).load()
-      and seen.group == old @group
-      and seen.capacitors == old @capacitors
-      and seen.bus == (old self).voltages().bus
-      and seen.band == (old @controller).band
-  }
+  // **Rule 6.** The policy uses any means that it sees, so a false collapse mustn't hide one.
+  claim before Situation.best_command(seen) { rules.is_true_picture(seen, old self) }
 
   // A collapsing line isn't left without a capacitor that the band has room for.
   claim before Controller.consider(_, wanted) {
