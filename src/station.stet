@@ -76,6 +76,17 @@ fn Station.carry_out(edit self, command: Command) {
   claim if succeeds { rules.was_obeyed(command, old self, self) }
   claim rules.has_moved_no_mechanism(old self, self)
 
+  // A move changes the circuit just as the policy forecasts.
+  claim if succeeds and command is :step(:together, direction) {
+    @group.bank_at_destination(plus: 0)
+      == (old @group).bank_at_destination(plus: if direction is :raise { 1 } else { -1 })
+  }
+
+  claim if succeeds and command is :switch_capacitor(_, to) {
+    identical(@group, old @group)
+      and @capacitors.mvar() == (old @capacitors).mvar() + if to is :closed { 5 } else { -5 }
+  }
+
   match command {
     :step(movers, direction) => @group.start(movers, direction)
     :switch_transformer(unit, to) => @group.switch(unit, to)
