@@ -6,9 +6,16 @@ import tasks
 
 with Shared = state.new()
 
+// ## What can happen
+
 type Person = ann | bob | cy
 type Name = t1 | t2 | t3 | group | c1 | c2 | c3 | controller
 type Transformer = t1 | t2 | t3
+type Capacitor = c1 | c2 | c3
+type Stepper = t1 | t2 | t3 | group
+type Direction = raise | lower
+type Switching = open | close
+type Mode = automatic | manual
 type Seconds = Int where 1 <= it <= 10
 
 // The ends of a band that callers ask for, in rising order.
@@ -25,13 +32,17 @@ table End    | written: Str | shown: Str {
 type After = zero | one | too_high
 type Naming = no_run | this_run | another_run
 
+// Who sends an operate, and whether a select of its device goes just before.
+data Operator { person: Person, selects_first: Bool }
+
 type Event =
   | select(Person, Name)
   | cancel(Person, Name)
-  | operate(Person, Name, is_up: Bool)
-  | select_and_operate(Person, Name, is_up: Bool)
-  | switch(Person, Transformer, is_close: Bool, selects_first: Bool)
-  | set_band(Person, low: End, high: End, selects_first: Bool)
+  | step(Operator, Stepper, Direction)
+  | switch_transformer(Operator, Transformer, Switching)
+  | switch_capacitor(Operator, Capacitor, Switching)
+  | set_mode(Operator, Mode)
+  | set_band(Operator, low: End, high: End)
   | poll(Person)
   | reports(Person, After, Naming)
   | hang_up(Person)
@@ -39,6 +50,8 @@ type Event =
   | trip(Transformer)
   | sleep(Seconds)
   | tick(Seconds)
+
+fn named(word: Str) -> Name { Name.from_name(word) else panic("that isn't a device") }
 
 // The transformers that a device's selection holds.
 fn Name.transformers(self) -> List<Int> {
@@ -51,14 +64,7 @@ fn Name.transformers(self) -> List<Int> {
   }
 }
 
-table action(name: Name, is_up: Bool) -> Str {
-  :controller       | true  => "manual"
-  :controller       | false => "automatic"
-  :c1 or :c2 or :c3 | true  => "close"
-  :c1 or :c2 or :c3 | false => "open"
-  _                 | true  => "raise"
-  _                 | false => "lower"
-}
+// ## The model
 
 // Places are in quarter taps, since a mechanism covers one of those a second.
 data Motor { at: Int = 0, target: Int = 0, is_jammed: Bool = false }
@@ -91,7 +97,8 @@ data Model {
   holds: List<Hold> = [],
   motors: List<Motor> = List.filled(3, Motor {}),
   in_service: List<Int> = [0, 1, 2],
-  switched_on: Set<Name> = Set(),  // The closed capacitors, and the controller if it's in manual.
+  closed_capacitors: Set<Name> = Set(),
+  mode: Mode = :automatic,
   band: (End, End) = (:usual_low, :usual_high),
   told_run: Set<Person> = Set(),
 }
@@ -123,26 +130,20 @@ fn Model.cancel(edit self, person: Person, name: Name) -> Text {
   "ok"
 }
 
-fn Model.operate(edit self, person: Person, name: Name, is_up: Bool) -> Text {
+fn Model.step(edit self, person: Person, name: Name, direction: Direction) -> Text {
   if @cancel(person, name) != "ok" { return "not_selected" }
   is_out = name.transformers() is [at] and not @in_service.has(at)
-  needs_manual = name is not :controller and not is_out
-  if needs_manual and not @switched_on.has(:controller) { return "automatic_mode" }
-  if name is :group and @in_service.is_empty() { return "none_in_service" }
-  if name is :group { return @step(@in_service.sorted(), is_up) }
-  if not name.transformers().is_empty() { return @step(name.transformers(), is_up) }
-  if @switched_on.has(name) == is_up { return "already_so" }
-  if is_up { @switched_on.add(name) } else { @switched_on.swap_remove(name) }
-  "ok"
-}
+  if @mode is :automatic and not is_out { return "automatic_mode" }
 
-fn Model.step(edit self, transformers: [Int], is_up: Bool) -> Text {
+  movers = if name is :group { @in_service.sorted() } else { name.transformers() }
+  if movers.is_empty() { return "none_in_service" }
+
   var started = copy @motors
-  for at in transformers {
+  for at in movers {
     edit motor = started[at]
     if motor.is_stuck() { return "stuck" }
     if motor.at != motor.target { return "moving" }
-    motor.target += if is_up { 4 } else { -4 }
+    motor.target += if direction is :raise { 4 } else { -4 }
     if motor.target.abs() > 8 * 4 { return "end_of_range" }
   }
 
@@ -151,11 +152,11 @@ fn Model.step(edit self, transformers: [Int], is_up: Bool) -> Text {
   "ok"
 }
 
-fn Model.switch(edit self, person: Person, at: Int, is_close: Bool) -> Text {
+fn Model.switch_transformer(edit self, person: Person, at: Int, switching: Switching) -> Text {
   if @cancel(person, Name.all[at]) != "ok" { return "not_selected" }
-  if @in_service.has(at) == is_close { return "already_so" }
+  if @in_service.has(at) == (switching is :close) { return "already_so" }
   if @motors[at].drive() is "raising" | "lowering" { return "moving" }
-  if is_close {
+  if switching is :close {
     if @motors[at].is_stuck() { return "stuck" }
     if could_pass_limit(@motors, @in_service + [at]) { return "circulating_limit" }
     @in_service.push(at)
@@ -164,6 +165,26 @@ fn Model.switch(edit self, person: Person, at: Int, is_close: Bool) -> Text {
     @in_service.retain(other => other != at)
   }
 
+  "ok"
+}
+
+fn Model.switch_capacitor(edit self, person: Person, name: Name, switching: Switching) -> Text {
+  if @cancel(person, name) != "ok" { return "not_selected" }
+  if @mode is :automatic { return "automatic_mode" }
+  if @closed_capacitors.has(name) == (switching is :close) { return "already_so" }
+  if switching is :close {
+    @closed_capacitors.add(name)
+  } else {
+    @closed_capacitors.swap_remove(name)
+  }
+
+  "ok"
+}
+
+fn Model.set_mode(edit self, person: Person, mode: Mode) -> Text {
+  if @cancel(person, :controller) != "ok" { return "not_selected" }
+  if @mode == mode { return "already_so" }
+  @mode = mode
   "ok"
 }
 
@@ -186,9 +207,8 @@ fn could_pass_limit(motors: [Motor], in_service: [Int]) -> Bool {
 }
 
 fn Model.poll_lines(self) -> List<Text> {
-  mode = if @switched_on.has(:controller) { "manual" } else { "automatic" }
   var lines: List<Text> = [
-    "controller.mode {mode}",
+    "controller.mode {@mode.name}",
     "controller.low_kv {@band.0.shown}",
     "controller.high_kv {@band.1.shown}",
   ]
@@ -201,11 +221,13 @@ fn Model.poll_lines(self) -> List<Text> {
   }
 
   for name in [Name.c1, :c2, :c3] {
-    lines.push("{name.name}.breaker {if @switched_on.has(name) { "closed" } else { "open" }}")
+    lines.push("{name.name}.breaker {if @closed_capacitors.has(name) { "closed" } else { "open" }}")
   }
 
   lines
 }
+
+// ## The server beside the model
 
 fn connect() -> Session {
   Session { caller: shared_state.change(Shared, (state, _) => state.connect()) }
@@ -231,125 +253,162 @@ fn Session.outcome(edit self, line: Str, run: Run) -> Text {
   "ok"
 }
 
-fn expect_agreement(events: [Event]) {
-  run = Run()
-  var model = Model {}, callers = [connect(), connect(), connect()], onlooker = connect()
-  for event in events {
-    if event is :select(person, name) | :select_and_operate(person, name, _) {
-      expect callers[Int(person)].outcome("select {name.name}", run) == model.select(person, name)
+type Trial { run: Run, callers: List<Session>, model: Model = Model {} }
+
+fn Trial.ask(edit self, person: Person, line: Str) -> Text {
+  @callers[Int(person)].outcome(line, @run)
+}
+
+fn Trial.select(edit self, person: Person, name: Name) {
+  expect @ask(person, "select {name.name}") == @model.select(person, name)
+}
+
+// Returns the server's answer to the operate, which the model hasn't been given yet.
+fn Trial.operate(edit self, operator: Operator, name: Name, action: Str) -> Text {
+  if operator.selects_first { @select(operator.person, name) }
+  @ask(operator.person, "operate {name.name} {action}")
+}
+
+fn Trial.apply(edit self, event: Event) {
+  match event {
+    :select(person, name) => @select(person, name)
+    :cancel(person, name) =>
+      expect @ask(person, "cancel {name.name}") == @model.cancel(person, name)
+    :step(operator, stepper, direction) => {
+      reply = @operate(operator, named(stepper.name), direction.name)
+      expect reply == @model.step(operator.person, named(stepper.name), direction)
     }
-
-    match event {
-      :select(_, _) => {}
-      :cancel(person, name) =>
-        expect callers[Int(person)].outcome("cancel {name.name}", run) == model.cancel(person, name)
-      :operate(person, name, is_up) | :select_and_operate(person, name, is_up) => {
-        line = "operate {name.name} {action(name, is_up)}"
-        expect callers[Int(person)].outcome(line, run) == model.operate(person, name, is_up)
-      }
-      :switch(person, transformer, is_close, selects_first) => {
-        edit caller = callers[Int(person)]
-        name = Name.all[Int(transformer)]
-        if selects_first {
-          expect caller.outcome("select {name.name}", run) == model.select(person, name)
-        }
-
-        line = "operate {name.name} {if is_close { "close" } else { "open" }}"
-        expect caller.outcome(line, run) == model.switch(person, Int(transformer), is_close)
-      }
-      :set_band(person, low, high, selects_first) => {
-        edit caller = callers[Int(person)]
-        if selects_first {
-          expect caller.outcome("select controller", run) == model.select(person, :controller)
-        }
-
-        line = "operate controller band {low.written} {high.written}"
-        expect caller.outcome(line, run) == model.set_band(person, low, high)
-      }
-      :poll(person) => {
-        expect callers[Int(person)].outcome("poll", run) == "ok"
-        model.told_run.add(person)
-      }
-      :reports(person, after, naming) => {
-        line = reports_line(after, naming, run)
-        expect callers[Int(person)].outcome(line, run) == model.reports(person, after, naming)
-      }
-      :hang_up(person) => {
-        callers[Int(person)] = connect()  // This ends the old session.
-        model.told_run.swap_remove(person)
-        model.holds.retain(hold => hold.person != person)
-      }
-      :jam(transformer, is_jammed) => {
-        verb = if is_jammed { "stick" } else { "free" }
-        expect callers[0].outcome("{verb} {transformer.name}", run) == "ok"
-        model.motors[Int(transformer)].is_jammed = is_jammed
-      }
-      :trip(transformer) => {
-        expect callers[0].outcome("trip {transformer.name}", run) == "ok"
-        model.in_service.retain(at => at != Int(transformer))
-      }
-      :sleep(seconds) => {
-        _ = tasks.sleep(1s * seconds)
-        model.now += seconds
-        now = model.now
-        model.holds.retain(hold => hold.until > now)
-      }
-      // The model has no controller, so its station only runs in manual mode.
-      :tick(seconds) => if model.switched_on.has(:controller) {
-        for _ in 0..seconds {
-          shared_state.change(Shared, (state, _) => state.tick())
-          for edit motor in model.motors {
-            if not motor.is_stuck() { motor.at += (motor.target - motor.at).sign() }
-          }
-        }
-      }
+    :switch_transformer(operator, transformer, switching) => {
+      reply = @operate(operator, named(transformer.name), switching.name)
+      expect reply == @model.switch_transformer(operator.person, Int(transformer), switching)
     }
-
-    expect answer(edit onlooker, :poll, run).lines()[8..].join("\n")
-      == model.poll_lines().join("\n")
+    :switch_capacitor(operator, capacitor, switching) => {
+      reply = @operate(operator, named(capacitor.name), switching.name)
+      expect reply == @model.switch_capacitor(operator.person, named(capacitor.name), switching)
+    }
+    :set_mode(operator, mode) => {
+      reply = @operate(operator, :controller, mode.name)
+      expect reply == @model.set_mode(operator.person, mode)
+    }
+    :set_band(operator, low, high) => {
+      reply = @operate(operator, :controller, "band {low.written} {high.written}")
+      expect reply == @model.set_band(operator.person, low, high)
+    }
+    :poll(person) => {
+      expect @ask(person, "poll") == "ok"
+      @model.told_run.add(person)
+    }
+    :reports(person, after, naming) => {
+      reply = @ask(person, reports_line(after, naming, @run))
+      expect reply == @model.reports(person, after, naming)
+    }
+    :hang_up(person) => {
+      @callers[Int(person)] = connect()  // This ends the old session.
+      @model.told_run.swap_remove(person)
+      @model.holds.retain(hold => hold.person != person)
+    }
+    :jam(transformer, is_jammed) => {
+      verb = if is_jammed { "stick" } else { "free" }
+      expect @ask(:ann, "{verb} {transformer.name}") == "ok"
+      @model.motors[Int(transformer)].is_jammed = is_jammed
+    }
+    :trip(transformer) => {
+      expect @ask(:ann, "trip {transformer.name}") == "ok"
+      @model.in_service.retain(at => at != Int(transformer))
+    }
+    :sleep(seconds) => @sleep(seconds)
+    :tick(seconds) => for _ in 0..seconds { @tick() }
   }
 }
 
-const take_control: List<Event> = [:select_and_operate(:ann, :controller, true)]
+// Real time passes, which ends selections.
+fn Trial.sleep(edit self, seconds: Seconds) {
+  _ = tasks.sleep(1s * seconds)
+  @model.now += seconds
+  now = @model.now
+  @model.holds.retain(hold => hold.until > now)
+}
+
+// A simulated second passes. The model has no controller, so that only happens in manual mode.
+fn Trial.tick(edit self) {
+  if @model.mode is :automatic { return }
+
+  shared_state.change(Shared, (state, _) => state.tick())
+  for edit motor in @model.motors {
+    if not motor.is_stuck() { motor.at += (motor.target - motor.at).sign() }
+  }
+}
+
+// The model has no circuit, so it leaves out a poll's header and its points up to `bus.kv`.
+const unmodeled_poll_lines = 8
+
+fn expect_agreement(events: [Event]) {
+  var trial = Trial { run: Run(), callers: [connect(), connect(), connect()] }, onlooker = connect()
+  for event in events {
+    trial.apply(event)
+    poll = answer(edit onlooker, :poll, trial.run)
+    expect poll.lines()[unmodeled_poll_lines..].join("\n") == trial.model.poll_lines().join("\n")
+  }
+}
+
+// ## The tests
+
+fn sent_by(person: Person, selects_first: Bool = true) -> Operator {
+  Operator { person, selects_first }
+}
+
+const take_control: List<Event> = [:set_mode(sent_by(:ann), :manual)]
+
+// Nothing moves in automatic mode, so each random run is also tried without its changes of mode.
+fn expect_agreement_on_drawn(events: [Event]) {
+  expect_agreement(
+    take_control + each(copy events, events.filter(event => event is not :set_mode(_, _)))
+  )
+}
 
 test "three callers get the replies that a plain model gives" (events: List<Event>) {
-  expect_agreement(take_control + events)
+  expect_agreement_on_drawn(events)
 }
 
 // Most random runs soon lose a transformer.
 test "they also get them with all three kept in service" (events: List<Event>) {
-  kept = events.filter(event => event is not :trip(_) | :switch(_, _, _, _))
-  expect_agreement(take_control + kept)
+  kept = events.filter(event => event is not :trip(_) | :switch_transformer(_, _, _))
+  expect_agreement_on_drawn(kept)
 }
 
 // Few random runs get this far.
 test "each device agrees with the model all the way to its limit" {
-  name = each(Name.all)
-  is_up = each(true, false)
-  var events = take_control
-  for _ in 0..9 {
-    events.extend([
-      :select_and_operate(:bob, name, is_up),
-      :tick(3),
-      :select_and_operate(:cy, name, is_up),
-      :tick(1),
-    ])
+  (bob, cy) = (sent_by(:bob), sent_by(:cy))
+  var pairs = List<(Event, Event)>()
+  for stepper in Stepper.all {
+    for to in Direction.all {
+      pairs.push((:step(bob, stepper, to), :step(cy, stepper, to)))
+    }
   }
 
+  for one in Capacitor.all {
+    for to in Switching.all {
+      pairs.push((:switch_capacitor(bob, one, to), :switch_capacitor(cy, one, to)))
+    }
+  }
+
+  for mode in Mode.all { pairs.push((:set_mode(bob, mode), :set_mode(cy, mode))) }
+
+  (from_bob, from_cy) = each(pairs)
+  var events = take_control
+  for _ in 0..9 { events.extend([from_bob, :tick(3), from_cy, :tick(1)]) }
   expect_agreement(events)
 }
 
 // Few random runs get this far either.
 test "a close agrees with the model at each distance, whatever is moving or stuck" {
-  close: Event = :switch(:cy, :t2, true, true)
-  var events = take_control + [:switch(:cy, :t2, false, true)]
+  close: Event = :switch_transformer(sent_by(:cy), :t2, :close)
+  var events = take_control + [:switch_transformer(sent_by(:cy), :t2, :open)]
   if each(true, false) { events.push(:trip(:t3)) }
-  for _ in 0..each(0..=3) {
-    events.extend([:select_and_operate(:bob, :t2, true), :tick(4)])
-  }
+  for _ in 0..each(0..=3) { events.extend([:step(sent_by(:bob), :t2, :raise), :tick(4)]) }
 
   events.push(:jam(each(:t1, :t2), true))
-  events.push(:select_and_operate(:bob, each(:t1, :t2, :group), each(true, false)))
+  events.push(:step(sent_by(:bob), each(:t1, :t2, :group), each(Direction.all)))
   expect_agreement(events + [close, :tick(2), close, :tick(2), close])
 }
 
@@ -357,12 +416,12 @@ test "each band agrees with the model in either mode, whoever asks and however l
   (low, high) = (each(End.all), each(End.all))
   expect_agreement(
     take_control + [
-      :select_and_operate(:ann, :controller, each(true, false)),
+      :set_mode(sent_by(:ann), each(Mode.all)),
       :select(:bob, :controller),
-      :set_band(:cy, low, high, true),
+      :set_band(sent_by(:cy), low, high),
       :sleep(each(9, 10)),
-      :set_band(:bob, low, high, false),
-      :set_band(:bob, :lowest, :highest, false),
+      :set_band(sent_by(:bob, selects_first: false), low, high),
+      :set_band(sent_by(:bob, selects_first: false), :lowest, :highest),
     ]
   )
 }
