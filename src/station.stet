@@ -134,7 +134,7 @@ pub fn Station.regulate(edit self) {
   claim not rules.crossed_band(old self, self)
   claim rules.has_no_overshoot(old self, self)
 
-  // **Rules 4, 7 and 13,** in that order. It makes no move that a weak line can't bear.
+  // **Rules 4, 7 and 13,** in that order. It holds these moves back on a weak or overloaded line.
   claim rules.has_no_raise_in_collapse(old self, self)
   claim rules.has_no_harmful_raise(old self, self)
   claim rules.opens_only_spare_capacitors(old self, self)
